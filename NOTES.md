@@ -1,0 +1,29 @@
+# Notes
+
+## Open questions
+SPEC.md is a brief. These are the choices made where it's silent, for the owner to confirm.
+
+1. **What does the registrar's notice look like?** There's no sample, so README.md defines a form.
+   A notice is taken to list *every* DS record that the parent now holds for a domain. Prose isn't
+   understood, so a mail in that form which means "requested" or "removed" would be misread.
+2. **Where do the known domains and the parent's TTL come from?** From the operator's log, which
+   gives one TTL for each domain.
+3. **Which confirmation matches a step?** A step names the whole DS record that it needs, since key
+   tags can collide. If the parent held that record at the step, the match is the notice since which
+   it had held it without a break. Otherwise it's the next notice that lists the record.
+4. **What if no confirmation matches?** The step is flagged. That includes a record that was
+   confirmed long before, but withdrawn again by the time of the step.
+5. **What if two notices with the same date disagree?** Their order can't be known, so only the
+   records that all of them list count as confirmed, and the disagreement is reported.
+6. **Is the mailbox trusted?** Yes. Senders aren't checked, and a notice's Date header is its
+   confirmation time, even if that's in the future.
+
+## Rules that must always hold
+1. A step is flagged exactly when it came before its matching confirmation plus the parent's TTL,
+   or no confirmation matches it.
+2. A step never passes unless the parent held its DS record for the whole TTL before it.
+3. A domain's history is in order of confirmation time, and no two of its entries overlap.
+4. A history holds just what the accepted notices confirmed, whatever their order in the mailbox.
+5. A notice that names an unknown domain or an unreadable record is reported, and never changes any
+   domain's history.
+6. The same mailbox and log always give the same report.
