@@ -1,0 +1,27 @@
+// Values that several modules' tests share.
+import ./ds
+import ./history { Confirmation }
+
+pub table Key | tag: u16 | digest_byte: u8 {
+  first       | 11111    | 0xAA
+  second      | 22222    | 0xBB
+  twin        | 22222    | 0xCC  // Its tag collides with the second key's.
+}
+
+pub fn record_of(key: Key) -> ds.Record {
+  ds.Record {
+    key_tag: key.tag,
+    algorithm: 13,
+    digest_type: 2,
+    digest: List.filled(32, key.digest_byte),
+  }
+}
+
+pub fn records_of(keys: [Key]) -> Set<ds.Record> { Set.of(keys.map(key => record_of(key))) }
+
+// Hours count from the start of 2027.
+pub fn hour(hours: Int) -> Moment { Moment.from_seconds(1_798_761_600) + 1h * hours }
+
+pub fn confirmed(hours: Int, keys: [Key], message: Int = 1) -> Confirmation {
+  Confirmation { at: hour(hours), message, records: records_of(keys) }
+}
