@@ -1,0 +1,88 @@
+// The operator's log, which names their domains and lists their rollover steps:
+//
+//     domain example.com ttl 86400
+//     2027-01-03T09:00:00Z example.com publish the new key needs nothing
+//     2027-01-06T09:00:00Z example.com retire the old key needs 22222 13 2 BBBB…
+import time
+import ./domain
+import ./ds
+import ./timing { TtlSeconds }
+
+pub data Step { line_number: Int, at: Moment, action: Text, needs: ds.Record? }
+
+// A domain that the operator runs.
+pub data Zone { parent_ttl: TtlSeconds, steps: List<Step> = [] }
+
+// The zones, and each one's steps, are in the order of the log.
+pub data StepLog { zones: Map<domain.Name, Zone> = Map() }
+
+pub type Problem =
+  | bad_declaration
+  | bad_step
+  | bad_name
+  | bad_ttl
+  | bad_time
+  | bad_record(ds.Problem)
+  | declared_twice(domain.Name)
+  | undeclared(domain.Name)
+
+pub fn Problem.message(self) -> Text {
+  match self {
+    :bad_declaration => "expected `domain NAME ttl SECONDS`"
+    :bad_step => "expected `TIME DOMAIN ACTION needs RECORD`, or `needs nothing`"
+    :bad_name => "the domain's name isn't valid"
+    :bad_ttl => "the TTL isn't a number of seconds from 0 to {timing.max_ttl_seconds}"
+    :bad_time => "expected `domain`, or a time with its zone, such as 2027-01-06T09:00:00Z"
+    :bad_record(problem) => problem.message
+    :declared_twice(name) => "{name} already has a `domain` line"
+    :undeclared(name) => "{name} has no `domain` line above this step"
+  }
+}
+
+pub data BadLine { line_number: Int, problem: Problem }
+
+// One bad line fails the whole log, since a step that was skipped could never be flagged.
+pub fn parse(text: Str) -> StepLog {
+  var log = StepLog {}
+  for index, line in text.trim_prefix("\u{FEFF}").lines() {
+    line_number = index + 1
+    log.add_line(line_number, line.words().list()) catch problem {
+      fail BadLine { line_number, problem }
+    }
+  }
+
+  log
+}
+
+fn StepLog.add_line(edit self, line_number: Int, words: [Str]) {
+  first = words.first() else return
+  if first.starts_with("#") { return }
+  if first == "domain" { @declare(words) } else { @add_step(line_number, words) }
+}
+
+fn StepLog.declare(edit self, words: [Str]) {
+  [_, name_word, "ttl", ttl_word] = words else fail Problem.bad_declaration
+  name = domain.parse(name_word) else fail Problem.bad_name
+  seconds = ttl_word.parse_digits(10) else fail Problem.bad_ttl
+  parent_ttl = TtlSeconds.of(seconds) else fail Problem.bad_ttl
+  if @zones.has(name) { fail Problem.declared_twice(name) }
+  @zones[name] = Zone { parent_ttl }
+}
+
+fn StepLog.add_step(edit self, line_number: Int, words: [Str]) {
+  [time_word, name_word, ..] = words else fail Problem.bad_step
+  at = time.parse(time_word) else fail Problem.bad_time
+  name = domain.parse(name_word) else fail Problem.bad_name
+  edit zone = @zones.get(name) else fail Problem.undeclared(name)
+
+  rest = words[2..]
+  action_size = rest.find_last_where(word => word == "needs") else fail Problem.bad_step
+  if action_size == 0 { fail Problem.bad_step }
+  action = rest[..action_size].join(" ")
+  zone.steps.push(Step { line_number, at, action, needs: parse_need(rest[action_size + 1..]) })
+}
+
+fn parse_need(words: [Str]) -> ds.Record? {
+  if words is ["nothing"] { return none }
+  ds.parse(words) catch problem { fail Problem.bad_record(problem) }
+}

@@ -1,0 +1,46 @@
+import ./samples { hour, record_of }
+
+test "a log with every kind of line" {
+  log = parse("""
+    \u{FEFF}# January's rollover
+    domain Example.COM. ttl 86400
+    domain example.org ttl 0\r
+
+    2027-01-01T05:00:00Z example.com publish  the key needs nothing
+    2027-01-01T03:00:00+01:00 EXAMPLE.com. retire what needs it needs {record_of(:second)}
+    """)
+  steps: List<Step> = [
+    Step { line_number: 5, at: hour(5), action: "publish the key", needs: none },
+    Step { line_number: 6, at: hour(2), action: "retire what needs it", needs: record_of(:second) },
+  ]
+  expect log.zones.keys() == ["example.com", "example.org"]
+  expect log.zones.values() == [Zone { parent_ttl: 86400, steps }, Zone { parent_ttl: 0 }]
+}
+
+expect parse("").zones.is_empty()
+
+// Returns what's wrong with a line that follows a declaration of a.test.
+fn problem_in(line: Str) -> Problem? {
+  _ = parse("domain a.test ttl 2147483647\n{line}") catch bad {
+    expect bad.line_number == 2
+    return bad.problem
+  }
+
+  none
+}
+
+test "a bad declaration is refused" {
+  expect problem_in(each("domain", "domain b.test 5", "domain b.test ttl 5 s")) == :bad_declaration
+  expect problem_in("domain b..test ttl 5") == :bad_name
+  expect problem_in("domain b.test ttl {each("-1", "1d", "2147483648")}") == :bad_ttl
+  expect problem_in("domain A.test. ttl 5") == :declared_twice("a.test")
+}
+
+test "a bad step is refused" {
+  at = "2027-01-01T00:00:00Z"
+  expect problem_in("{at}{each("", " a.test retire", " a.test needs nothing")}") == :bad_step
+  expect problem_in("2027-01-01T00:00:00 a.test retire needs nothing") == :bad_time
+  expect problem_in("{at} a..test retire needs nothing") == :bad_name
+  expect problem_in("{at} b.test retire needs nothing") == :undeclared("b.test")
+  expect problem_in("{at} a.test retire needs {each("", "22222")}") == :bad_record(:missing_fields)
+}
