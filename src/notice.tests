@@ -1,0 +1,63 @@
+import codec
+import ./samples { hour, record_of, records_of }
+
+const date_header = "Date: Fri, 1 Jan 2027 05:00:00 +0200\n"
+
+fn body() -> Text { "Domain: a.test\nDS: {record_of(:first)}\n" }
+
+fn expect_sample_notice(message: Str) {
+  listing = Listing { records: records_of([:first]) }
+  expect read_mail(message).reading is :readable(notice)
+    and notice.at == hour(3)
+    and notice.listings.size == 1
+    and notice.listings.get("a.test") == listing
+}
+
+fn problem_in(message: Str) -> Problem? {
+  if read_mail(message).reading is :unreadable(problem) { problem } else { none }
+}
+
+fn multipart(kind: Str, parts: [Text]) -> Text {
+  var message = "{date_header}Content-Type: multipart/{kind}; boundary=cut\n\n"
+  for part in parts { message.add("--cut\n{part}\n") }
+  message + "--cut--\n"
+}
+
+test "a plain notice, with either line ending" {
+  expect_sample_notice("{date_header}\n{body()}".replace("\n", each("\n", "\r\n")))
+}
+
+expect read_mail("Subject: =?utf-8?Q?DS_ge=C3=A4ndert?=\n\n").subject == "DS geändert"
+
+test "the plain version of a multipart notice is decoded" {
+  plain = each(
+    "Content-Transfer-Encoding: base64\n\n{codec.base64(body())}",
+    "Content-Transfer-Encoding: quoted-printable\nContent-Type: text/plain; charset=iso-8859-1\n\n"
+      + "Gr=FC=DFe\n{body().replace("13 2", "13=\n 2")}",
+  )
+  expect_sample_notice(multipart("alternative", [plain, "Content-Type: text/html\n\n<p>Hello"]))
+}
+
+test "an attached message isn't read" {
+  attached = "Content-Type: message/rfc822\n\n{date_header}\nDomain: b.test\nDS: none\n"
+  expect_sample_notice(multipart("mixed", ["\n{body()}", attached]))
+}
+
+test "a notice needs exactly one date, with a zone" {
+  expect problem_in("Subject: DS\n\n{body()}") == :no_date
+  expect problem_in("{date_header}{date_header}\n{body()}") == :several_dates
+
+  date = each("soon", "1 Jan 2027 05:00", "1 Jan 2027 05:00 IST", "31 Feb 2027 05:00 +0000")
+  expect problem_in("Date: {date}\n\n{body()}") == :bad_date(date)
+}
+
+test "a damaged message isn't used" {
+  message = each(
+    multipart("mixed", ["\n{body()}"]).trim_suffix("--cut--\n"),
+    multipart("mixed", ["\n{body()}", "Content-Transfer-Encoding: base64\n\nRFM6I"]),
+    "{date_header}Content-Transfer-Encoding: rot13\n\n{body()}",
+  )
+  expect problem_in(message) is some(:damaged(_))
+}
+
+expect problem_in("{date_header}\nHappy New Year!") == :bad_text(:no_domain)
