@@ -1,0 +1,32 @@
+import ./samples { confirmed, record_of }
+
+// Receives notices with these bodies, an hour apart.
+fn inbox_with(bodies: [Str]) -> Inbox {
+  log = step_log.parse("domain a.test ttl 60\ndomain b.test ttl 60")
+  var inbox = Inbox.new()
+  for index, body in bodies {
+    mail = notice.read_mail("Date: 1 Jan 2027 0{index}:00 +0000\nSubject: DS\n\n{body}")
+    inbox.receive(log, index + 1, mail)
+  }
+
+  inbox
+}
+
+test "each domain of a notice gets its own records" {
+  inbox = inbox_with(["Domain: a.test\nDS: {record_of(:first)}\nDomain: b.test\nDS: none"])
+  expect inbox.history("a.test").entries == History.of([confirmed(0, [:first])]).entries
+  expect inbox.history("b.test").entries == History.of([confirmed(0, [])]).entries
+  expect inbox.rejections.is_empty()
+}
+
+test "a rejected notice doesn't change even the domains that it lists properly" {
+  (flaw, reason) = each(
+    ("Domain: c.test\nDS: none", Reason.unknown_domain("c.test")),
+    ("Domain: b.test\nDS: 1", :unreadable(:bad_text(:bad_record("DS: 1", :missing_fields)))),
+  )
+  inbox =
+    inbox_with(["Domain: a.test\nDS: {record_of(:first)}", "Domain: a.test\nDS: none\n{flaw}"])
+  expect inbox.history("a.test").entries == History.of([confirmed(0, [:first])]).entries
+  expect inbox.history("b.test").entries.is_empty()
+  expect inbox.rejections == [Rejection { message: 2, subject: "DS", reason }]
+}
