@@ -69,6 +69,11 @@ pub fn judge(history: History, ttl: TtlSeconds, record: ds.Record, step_at: Mome
   if waited < Duration.from_seconds(ttl) { :too_early(index) } else { :in_time(index) }
 }
 
+// The first moment at which a step may rely on this confirmation.
+pub fn safe_from(entry: Entry, ttl: TtlSeconds) -> Moment {
+  entry.from + Duration.from_seconds(ttl)
+}
+
 fn find_match(history: History, record: ds.Record, step_at: Moment) -> Size? {
   entries = history.entries
   last_without =

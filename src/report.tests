@@ -1,0 +1,86 @@
+import ./notice
+import ./samples { hour, record_of }
+
+fn report_on(log_text: Str, messages: [Str]) -> Report {
+  log = step_log.parse(log_text)
+  var received = Inbox.new()
+  for index, message in messages { received.receive(log, index + 1, notice.read_mail(message)) }
+  Report.of(log, received)
+}
+
+fn notice_at(clock: Str, value: Str) -> Text {
+  "Date: 1 Jan 2027 {clock} +0000\n\nDomain: a.test\nDS: {value}"
+}
+
+test "each kind of verdict is explained, in order of time" {
+  record = record_of(:first)
+  log = """
+    domain a.test ttl 3600
+    {hour(6)} a.test late needs {record}
+    {hour(0)} a.test publish needs nothing
+    {hour(1)} a.test hasty needs {record}
+    {hour(3)} a.test patient needs {record}
+    {hour(4)} a.test mistaken needs {record_of(:second)}
+    """
+  report = report_on(log, [notice_at("05:00", "none"), notice_at("01:30", "{record}")])
+  expect not report.is_clean()
+  expect report.text == """
+    a.test (parent TTL 3600s)
+      from 2027-01-01T01:30:00Z until 2027-01-01T05:00:00Z (message 2)
+        DS {record}
+      from 2027-01-01T05:00:00Z (message 1)
+        no DS records
+      unchecked 2027-01-01T00:00:00Z publish (log line 3)
+      FLAGGED 2027-01-01T01:00:00Z hasty (log line 4)
+        needs DS {record}
+        confirmed 2027-01-01T01:30:00Z (message 2), TTL over at 2027-01-01T02:30:00Z
+        taken 1h 30m too early
+      ok 2027-01-01T03:00:00Z patient (log line 5)
+        needs DS {record}
+        confirmed 2027-01-01T01:30:00Z (message 2), TTL over at 2027-01-01T02:30:00Z
+      FLAGGED 2027-01-01T04:00:00Z mistaken (log line 6)
+        needs DS {record_of(:second)}
+        no notice confirms that record
+      FLAGGED 2027-01-01T06:00:00Z late (log line 2)
+        needs DS {record}
+        withdrawn 2027-01-01T05:00:00Z (message 1)
+
+    4 steps checked, 3 flagged, 0 notices rejected, 0 warnings
+
+    """
+}
+
+test "notices that disagree get a warning" {
+  messages = [notice_at("01:00", "{record_of(:first)}"), notice_at("01:00", "none")]
+  report = report_on("domain a.test ttl 60", messages)
+  expect not report.is_clean()
+  expect report.text == """
+    a.test (parent TTL 60s)
+      from 2027-01-01T01:00:00Z (messages 1, 2)
+        no DS records
+        WARNING: these notices disagree, so only the records in all of them count
+
+    0 steps checked, 0 flagged, 0 notices rejected, 1 warning
+
+    """
+}
+
+test "a rejected notice's subject can't forge a line or reach the terminal" {
+  report = report_on("domain a.test ttl 60", ["Subject: =?utf-8?Q?a=0Aok=1B[2J?=\n\n"])
+  expect not report.is_clean()
+  expect report.text == """
+    a.test (parent TTL 60s)
+      no notices
+
+    REJECTED message 1 "a\u{FFFD}ok\u{FFFD}[2J": it has no Date header
+
+    0 steps checked, 0 flagged, 1 notice rejected, 0 warnings
+
+    """
+}
+
+expect report_on("domain a.test ttl 60", [notice_at("01:00", "none")]).is_clean()
+expect duration_text(24h + 61s) == "1d 1m 1s"
+expect duration_text(500ms) == "500ms"
+expect time_text(hour(0) + 1us) == "2027-01-01T00:00:00.000001Z"
+expect time_text(Moment.from_seconds(253_402_300_800)) == "+010000-01-01T00:00:00Z"
