@@ -46,6 +46,6 @@ pub fn parse(words: [Str]) -> Record {
   Record { key_tag, algorithm, digest_type, digest }
 }
 
-fn is_hex(text: Str) -> Bool { text.bytes.all(byte => byte.to_digit(16) is not none) }
+pub fn is_hex(text: Str) -> Bool { text.bytes.all(byte => byte.to_digit(16) is not none) }
 fn parse_u16(word: Str) -> u16? { u16.of(try word.parse_digits(10)) }
 fn parse_u8(word: Str) -> u8? { u8.of(try word.parse_digits(10)) }

@@ -3,8 +3,9 @@
 //     Domain: example.com
 //     DS: 11111 13 2 AAAA…
 //     DS: 22222 13 2 BBBB…
+//     example.org. 86400 IN DS 33333 13 2 CCCC…
 //
-// Other lines are prose, and are passed over.
+// Other lines are prose, and are passed over unless they seem to hold a record.
 import ./domain
 import ./ds
 
@@ -15,6 +16,7 @@ pub type Problem =
   | no_domain
   | bad_name(Text)
   | bad_record(line: Text, ds.Problem)
+  | stray_record(line: Text)
   | record_without_domain
   | named_twice(domain.Name)
   | no_records(domain.Name)
@@ -25,6 +27,7 @@ pub fn Problem.message(self) -> Text {
     :no_domain => "it lists no domain's DS records"
     :bad_name(name) => "unreadable domain name \"{name}\""
     :bad_record(line, problem) => "unreadable record \"{line}\": {problem.message}"
+    :stray_record(line) => "unreadable record \"{line}\": it isn't a DS line or a zone file's line"
     :record_without_domain => "a DS line comes before any Domain line"
     :named_twice(name) => "it has two listings for {name}"
     :no_records(name) => "it names {name}, but lists no DS record for it"
@@ -34,7 +37,8 @@ pub fn Problem.message(self) -> Text {
 
 type Parser {
   listings: Map<domain.Name, Listing> = Map(),
-  current: domain.Name? = none,  // from the latest Domain line
+  named: Set<domain.Name> = Set(),  // by any Domain line so far
+  current: domain.Name? = none,     // from the latest one
 }
 
 // Fails if any part can't be read, since the rest would misstate what the parent holds.
@@ -52,29 +56,101 @@ pub fn parse(text: Str) -> Map<domain.Name, Listing> {
 }
 
 fn Parser.read_line(edit self, line: Str) {
-  (label, some(value)) = line.cut(':') else return
-  match label.trim().lower_ascii() {
-    "domain" | "domain name" => @read_domain(value.trim())
-    "ds" | "ds record" => @read_record(line, value.trim())
-    else => {}
+  // A reply's quotation and a zone file's comment confirm nothing.
+  if line.starts_with(">") or line.starts_with(";") { return }
+
+  (label, value) = line.cut(':')
+  match (label.trim().lower_ascii(), value) {
+    ("domain" | "domain name", some(name)) => @read_domain(name.trim())
+    ("ds" | "ds record", some(fields)) => @read_ds_line(line, record_words(fields))
+    else => @read_unlabeled(line)
   }
 }
 
 fn Parser.read_domain(edit self, value: Str) {
   name = domain.parse(value) else fail Problem.bad_name(value)
-  if @listings.has(name) { fail Problem.named_twice(name) }
-  @listings[name] = Listing {}
+  if not @named.add(name) { fail Problem.named_twice(name) }
+  if not @listings.has(name) { @listings[name] = Listing {} }
   @current = name
 }
 
-fn Parser.read_record(edit self, line: Str, value: Str) {
+fn Parser.read_ds_line(edit self, line: Str, fields: [Str]) {
   name = @current else fail Problem.record_without_domain
-  edit listing = @listings.get_or_insert(name, Listing {})
-  if value.equals_no_case_ascii("none") {
-    listing.says_none = true
-    return
+  if fields is [word] and word.equals_no_case_ascii("none") {
+    @listings.get_or_insert(name, Listing {}).says_none = true
+  } else {
+    @read_record(name, line, fields)
+  }
+}
+
+fn Parser.read_unlabeled(edit self, line: Str) {
+  words = record_words(line)
+  if find_ds_type(words) is some(at) {
+    name = domain.parse(words[0]) else fail Problem.bad_name(words[0])
+    @read_record(name, line, words[at + 1..])
+  } else if seems_to_hold_record(line.words().list()) {
+    fail Problem.stray_record(line)
+  }
+}
+
+fn Parser.read_record(edit self, name: domain.Name, line: Str, fields: [Str]) {
+  if line.cut(';').1 is some(comment) and seems_to_hold_record(comment.words().list()) {
+    fail Problem.stray_record(line)
   }
 
-  record = ds.parse(value.words().list()) catch problem { fail Problem.bad_record(line, problem) }
-  listing.records.add(record)
+  record = ds.parse(fields) catch problem { fail Problem.bad_record(line, problem) }
+  @listings.get_or_insert(name, Listing {}).records.add(record)
+}
+
+const separators = ascii_set(" \t()")
+
+// Splits a line as a zone file does, without its parentheses and its comment.
+fn record_words(line: Str) -> List<Str> {
+  line.cut(';').0.split_in(separators).filter(word => not word.is_empty())
+}
+
+// Returns where DS is, if the words begin as a zone file's DS record does: with an owner, and then
+// a TTL, the class, both or neither.
+fn find_ds_type(words: [Str]) -> Size? {
+  at = try words.find_where(word => word.equals_no_case_ascii("ds"))
+  if at == 0 or not words[0].has('.') { return none }
+
+  has_number_next = words.get(at + 1) is some(word) and is_number(word)
+  is_record = match words[1..at] {
+    [] => has_number_next
+    [only] => is_number(only) or only == "IN" or is_class(only) and has_number_next
+    [first, second] =>
+      is_number(first) and is_class(second) or is_class(first) and is_number(second)
+    else => false
+  }
+
+  if is_record { at } else { none }
+}
+
+const digest_like_size = 16
+
+// Passing over a record in some other form would leave a wrong set in the history.
+fn seems_to_hold_record(words: [Str]) -> Bool {
+  for at in 0..words.size {
+    is_found = match words[at..] {
+      ["IN", "DS", ..] => true
+      ["DS" | "DS:", tag, algorithm, ..] => is_number(tag) and is_number(algorithm)
+      [tag, algorithm, digest_type, digest, ..] => [tag, algorithm, digest_type].all(
+        word => is_number(word)
+      )
+        and digest.size >= digest_like_size
+        and ds.is_hex(digest.first_bytes(digest_like_size))
+      else => false
+    }
+
+    if is_found { return true }
+  }
+
+  false
+}
+
+fn is_class(word: Str) -> Bool { word.equals_no_case_ascii("in") }
+
+fn is_number(word: Str) -> Bool {
+  not word.is_empty() and word.bytes.all(byte => byte.is_digit())
 }

@@ -39,3 +39,35 @@ test "a listing that's unclear is refused" {
   expect parse("Domain: a.test\nIt's time to renew.") fails :no_records("a.test")
   expect parse("Domain: a.test\n{line}\nDS: none") fails :none_and_records("a.test")
 }
+
+test "a zone file's line names its own domain" {
+  start =
+    each("a.test. 86400 IN DS", "A.test\tin\t60\tds", "a.test IN DS", "a.test 60 DS", "a.test DS")
+  line = "{start} {each("{record_of(:first)}", "( {record_of(:first)}) ; note: the new key")}"
+  expect_records(";a.test. IN DS\n{line}", [("a.test", [:first])])
+  expect_records(each("Domain: a.test\n{line}", "{line}\nDomain: a.test"), [("a.test", [:first])])
+}
+
+test "a zone file's line may be unreadable too" {
+  expect parse("a.test. IN DS pending") fails :bad_record("a.test. IN DS pending", :missing_fields)
+  expect parse("a..test. IN DS {record_of(:first)}") fails :bad_name("a..test.")
+}
+
+test "a record in any other form fails the notice" {
+  line = each(
+    "Removed: a.test. IN DS {record_of(:second)}",
+    "a.test. 1d IN DS {record_of(:second)}",
+    "86400 IN DS {record_of(:second)}",
+    "DS: {record_of(:twin)}; {record_of(:second)}",
+    "Old DS: 22222 13 2 BB",
+    "{record_of(:second)}",
+    "We added {record_of(:second)}.",
+  )
+  expect parse("Domain: a.test\nDS: {record_of(:first)}\n{line}") fails :stray_record(line)
+}
+
+test "prose about DS records isn't a record" {
+  line =
+    each("a.test DS records changed", "Change in DS records", "DS 11111 is new", "Call 1 555 0100")
+  expect_records("Domain: a.test\nDS: {record_of(:first)}\n{line}", [("a.test", [:first])])
+}
