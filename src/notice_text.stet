@@ -44,7 +44,8 @@ type Parser {
 // Fails if any part can't be read, since the rest would misstate what the parent holds.
 pub fn parse(text: Str) -> Map<domain.Name, Listing> {
   var parser = Parser {}
-  for line in text.lines() { parser.read_line(line.trim()) }
+  lines = text.lines()
+  for index, line in lines { parser.read_line(line.trim(), lines[index + 1..]) }
 
   if parser.listings.is_empty() { fail Problem.no_domain }
   for name, listing in parser.listings {
@@ -55,15 +56,15 @@ pub fn parse(text: Str) -> Map<domain.Name, Listing> {
   parser.listings
 }
 
-fn Parser.read_line(edit self, line: Str) {
+fn Parser.read_line(edit self, line: Str, following: [Str]) {
   // A reply's quotation and a zone file's comment confirm nothing.
   if line.starts_with(">") or line.starts_with(";") { return }
 
   (label, value) = line.cut(':')
   match (label.trim().lower_ascii(), value) {
     ("domain" | "domain name", some(name)) => @read_domain(name.trim())
-    ("ds" | "ds record", some(fields)) => @read_ds_line(line, record_words(fields))
-    else => @read_unlabeled(line)
+    ("ds" | "ds record", some(fields)) => @read_ds_line(line, record_words(fields), following)
+    else => @read_unlabeled(line, following)
   }
 }
 
@@ -74,32 +75,51 @@ fn Parser.read_domain(edit self, value: Str) {
   @current = name
 }
 
-fn Parser.read_ds_line(edit self, line: Str, fields: [Str]) {
+fn Parser.read_ds_line(edit self, line: Str, fields: [Str], following: [Str]) {
   name = @current else fail Problem.record_without_domain
   if fields is [word] and word.equals_no_case_ascii("none") {
     @listings.get_or_insert(name, Listing {}).says_none = true
   } else {
-    @read_record(name, line, fields)
+    @read_record(name, line, fields, following)
   }
 }
 
-fn Parser.read_unlabeled(edit self, line: Str) {
+fn Parser.read_unlabeled(edit self, line: Str, following: [Str]) {
   words = record_words(line)
   if find_ds_type(words) is some(at) {
     name = domain.parse(words[0]) else fail Problem.bad_name(words[0])
-    @read_record(name, line, words[at + 1..])
+    @read_record(name, line, words[at + 1..], following)
   } else if seems_to_hold_record(line.words().list()) {
     fail Problem.stray_record(line)
   }
 }
 
-fn Parser.read_record(edit self, name: domain.Name, line: Str, fields: [Str]) {
+fn Parser.read_record(edit self, name: domain.Name, line: Str, fields: [Str], following: [Str]) {
   if line.cut(';').1 is some(comment) and seems_to_hold_record(comment.words().list()) {
     fail Problem.stray_record(line)
   }
 
-  record = ds.parse(fields) catch problem { fail Problem.bad_record(line, problem) }
+  record = parse_wrapped(fields, following) catch problem { fail Problem.bad_record(line, problem) }
   @listings.get_or_insert(name, Listing {}).records.add(record)
+}
+
+// Mail programs wrap long lines. So while a digest is too short, it goes on in the next line, if
+// that has only hex digits.
+fn parse_wrapped(fields: [Str], following: [Str]) -> ds.Record {
+  var words = copy fields
+  for line in following {
+    if not has_short_digest(words) { break }
+    more = record_words(line)
+    if more.is_empty() or not more.all(word => ds.is_hex(word)) { break }
+    words.extend(more)
+  }
+
+  ds.parse(words)
+}
+
+fn has_short_digest(fields: [Str]) -> Bool {
+  _ = ds.parse(fields) catch problem { return problem is :short_digest }
+  false
 }
 
 const separators = ascii_set(" \t()")

@@ -71,3 +71,18 @@ test "prose about DS records isn't a record" {
     each("a.test DS records changed", "Change in DS records", "DS 11111 is new", "Call 1 555 0100")
   expect_records("Domain: a.test\nDS: {record_of(:first)}\n{line}", [("a.test", [:first])])
 }
+
+test "a digest may be wrapped at any point" {
+  record = "{record_of(:first)}"
+  at = each(record.size - 64..record.size)
+  wrapped = "{record[..at]} \n  {record[at..]}"
+  text = each("Domain: a.test\nDS: {wrapped}\nAbe", "a.test. IN DS ( {wrapped} )")
+  expect_records(text, [("a.test", [:first])])
+}
+
+test "a short digest isn't finished by prose, or from past a blank line" {
+  line = "DS: 1 13 2 {"A".repeat(62)}"
+  expect parse("Domain: a.test\n{line}\n{each("Be well", "\nAA")}") fails :bad_record(
+    _, :short_digest,
+  )
+}
