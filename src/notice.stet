@@ -2,6 +2,7 @@
 import zone
 import extra/mime
 import ./domain
+import ./html_text
 import ./notice_text { Listing }
 
 pub data Notice { at: Moment, listings: Map<domain.Name, Listing> }
@@ -58,12 +59,16 @@ fn read_date(headers: mime.Headers) -> Moment {
   parsed.moment() else fail Problem.bad_date(date)
 }
 
+const no_break_space = "\u{A0}"
+
 fn read_body(message: mime.Part) -> Text {
   var body = ""
   for part in message.body_parts("text/plain") {
     text = part.text_strict() catch reason { fail Problem.damaged("{reason}") }
-    body.add("{text}\n")
+    is_html = part.headers.content_type() == "text/html"
+    if is_html { body.add(html_text.convert(text)) } else { body.add(text) }
+    body.push('\n')
   }
 
-  body
+  body.replace(no_break_space, " ")
 }

@@ -38,6 +38,11 @@ test "the plain version of a multipart notice is decoded" {
   expect_sample_notice(multipart("alternative", [plain, "Content-Type: text/html\n\n<p>Hello"]))
 }
 
+test "a notice that has only HTML is read" {
+  page = "<p>Domain:&nbsp;<b>a.test</b></p><p>DS: <code>{record_of(:first)}</code></p>"
+  expect_sample_notice("{date_header}Content-Type: text/html\n\n{page}")
+}
+
 test "an attached message isn't read" {
   attached = "Content-Type: message/rfc822\n\n{date_header}\nDomain: b.test\nDS: none\n"
   expect_sample_notice(multipart("mixed", ["\n{body()}", attached]))
