@@ -7,7 +7,8 @@ SPEC.md is a brief. These are the choices made where it's silent, for the owner 
    A notice is taken to list *every* DS record that the parent now holds for a domain. Prose isn't
    understood, so a mail in that form which means "requested" or "removed" would be misread.
 2. **Where do the known domains and the parent's TTL come from?** From the operator's log, which
-   gives one TTL for each domain.
+   gives one TTL for each domain. A notice that states a longer TTL gets a warning, but the log's
+   still decides.
 3. **Which confirmation matches a step?** A step names the whole DS record that it needs, since key
    tags can collide. If the parent held that record at the step, the match is the notice since which
    it had held it without a break. Otherwise it's the next notice that lists the record.

@@ -3,6 +3,7 @@ import ./domain
 import ./history { Confirmation, History }
 import ./notice { Mail, Notice }
 import ./step_log { StepLog }
+import ./timing { TtlSeconds }
 
 pub type Reason = unreadable(notice.Problem) | unknown_domain(domain.Name)
 
@@ -15,9 +16,12 @@ pub fn Reason.message(self) -> Text {
 
 pub data Rejection { message: Int, subject: Text?, reason: Reason }
 
+pub data StatedTtl { seconds: TtlSeconds, message: Int }
+
 pub type Inbox {
   confirmations: Map<domain.Name, List<Confirmation>> = Map(),
   pub readonly rejections: List<Rejection> = [],
+  pub readonly longest_ttls: Map<domain.Name, StatedTtl> = Map(),
 }
 
 pub fn Inbox.new() -> Inbox { Inbox {} }
@@ -101,5 +105,11 @@ fn Inbox.accept(edit self, message: Int, found: Notice) {
 
     confirmation = Confirmation { at: found.at, message, records: listing.records }
     @confirmations.get_or_insert(name, []).push(confirmation)
+    if listing.longest_ttl is some(seconds) { @note_ttl(name, StatedTtl { seconds, message }) }
   }
+}
+
+fn Inbox.note_ttl(edit self, name: domain.Name, stated: StatedTtl) {
+  edit longest = @longest_ttls.get_or_insert(name, stated)
+  if stated.seconds > longest.seconds { longest = stated }
 }

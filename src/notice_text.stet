@@ -8,14 +8,20 @@
 // Other lines are prose, and are passed over unless they seem to hold a record.
 import ./domain
 import ./ds
+import ./timing { TtlSeconds }
 
 // All that a notice says the parent holds for one domain.
-pub data Listing { records: Set<ds.Record> = Set(), says_none: Bool = false }
+pub data Listing {
+  records: Set<ds.Record> = Set(),
+  says_none: Bool = false,
+  longest_ttl: TtlSeconds? = none,  // if any of its records has one
+}
 
 pub type Problem =
   | no_domain
   | bad_name(Text)
   | bad_record(line: Text, ds.Problem)
+  | bad_ttl(line: Text)
   | stray_record(line: Text)
   | record_without_domain
   | named_twice(domain.Name)
@@ -27,6 +33,7 @@ pub fn Problem.message(self) -> Text {
     :no_domain => "it lists no domain's DS records"
     :bad_name(name) => "unreadable domain name \"{name}\""
     :bad_record(line, problem) => "unreadable record \"{line}\": {problem.message}"
+    :bad_ttl(line) => "unreadable record \"{line}\": the TTL is over {timing.max_ttl_seconds}"
     :stray_record(line) => "unreadable record \"{line}\": it isn't a DS line or a zone file's line"
     :record_without_domain => "a DS line comes before any Domain line"
     :named_twice(name) => "it has two listings for {name}"
@@ -89,6 +96,7 @@ fn Parser.read_unlabeled(edit self, line: Str, following: [Str]) {
   if find_ds_type(words) is some(at) {
     name = domain.parse(words[0]) else fail Problem.bad_name(words[0])
     @read_record(name, line, words[at + 1..], following)
+    if words[1..at].first_where(word => is_number(word)) is some(ttl) { @read_ttl(name, line, ttl) }
   } else if seems_to_hold_record(line.words().list()) {
     fail Problem.stray_record(line)
   }
@@ -101,6 +109,12 @@ fn Parser.read_record(edit self, name: domain.Name, line: Str, fields: [Str], fo
 
   record = parse_wrapped(fields, following) catch problem { fail Problem.bad_record(line, problem) }
   @listings.get_or_insert(name, Listing {}).records.add(record)
+}
+
+fn Parser.read_ttl(edit self, name: domain.Name, line: Str, word: Str) {
+  ttl = timing.parse_ttl(word) else fail Problem.bad_ttl(line)
+  edit listing = @listings.get_or_insert(name, Listing {})
+  listing.longest_ttl = max(ttl, listing.longest_ttl else ttl)
 }
 
 // Mail programs wrap long lines. So while a digest is too short, it goes on in the next line, if
@@ -147,19 +161,16 @@ fn find_ds_type(words: [Str]) -> Size? {
   if is_record { at } else { none }
 }
 
-const digest_like_size = 16
-
 // Passing over a record in some other form would leave a wrong set in the history.
 fn seems_to_hold_record(words: [Str]) -> Bool {
   for at in 0..words.size {
     is_found = match words[at..] {
       ["IN", "DS", ..] => true
       ["DS" | "DS:", tag, algorithm, ..] => is_number(tag) and is_number(algorithm)
-      [tag, algorithm, digest_type, digest, ..] => [tag, algorithm, digest_type].all(
-        word => is_number(word)
-      )
-        and digest.size >= digest_like_size
-        and ds.is_hex(digest.first_bytes(digest_like_size))
+      [tag, algorithm, digest_type, digest, ..] => is_number(tag)
+        and is_number(algorithm)
+        and is_number(digest_type)
+        and is_digest_like(digest)
       else => false
     }
 
@@ -167,6 +178,13 @@ fn seems_to_hold_record(words: [Str]) -> Bool {
   }
 
   false
+}
+
+// Dates and phone numbers don't have this many digits in a row.
+const digest_like_size = 16
+
+fn is_digest_like(word: Str) -> Bool {
+  word.size >= digest_like_size and ds.is_hex(word.first_bytes(digest_like_size))
 }
 
 fn is_class(word: Str) -> Bool { word.equals_no_case_ascii("in") }

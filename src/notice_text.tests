@@ -51,6 +51,7 @@ test "a zone file's line names its own domain" {
 test "a zone file's line may be unreadable too" {
   expect parse("a.test. IN DS pending") fails :bad_record("a.test. IN DS pending", :missing_fields)
   expect parse("a..test. IN DS {record_of(:first)}") fails :bad_name("a..test.")
+  expect parse("a.test. 2147483648 IN DS {record_of(:first)}") fails :bad_ttl(_)
 }
 
 test "a record in any other form fails the notice" {

@@ -16,7 +16,7 @@ pub type Report {
 
 pub fn Report.of(log: StepLog, received: Inbox) -> Report uses nothing {
   var report = Report {}
-  for name, zone in log.zones { report.add_zone(name, zone, received.history(name)) }
+  for name, zone in log.zones { report.add_zone(name, zone, received) }
   report.add_rejections(received.rejections)
   report.add_summary()
   report
@@ -29,8 +29,14 @@ pub fn Report.is_clean(self) -> Bool {
 // Every line goes through here, so that no mail can forge a line or send codes to a terminal.
 fn Report.add_line(edit self, line: Str) { @text.add("{printf.replace_control_chars(line)}\n") }
 
-fn Report.add_zone(edit self, name: domain.Name, zone: Zone, past: History) {
+fn Report.add_zone(edit self, name: domain.Name, zone: Zone, received: Inbox) {
   @add_line("{name} (parent TTL {zone.parent_ttl}s)")
+  if received.longest_ttls.get(name) is some(stated) and stated.seconds > zone.parent_ttl {
+    @warnings += 1
+    @add_line("  WARNING: message {stated.message} gives a longer TTL, of {stated.seconds}s")
+  }
+
+  past = received.history(name)
   if past.entries.is_empty() { @add_line("  no notices") }
   for entry in past.entries { @add_entry(entry) }
   for step in zone.steps.sorted_by(each => each.at) { @add_step(step, past, zone.parent_ttl) }

@@ -65,6 +65,19 @@ test "notices that disagree get a warning" {
     """
 }
 
+test "a notice with a longer TTL than the log's gets a warning" {
+  messages = [60, 61, 5].map(ttl => """
+    Date: 1 Jan 2027 01:00 +0000
+
+    a.test. {ttl} IN DS {record_of(:first)}
+    a.test. 1 IN DS {record_of(:second)}
+    """)
+  report = report_on("domain a.test ttl 60", [messages[0], messages[1], messages[2]])
+  expect report.text.lines()[1] == "  WARNING: message 2 gives a longer TTL, of 61s"
+  expect not report.is_clean()
+  expect report_on("domain a.test ttl 61", [messages[0], messages[1], messages[2]]).is_clean()
+}
+
 test "a rejected notice's subject can't forge a line or reach the terminal" {
   report = report_on("domain a.test ttl 60", ["Subject: =?utf-8?Q?a=0Aok=1B[2J?=\n\n"])
   expect not report.is_clean()

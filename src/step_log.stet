@@ -63,8 +63,7 @@ fn StepLog.add_line(edit self, line_number: Int, words: [Str]) {
 fn StepLog.declare(edit self, words: [Str]) {
   [_, name_word, "ttl", ttl_word] = words else fail Problem.bad_declaration
   name = domain.parse(name_word) else fail Problem.bad_name
-  seconds = ttl_word.parse_digits(10) else fail Problem.bad_ttl
-  parent_ttl = TtlSeconds.of(seconds) else fail Problem.bad_ttl
+  parent_ttl = timing.parse_ttl(ttl_word) else fail Problem.bad_ttl
   if @zones.has(name) { fail Problem.declared_twice(name) }
   @zones[name] = Zone { parent_ttl }
 }

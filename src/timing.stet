@@ -6,6 +6,8 @@ pub const max_ttl_seconds = 2_147_483_647  // This limit comes from RFC 2181.
 
 pub type TtlSeconds = Int where 0 <= it <= max_ttl_seconds
 
+pub fn parse_ttl(word: Str) -> TtlSeconds? { TtlSeconds.of(try word.parse_digits(10)) }
+
 // Each `entry` is a position in the history that the step was judged by.
 pub type Verdict =
   | in_time(entry: Size)    // the matching confirmation
