@@ -1,5 +1,6 @@
 // These tests run the real main on a simulated machine.
 import server/scenarios { CommandResult, run_command, start_command, write_file }
+import ./model { Mail, Step, TtlHours }
 import ./samples { record_of }
 
 const separator = "From registrar@example.net Fri Jan  1 00:00:00 2027\n"
@@ -8,8 +9,8 @@ fn sample_mailbox() -> Text {
   "{separator}Date: 1 Jan 2027 10:00 +0100\n\nDomain: a.test\nDS: {record_of(:first)}\n\n"
 }
 
-fn log_with_step_at(clock: Str) -> Text {
-  "domain a.test ttl 3600\n2027-01-01T{clock}Z a.test retire needs {record_of(:first)}\n"
+fn log_with_step_at(time_of_day: Str) -> Text {
+  "domain a.test ttl 3600\n2027-01-01T{time_of_day}Z a.test retire needs {record_of(:first)}\n"
 }
 
 fn with_files(mailbox: Str, log: Str, scene: fn()) {
@@ -72,5 +73,32 @@ test "a reader that goes away ends the tool with 141" with scenarios {
     process = start_command("mbox log")
     process.close_output()
     expect process.wait_for_exit(1m) == 141
+  })
+}
+
+test "the report matches the model, and is the same each time" (
+  mails: List<Mail>,
+  steps: List<Step>,
+  ttl: TtlHours,
+) with scenarios {
+  mailbox = mails.map(mail => model.mail_text(mail)).join("")
+  var log = "domain a.test ttl {ttl * 3600}\ndomain b.test ttl 0\n"
+  for step in steps {
+    log.add("{model.clock(step.hour)} a.test retire needs {record_of(step.key)}\n")
+  }
+
+  with_files(mailbox, log, () => {
+    outcome = run_command("mbox log")
+    expect run_command("mbox log") == outcome
+
+    lines = outcome.stdout.lines().map(line => line.trim()).filter(line => {
+      line.cut(' ').0 is "from" | "DS" | "ok" | "FLAGGED" | "confirmed" | "REJECTED"
+    })
+
+    starts = model.expected_starts(mails, steps, ttl)
+    expect lines.size == starts.size
+    for index, start in starts { expect lines[index].first_bytes(start.size) == start }
+
+    expect outcome.exit_code == if model.has_findings(mails, steps, ttl) { 1 } else { 0 }
   })
 }
