@@ -97,9 +97,10 @@ fn Report.add_rejections(edit self, rejections: [Rejection]) {
 
 fn Report.add_summary(edit self) {
   checked = @checked_steps.with_noun("step", "steps")
+  flagged = @flagged_steps.with_commas()
   rejected = @rejected_notices.with_noun("notice", "notices")
   warnings = @warnings.with_noun("warning", "warnings")
-  @add_line("{checked} checked, {@flagged_steps} flagged, {rejected} rejected, {warnings}")
+  @add_line("{checked} checked, {flagged} flagged, {rejected} rejected, {warnings}")
 }
 
 fn source_text(entry: Entry) -> Text { "{time_text(entry.from)} ({messages_text(entry)})" }

@@ -24,6 +24,10 @@ echo 'domain a.test ttl 60' > log
 expect_exit 0 "$PROGRAM" mbox log
 expect_text out 'no DS records'
 
+example=$(dirname "$0")/../example
+expect_exit 1 "$PROGRAM" "$example/notices.mbox" "$example/steps.log"
+diff "$example/report.txt" out
+
 expect_exit 2 "$PROGRAM" missing log
 expect_text err 'no such file or folder'
 
