@@ -28,3 +28,18 @@ SPEC.md is a brief. These are the choices made where it's silent, for the owner 
 5. A notice that names an unknown domain or an unreadable record is reported, and never changes any
    domain's history.
 6. The same mailbox and log always give the same report.
+
+## Other rules
+- One bad line in the log stops the run with no report, so that no step goes unchecked.
+- Domain names match in any case, with or without a final dot. An international name has to be in its
+  `xn--` form.
+- A record's algorithm is a number, its digest type is from 1 to 6, and its digest has that type's
+  length. A TTL is from 0 to 2,147,483,647 seconds.
+- A notice that repeats the same records at a later time gets its own entry in the history, but
+  doesn't restart the wait.
+- A notice is rejected if it has two Date headers, two `Domain:` lines for one domain, a `Domain:`
+  with no record, or both `DS: none` and a record. `Domain name:` and `DS record:` are labels too.
+- In HTML, quoted and struck-out text is passed over.
+- Domains are reported in the log's order, and each one's steps in order of time.
+- The message in which a mail program keeps a folder's own data is skipped, and has no number.
+- Control characters in the report are replaced, so that a mail can't forge a line.
