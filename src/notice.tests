@@ -56,6 +56,14 @@ test "a notice needs exactly one date, with a zone" {
   expect problem_in("Date: {date}\n\n{body()}") == :bad_date(date)
 }
 
+// The claims about `timing.safe_from` stop at that year.
+test "a date from the year 10000 on is refused" {
+  expect problem_in("Date: 31 Dec 9999 23:59:59 +0000\n\n{body()}") is none
+
+  date = each("31 Dec 9999 23:00 -0100", "1 Jan 10000 00:00 +0000", "1 Jan 99999 00:00 +0000")
+  expect problem_in("Date: {date}\n\n{body()}") == :bad_date(date)
+}
+
 test "a damaged message isn't used" {
   message = each(
     multipart("mixed", ["\n{body()}"]).trim_suffix("--cut--\n"),

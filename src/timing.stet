@@ -49,6 +49,15 @@ pub fn judge(history: History, ttl: TtlSeconds, record: ds.Record, step_at: Mome
 
   claim (result is :unconfirmed) == every entry in entries { not entry.records.has(record) }
 
+  // A withdrawal is the entry right after the last that lists the record, and the step isn't
+  // earlier.
+  claim if result is :withdrawn(entry) {
+    0 < entry < entries.size
+      and entries[entry - 1].records.has(record)
+      and entries[entry].from <= step_at
+      and every later in entry..entries.size { not entries[later].records.has(record) }
+  }
+
   // The harm is a resolver that still caches an answer without the record. So if a step passes,
   // the history reaches back a whole TTL, and nothing that the parent served since then lacked it.
   claim if result is :in_time(_) {
@@ -73,7 +82,38 @@ pub fn judge(history: History, ttl: TtlSeconds, record: ds.Record, step_at: Mome
 
 // The first moment at which a step may rely on this confirmation.
 pub fn safe_from(entry: Entry, ttl: TtlSeconds) -> Moment {
+  claim if is_before_year_10000(entry.from) {
+    result.micros() == entry.from.micros() + ttl * 1_000_000
+  }
+
   entry.from + Duration.from_seconds(ttl)
+}
+
+// No later date is read from a notice. Some 10,000 years on, a sum of times would be clamped.
+spec fn is_before_year_10000(moment: Moment) -> Bool { moment.micros() < 253_402_300_800_000_000 }
+
+// A step that's too early is before `safe_from`. Put off, it passes from that moment and no sooner,
+// unless a notice has dropped its record by then.
+pub proof fn passes_first_at_safe_from(
+  history: History,
+  ttl: TtlSeconds,
+  record: ds.Record,
+  step_at: Moment,
+  put_off_to: Moment,
+) {
+  require step_at <= put_off_to
+
+  spec entries = history.entries
+  claim if judge(history, ttl, record, step_at) is :too_early(entry)
+      and is_before_year_10000(entries[entry].from) {
+    spec safe = safe_from(entries[entry], ttl)
+    spec verdict = judge(history, ttl, record, put_off_to)
+    step_at < safe
+      and (if put_off_to < safe { verdict is not :in_time(_) })
+      and (if put_off_to >= safe and still_stands(entries, entry, record, put_off_to) {
+        verdict == :in_time(entry)
+      })
+  }
 }
 
 fn find_match(history: History, record: ds.Record, step_at: Moment) -> Size? {
