@@ -46,12 +46,8 @@ pub fn History.of(confirmations: [Confirmation]) -> History {
     any confirmation in confirmations { confirmation.at == entry.from }
   }
 
-  // An entry has exactly the records that every confirmation of its time lists.
-  claim every entry in result.entries {
-    every record: ds.Record {
-      entry.records.has(record) == all_list(confirmations, entry.from, record)
-    }
-  }
+  // An entry's records, message numbers and dispute come from the confirmations of its time.
+  claim every entry in result.entries { sums_up(entry, confirmations) }
 
   in_order = confirmations.sorted_by(each => each.at)
   var history = History {}
@@ -64,39 +60,69 @@ pub fn History.of(confirmations: [Confirmation]) -> History {
       any i in 0..done { in_order[i].at == entry.from }
     }
 
-    invariant every entry in history.entries {
-      every record: ds.Record {
-        entry.records.has(record) == all_list(in_order[..done], entry.from, record)
-      }
-    }
+    invariant every entry in history.entries { sums_up(entry, in_order[..done]) }
 
-    history.append(confirmation)
+    history.append(confirmation, proof_only(in_order[..done]))
+    prove identical(in_order[..done + 1], in_order[..done] + [confirmation])
+  }
+
+  prove every entry in history.entries { sums_up(entry, confirmations) } by {
+    order_is_ignored(entry, in_order, confirmations)
   }
 
   history
 }
 
-spec fn all_list(confirmations: [Confirmation], at: Moment, record: ds.Record) -> Bool {
-  every confirmation in confirmations {
-    if confirmation.at == at { confirmation.records.has(record) }
-  }
+pub spec fn sums_up(entry: Entry, confirmations: [Confirmation]) -> Bool {
+  merges(entry, dated(confirmations, entry.from))
 }
 
-fn History.append(edit self, confirmation: Confirmation) {
+spec fn dated(confirmations: [Confirmation], at: Moment) -> [Confirmation] {
+  confirmations.filter(each => each.at == at)
+}
+
+// The entry has exactly the records that all of these list, and names each of them once. It's
+// disputed exactly when one of them lists more.
+spec fn merges(entry: Entry, sources: [Confirmation]) -> Bool {
+  opaque
+  sources.size > 0
+    and (every record: ds.Record {
+      entry.records.has(record) == every source in sources { source.records.has(record) }
+    })
+    and is_permutation(entry.messages, sources.map(source => source.message))
+    and entry.is_disputed == any source in sources { source.records != entry.records }
+}
+
+// `earlier` is the confirmations that have been appended so far.
+fn History.append(edit self, confirmation: Confirmation, earlier: ProofOnly<[Confirmation]>) {
   require @entries.is_empty() or @entries[@entries.size - 1].from <= confirmation.at
+  proved require every each in earlier {
+    any entry in @entries { entry.from == each.at }
+  }
+
+  proved require every entry in @entries { sums_up(entry, earlier) }
+  claim every entry in @entries { sums_up(entry, earlier + [confirmation]) }
+
+  prove every entry in @entries {
+    if entry.from != confirmation.at { sums_up(entry, earlier + [confirmation]) }
+  }
 
   if not @entries.is_empty() {
     edit latest = @entries[@entries.size - 1]
     if latest.from == confirmation.at {
+      spec before = latest
       if latest.records != confirmation.records { latest.is_disputed = true }
       latest.records.retain_all(confirmation.records)
       latest.messages.push(confirmation.message)
+      proof merges_one_more(before, latest, dated(earlier, before.from), confirmation)
+      prove sums_up(latest, earlier + [confirmation])
       return
     }
 
     latest.until = confirmation.at
   }
 
+  prove dated(earlier, confirmation.at).size == 0
   @entries.push(Entry {
     from: confirmation.at,
     until: none,
@@ -104,4 +130,29 @@ fn History.append(edit self, confirmation: Confirmation) {
     messages: [confirmation.message],
     is_disputed: false,
   })
+}
+
+proof fn merges_one_more(before: Entry, after: Entry, sources: [Confirmation], next: Confirmation) {
+  require merges(before, sources)
+  require every record: ds.Record {
+    after.records.has(record) == (before.records.has(record) and next.records.has(record))
+  }
+
+  require after.messages == before.messages + [next.message]
+  require after.is_disputed == (before.is_disputed or before.records != next.records)
+  claim merges(after, sources + [next])
+
+  prove if before.records == next.records { after.records == before.records }
+  prove if after.records == sources[0].records { after.records == before.records }
+  prove (sources + [next])[sources.size] == next
+  prove every i in 0..sources.size { identical((sources + [next])[i], sources[i]) }
+}
+
+proof fn order_is_ignored(entry: Entry, one: [Confirmation], other: [Confirmation]) {
+  require is_permutation(one, other)
+  claim if sums_up(entry, one) { sums_up(entry, other) }
+
+  permutation_filter(one, other, each => each.at == entry.from)
+  prove is_permutation(dated(one, entry.from), dated(other, entry.from))
+  permutation_map(dated(one, entry.from), dated(other, entry.from), source => source.message)
 }
