@@ -27,6 +27,8 @@ pub type Inbox {
 pub fn Inbox.new() -> Inbox { Inbox {} }
 
 pub fn Inbox.history(self, name: domain.Name) -> History {
+  claim identical(result, History.of(@confirmations_for(name)))
+
   History.of(@confirmations.get(name) else [])
 }
 
@@ -34,7 +36,7 @@ spec fn is_acceptable(mail: Mail, log: StepLog) -> Bool {
   mail.reading is :readable(found) and every name, _ in found.listings { log.zones.has(name) }
 }
 
-spec fn Inbox.confirmations_for(self, name: domain.Name) -> [Confirmation] {
+pub spec fn Inbox.confirmations_for(self, name: domain.Name) -> [Confirmation] {
   if @confirmations.get(name) is some(list) { list } else { [] }
 }
 
@@ -50,11 +52,22 @@ spec fn is_updated(
   identical(after, before + [Confirmation { at: found.at, message, records: listing.records }])
 }
 
+spec fn longest_after(
+  before: StatedTtl?,
+  message: Int,
+  found: Notice,
+  name: domain.Name,
+) -> StatedTtl? {
+  seconds = found.listings.get(name)?.longest_ttl else return before
+  if before is some(longest) and longest.seconds >= seconds { return before }
+  StatedTtl { seconds, message }
+}
+
 // Takes in the mail that has the number `message` in the mailbox.
 pub fn Inbox.receive(edit self, log: StepLog, message: Int, mail: Mail) {
-  // A notice that's unreadable or names an unknown domain is reported, and changes no history.
+  // A notice that's unreadable or names an unknown domain is reported, and changes nothing else.
   claim if not is_acceptable(mail, log) {
-    identical(@confirmations, old @confirmations)
+    identical(self, Inbox { ..old self, rejections: @rejections })
       and @rejections.size == (old @rejections).size + 1
       and @rejections[..@rejections.size - 1] == old @rejections
       and @rejections[@rejections.size - 1].message == message
@@ -64,6 +77,13 @@ pub fn Inbox.receive(edit self, log: StepLog, message: Int, mail: Mail) {
   claim if is_acceptable(mail, log) and mail.reading is :readable(found) {
     @rejections == old @rejections and every name: domain.Name {
       is_updated((old self).confirmations_for(name), @confirmations_for(name), message, found, name)
+    }
+  }
+
+  // It becomes the source of a domain's longest TTL only by stating a longer one for that domain.
+  claim if is_acceptable(mail, log) and mail.reading is :readable(found) {
+    every name: domain.Name {
+      @longest_ttls.get(name) == longest_after((old @longest_ttls).get(name), message, found, name)
     }
   }
 
@@ -93,7 +113,17 @@ fn Inbox.accept(edit self, message: Int, found: Notice) {
     is_updated((old self).confirmations_for(name), @confirmations_for(name), message, found, name)
   }
 
+  claim every name: domain.Name {
+    @longest_ttls.get(name) == longest_after((old @longest_ttls).get(name), message, found, name)
+  }
+
   for name, listing in found.listings {
+    invariant every other: domain.Name {
+      spec before = (old @longest_ttls).get(other)
+      @longest_ttls.get(other)
+        == if _rest.has(other) { before } else { longest_after(before, message, found, other) }
+    }
+
     invariant every other: domain.Name {
       spec before = (old self).confirmations_for(other)
       if _rest.has(other) {

@@ -30,3 +30,10 @@ test "a rejected notice doesn't change even the domains that it lists properly" 
   expect inbox.history("b.test").entries.is_empty()
   expect inbox.rejections == [Rejection { message: 2, subject: "DS", reason }]
 }
+
+test "a rejected notice's TTL isn't noted" {
+  flaw = each("Domain: c.test\nDS: none", "Domain: b.test\nDS: 1")
+  line = "a.test. 61 IN DS {record_of(:first)}"
+  expect inbox_with([line]).longest_ttls.get("a.test") == StatedTtl { seconds: 61, message: 1 }
+  expect inbox_with(["{line}\n{flaw}"]).longest_ttls.is_empty()
+}
