@@ -132,6 +132,13 @@ fn History.append(edit self, confirmation: Confirmation, earlier: ProofOnly<[Con
   })
 }
 
+pub proof fn holds_what_all_list(entry: Entry, confirmations: [Confirmation], record: ds.Record) {
+  require sums_up(entry, confirmations)
+  claim entry.records.has(record) == every each in confirmations {
+    if each.at == entry.from { each.records.has(record) }
+  }
+}
+
 proof fn merges_one_more(before: Entry, after: Entry, sources: [Confirmation], next: Confirmation) {
   require merges(before, sources)
   require every record: ds.Record {

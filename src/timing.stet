@@ -1,6 +1,6 @@
 // Decides whether a rollover step waited long enough.
 import ./ds
-import ./history { Entry, History }
+import ./history { Confirmation, Entry, History }
 
 pub const max_ttl_seconds = 2_147_483_647  // This limit comes from RFC 2181.
 
@@ -78,6 +78,54 @@ pub fn judge(history: History, ttl: TtlSeconds, record: ds.Record, step_at: Mome
 
   waited = step_at - history.entries[index].from
   if waited < Duration.from_seconds(ttl) { :too_early(index) } else { :in_time(index) }
+}
+
+// The rule in terms of the notices alone: one of them is a whole TTL old at the step, and every one
+// from its date up to the step lists the record.
+pub spec fn has_waited(
+  confirmations: [Confirmation],
+  ttl: TtlSeconds,
+  record: ds.Record,
+  step_at: Moment,
+) -> Bool {
+  any first in confirmations {
+    not comes_before(step_at, first.at, ttl) and every each in confirmations {
+      if first.at <= each.at <= step_at { each.records.has(record) }
+    }
+  }
+}
+
+pub proof fn passes_exactly_after_waiting(
+  confirmations: [Confirmation],
+  past: History,
+  ttl: TtlSeconds,
+  record: ds.Record,
+  step_at: Moment,
+) {
+  require identical(past, History.of(confirmations))
+  claim (judge(past, ttl, record, step_at) is :in_time(_))
+    == has_waited(confirmations, ttl, record, step_at)
+
+  prove every entry in past.entries {
+    entry.records.has(record) == every each in confirmations {
+      if each.at == entry.from { each.records.has(record) }
+    }
+  } by {
+    history.holds_what_all_list(entry, confirmations, record)
+  }
+
+  if judge(past, ttl, record, step_at) is :in_time(index) {
+    since = past.entries[index].from
+    prove every entry in past.entries {
+      if since <= entry.from <= step_at { entry.records.has(record) }
+    }
+
+    prove every each in confirmations {
+      if since <= each.at <= step_at { each.records.has(record) }
+    }
+
+    prove any first in confirmations { first.at == since }
+  }
 }
 
 // The first moment at which a step may rely on this confirmation.
