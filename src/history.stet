@@ -35,19 +35,21 @@ pub proof fn entries_never_overlap(history: History, i: Size, j: Size, moment: M
   claim not (history.entries[i].covers(moment) and history.entries[j].covers(moment))
 }
 
+// There's an entry for each time of confirmation, and for no other time. Its records, message
+// numbers and dispute come from the confirmations of that time.
+pub spec fn History.is_built_from(self, confirmations: [Confirmation]) -> Bool {
+  (every confirmation in confirmations {
+    any entry in @entries { entry.from == confirmation.at }
+  })
+    and (every entry in @entries {
+      any confirmation in confirmations { confirmation.at == entry.from }
+    })
+    and every entry in @entries { sums_up(entry, confirmations) }
+}
+
 // The confirmations may be in any order.
 pub fn History.of(confirmations: [Confirmation]) -> History {
-  // There's an entry for each time of confirmation, and for no other time.
-  claim every confirmation in confirmations {
-    any entry in result.entries { entry.from == confirmation.at }
-  }
-
-  claim every entry in result.entries {
-    any confirmation in confirmations { confirmation.at == entry.from }
-  }
-
-  // An entry's records, message numbers and dispute come from the confirmations of its time.
-  claim every entry in result.entries { sums_up(entry, confirmations) }
+  claim result.is_built_from(confirmations)
 
   in_order = confirmations.sorted_by(each => each.at)
   var history = History {}

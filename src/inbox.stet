@@ -27,7 +27,7 @@ pub type Inbox {
 pub fn Inbox.new() -> Inbox { Inbox {} }
 
 pub fn Inbox.history(self, name: domain.Name) -> History {
-  claim identical(result, History.of(@confirmations_for(name)))
+  claim result.is_built_from(@confirmations_for(name))
 
   History.of(@confirmations.get(name) else [])
 }

@@ -1,7 +1,7 @@
 // Writes the report: each domain's history and steps, the rejected notices, and a summary.
 import printf
 import ./domain
-import ./history { Entry, History }
+import ./history { Confirmation, Entry, History }
 import ./inbox { Inbox, Rejection }
 import ./step_log { Step, StepLog, Zone }
 import ./timing { TtlSeconds }
@@ -14,7 +14,41 @@ pub type Report {
   warnings: Int = 0,
 }
 
+table Mark  | word: Str {
+  unchecked | "unchecked"
+  ok        | "ok"
+  flagged   | "FLAGGED"
+}
+
+// The mark that a step has earned, by a domain's confirmations and its TTL.
+spec fn due_mark(step: Step, confirmations: [Confirmation], ttl: TtlSeconds) -> Mark {
+  opaque
+  record = step.needs else return :unchecked
+  if timing.has_waited(confirmations, ttl, record, step.at) { :ok } else { :flagged }
+}
+
+spec fn count_to_flag(steps: [Step], confirmations: [Confirmation], ttl: TtlSeconds) -> Int {
+  steps.count(step => due_mark(step, confirmations, ttl) is :flagged)
+}
+
 pub fn Report.of(log: StepLog, received: Inbox) -> Report uses nothing {
+  // Every step has its line, and is marked by its own domain's confirmations and TTL.
+  claim every name, zone in log.zones {
+    every step in zone.steps {
+      spec mark = due_mark(step, received.confirmations_for(name), zone.parent_ttl)
+      shows(result.text, step_line(step, mark))
+    }
+  }
+
+  // No other step counts as flagged.
+  claim result.flagged_steps == log.zones.entry_list().sum(each => {
+    count_to_flag(each.value.steps, received.confirmations_for(each.key), each.value.parent_ttl)
+  })
+
+  // Every rejected notice has its line.
+  claim every rejection in received.rejections { shows(result.text, rejection_line(rejection)) }
+  claim result.rejected_notices == received.rejections.size
+
   var report = Report {}
   for name, zone in log.zones { report.add_zone(name, zone, received) }
   report.add_rejections(received.rejections)
@@ -27,9 +61,40 @@ pub fn Report.is_clean(self) -> Bool {
 }
 
 // Every line goes through here, so that no mail can forge a line or send codes to a terminal.
-fn Report.add_line(edit self, line: Str) { @text.add("{printf.replace_control_chars(line)}\n") }
+fn Report.add_line(edit self, line: Str) {
+  claim shows(@text, line) and keeps(@text, old @text)
+
+  spec before = @text
+  @text.add("{printf.replace_control_chars(line)}\n")
+  prove appears_at(@text, printf.replace_control_chars(line) + "\n", before.size)
+  prove every part: Text {
+    every at in 0..=before.size {
+      if appears_at(before, part, at) { appears_at(@text, part, at) }
+    }
+  }
+}
+
+spec fn shows(text: Str, line: Str) -> Bool {
+  opaque
+  if printf.replace_control_chars(line) returns safe { text.bytes.contains(safe + "\n") }
+}
+
+spec fn keeps(text: Str, before: Str) -> Bool {
+  every line: Text {
+    if shows(before, line) { shows(text, line) }
+  }
+}
 
 fn Report.add_zone(edit self, name: domain.Name, zone: Zone, received: Inbox) {
+  spec confirmations = received.confirmations_for(name)
+  claim every step in zone.steps {
+    shows(@text, step_line(step, due_mark(step, confirmations, zone.parent_ttl)))
+  }
+
+  claim @flagged_steps
+    == old @flagged_steps + count_to_flag(zone.steps, confirmations, zone.parent_ttl)
+  claim keeps(@text, old @text)
+
   @add_line("{name} (parent TTL {zone.parent_ttl}s)")
   if received.longest_ttls.get(name) is some(stated) and stated.seconds > zone.parent_ttl {
     @warnings += 1
@@ -39,11 +104,20 @@ fn Report.add_zone(edit self, name: domain.Name, zone: Zone, received: Inbox) {
   past = received.history(name)
   if past.entries.is_empty() { @add_line("  no notices") }
   for entry in past.entries { @add_entry(entry) }
-  for step in zone.steps.sorted_by(each => each.at) { @add_step(step, past, zone.parent_ttl) }
+  in_order = zone.steps.sorted_by(each => each.at)
+  for done, step in in_order {
+    invariant @flagged_steps
+      == old @flagged_steps + count_to_flag(in_order[..done], confirmations, zone.parent_ttl)
+
+    @add_step(step, past, zone.parent_ttl, proof_only(confirmations))
+  }
+
   @add_line("")
 }
 
 fn Report.add_entry(edit self, entry: Entry) {
+  claim keeps(@text, old @text)
+
   end = if entry.until is some(until) { " until {time_text(until)}" } else { "" }
   @add_line("  from {time_text(entry.from)}{end} ({messages_text(entry)})")
   if entry.records.is_empty() { @add_line("    no DS records") }
@@ -54,18 +128,29 @@ fn Report.add_entry(edit self, entry: Entry) {
   }
 }
 
-fn Report.add_step(edit self, step: Step, past: History, ttl: TtlSeconds) {
-  title = "{time_text(step.at)} {step.action} (log line {step.line_number})"
+fn Report.add_step(
+  edit self,
+  step: Step,
+  past: History,
+  ttl: TtlSeconds,
+  confirmations: ProofOnly<[Confirmation]>,
+) {
+  proved require past.is_built_from(confirmations)
+  spec mark = due_mark(step, confirmations, ttl)
+  claim shows(@text, step_line(step, mark)) and keeps(@text, old @text)
+  claim @flagged_steps == old @flagged_steps + if mark is :flagged { 1 } else { 0 }
+
   record = step.needs else {
-    @add_line("  unchecked {title}")
+    @add_line(step_line(step, :unchecked))
     return
   }
 
   verdict = timing.judge(past, ttl, record, step.at)
+  proof timing.passes_exactly_after_waiting(confirmations, past, ttl, record, step.at)
   is_flagged = verdict is not :in_time(_)
   @checked_steps += 1
   if is_flagged { @flagged_steps += 1 }
-  @add_line("  {if is_flagged { "FLAGGED" } else { "ok" }} {title}")
+  @add_line(step_line(step, if is_flagged { :flagged } else { :ok }))
   @add_line("    needs DS {record}")
 
   match verdict {
@@ -86,12 +171,11 @@ fn Report.add_wait(edit self, entry: Entry, ttl: TtlSeconds) {
 }
 
 fn Report.add_rejections(edit self, rejections: [Rejection]) {
-  @rejected_notices = rejections.size
-  for rejection in rejections {
-    subject = if rejection.subject is some(words) { " \"{words}\"" } else { "" }
-    @add_line("REJECTED message {rejection.message}{subject}: {rejection.reason.message()}")
-  }
+  claim every rejection in rejections { shows(@text, rejection_line(rejection)) }
+  claim @rejected_notices == rejections.size and keeps(@text, old @text)
 
+  @rejected_notices = rejections.size
+  for rejection in rejections { @add_line(rejection_line(rejection)) }
   if not rejections.is_empty() { @add_line("") }
 }
 
@@ -101,6 +185,15 @@ fn Report.add_summary(edit self) {
   rejected = @rejected_notices.with_noun("notice", "notices")
   warnings = @warnings.with_noun("warning", "warnings")
   @add_line("{checked} checked, {flagged} flagged, {rejected} rejected, {warnings}")
+}
+
+fn step_line(step: Step, mark: Mark) -> Text {
+  "  {mark.word} {time_text(step.at)} {step.action} (log line {step.line_number})"
+}
+
+fn rejection_line(rejection: Rejection) -> Text {
+  subject = if rejection.subject is some(words) { " \"{words}\"" } else { "" }
+  "REJECTED message {rejection.message}{subject}: {rejection.reason.message()}"
 }
 
 fn source_text(entry: Entry) -> Text { "{time_text(entry.from)} ({messages_text(entry)})" }

@@ -102,7 +102,7 @@ pub proof fn passes_exactly_after_waiting(
   record: ds.Record,
   step_at: Moment,
 ) {
-  require identical(past, History.of(confirmations))
+  require past.is_built_from(confirmations)
   claim (judge(past, ttl, record, step_at) is :in_time(_))
     == has_waited(confirmations, ttl, record, step_at)
 
