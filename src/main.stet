@@ -72,6 +72,15 @@ fn main() -> u8 {
   claim never uses Clock
   claim never uses Random
 
+  // A report is printed whole, and the exit code says whether it's clean, or that output was lost.
+  claim every Report.of(_, _) returned made {
+    if io.with_stdout never failed {
+      io.printed() == made.text.bytes and result == if made.is_clean() { 0 } else { 1 }
+    } else {
+      result == 3
+    }
+  }
+
   options = cli.read<Options>("dsmail") catch e { return cli.report(e) }
   findings = build_report(options) catch bad { return report_error(:bad_input, bad.message) }
   io.with_stdout(add => add(findings.text)) catch e {

@@ -49,6 +49,17 @@ pub fn Report.of(log: StepLog, received: Inbox) -> Report uses nothing {
   claim every rejection in received.rejections { shows(result.text, rejection_line(rejection)) }
   claim result.rejected_notices == received.rejections.size
 
+  // The harm is an all-clear that hides an early step or a rejected notice.
+  claim if result.is_clean() {
+    received.rejections.is_empty() and every name, zone in log.zones {
+      every step in zone.steps {
+        if step.needs is some(record) {
+          timing.has_waited(received.confirmations_for(name), zone.parent_ttl, record, step.at)
+        }
+      }
+    }
+  }
+
   var report = Report {}
   for name, zone in log.zones { report.add_zone(name, zone, received) }
   report.add_rejections(received.rejections)
