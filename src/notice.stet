@@ -66,9 +66,15 @@ fn read_body(message: mime.Part) -> Text {
   for part in message.body_parts("text/plain") {
     text = part.text_strict() catch reason { fail Problem.damaged("{reason}") }
     is_html = part.headers.content_type() == "text/html"
-    if is_html { body.add(html_text.convert(text)) } else { body.add(text) }
+    if is_html { body.add(read_html(text)) } else { body.add(text) }
     body.push('\n')
   }
 
   body.replace(no_break_space, " ")
+}
+
+fn read_html(source: Str) -> Text {
+  html_text.convert(source) catch unclosed {
+    fail Problem.damaged("a quoted, struck-out or hidden <{unclosed.tag}> has no end tag")
+  }
 }

@@ -43,6 +43,17 @@ test "a notice that has only HTML is read" {
   expect_sample_notice("{date_header}Content-Type: text/html\n\n{page}")
 }
 
+test "a struck-out record isn't confirmed" {
+  (start, end) = each(
+    ("<s>", "</s>"),
+    ("<strike>", "</strike>"),
+    ("<span style='text-decoration: line-through'>", "</span>"),
+  )
+  page = "<pre>{body()}{start}DS: {record_of(:second)}"
+  expect_sample_notice("{date_header}Content-Type: text/html\n\n{page}{end}")
+  expect problem_in("{date_header}Content-Type: text/html\n\n{page}") is some(:damaged(_))
+}
+
 test "an attached message isn't read" {
   attached = "Content-Type: message/rfc822\n\n{date_header}\nDomain: b.test\nDS: none\n"
   expect_sample_notice(multipart("mixed", ["\n{body()}", attached]))

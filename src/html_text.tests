@@ -1,0 +1,67 @@
+fn lines_of(source: Str) -> List<Text> {
+  convert(source).lines().map(line => line.words().list().join(" ")).filter(line => line != "")
+}
+
+expect lines_of("<p>Domain:\r\n<b>a</b>.test<br>DS: 1 &amp; 2") == ["Domain: a.test", "DS: 1 & 2"]
+expect lines_of("<tr><th>DS:</th><td>1</td></tr><tr><td>2<td>3") == ["DS: 1", "2 3"]
+expect lines_of("<pre>a\nb</pre>c\nd") == ["a", "b", "c d"]
+expect lines_of("<style>a</style></s><blockquote>b<del>c</del>d</blockquote><!--e-->f") == ["f"]
+
+test "a block is on lines of its own" {
+  tag = each(
+    "p",
+    "div",
+    "ul",
+    "ol",
+    "li",
+    "dl",
+    "dt",
+    "table",
+    "tr",
+    "h1",
+    "h2",
+    "h3",
+    "h4",
+    "h5",
+    "h6",
+  )
+  expect lines_of("a<{tag}>b</{tag}>c") == ["a", "b", "c"]
+}
+
+test "an element that's unseen, quoted or struck out is left out" {
+  tag = each("script", "style", "title", "template", "blockquote", "q", "del", "s", "strike", "S")
+  expect lines_of("<p>a<p><{tag}>old</{tag}><p>b") == ["a", "b"]
+}
+
+test "so is one whose style strikes it out or hides it" {
+  attribute = each(
+    `style="color: red; text-decoration: line-through"`,
+    `style="text-decoration-line:line-through"`,
+    `class="record old"`,
+    `style="display: none"`,
+    `style="visibility: hidden"`,
+    "hidden",
+  )
+  body = "a<span {attribute}>b<span>c</span>d</span><span class=record style='color: red'>e</span>"
+  sheet = `<style>.record { color: blue } .old { text-decoration: line-through }</style>`
+  expect lines_of(each(sheet + body, body + sheet)) == ["ae"]
+}
+
+test "only its own end tag ends what's left out" {
+  page = each(
+    "<blockquote></s>old</blockquote>",
+    "<s></del>old</s>",
+    "<s><s>old</s>old</s>",
+    "<del><s>old</del>old</s>",
+  )
+  expect lines_of("{page}new") == ["new"]
+}
+
+test "a hidden element that holds nothing hides nothing" {
+  expect lines_of(each("<img hidden>a", "<svg><path style='display: none'/></svg>a")) == ["a"]
+}
+
+test "where a left-out element ends is never guessed" {
+  expect convert("<table><tr><td><s>old<td>new</table>") fails Unclosed { tag: "s" }
+  expect convert("<ul><li hidden>old<li>new</li></ul>") fails Unclosed { tag: "li" }
+}
