@@ -23,6 +23,7 @@ pub type Problem =
   | bad_record(line: Text, ds.Problem)
   | bad_ttl(line: Text)
   | stray_record(line: Text)
+  | stray_domain(line: Text)
   | record_without_domain
   | named_twice(domain.Name)
   | no_records(domain.Name)
@@ -35,6 +36,7 @@ pub fn Problem.message(self) -> Text {
     :bad_record(line, problem) => "unreadable record \"{line}\": {problem.message}"
     :bad_ttl(line) => "unreadable record \"{line}\": the TTL is over {timing.max_ttl_seconds}"
     :stray_record(line) => "unreadable record \"{line}\": it isn't a DS line or a zone file's line"
+    :stray_domain(line) => "a DS line follows \"{line}\", which isn't a Domain line"
     :record_without_domain => "a DS line comes before any Domain line"
     :named_twice(name) => "it has two listings for {name}"
     :no_records(name) => "it names {name}, but lists no DS record for it"
@@ -46,6 +48,7 @@ type Parser {
   listings: Map<domain.Name, Listing> = Map(),
   named: Set<domain.Name> = Set(),  // by any Domain line so far
   current: domain.Name? = none,     // from the latest one
+  stray_domain: Text? = none,       // a line since then that seems to name another domain
 }
 
 // Fails if any part can't be read, since the rest would misstate what the parent holds.
@@ -71,7 +74,10 @@ fn Parser.read_line(edit self, line: Str, following: [Str]) {
   match (label.trim().lower_ascii(), value) {
     ("domain" | "domain name", some(name)) => @read_domain(name.trim())
     ("ds" | "ds record", some(fields)) => @read_ds_line(line, record_words(fields), following)
-    else => @read_unlabeled(line, following)
+    (words, _) => {
+      if value is some(name) and @seems_to_name_another(words, name.trim()) { @stray_domain = line }
+      @read_unlabeled(line, following)
+    }
   }
 }
 
@@ -80,11 +86,22 @@ fn Parser.read_domain(edit self, value: Str) {
   if not @named.add(name) { fail Problem.named_twice(name) }
   if not @listings.has(name) { @listings[name] = Listing {} }
   @current = name
+  @stray_domain = none
+}
+
+// The DS lines after "* Domain: example.org" aren't the current domain's.
+fn Parser.seems_to_name_another(self, label: Str, value: Str) -> Bool {
+  (label.ends_with("domain") or label.ends_with("domain name"))
+    and domain.parse(value) is some(name)
+    and name.has('.')
+    and name != @current
 }
 
 fn Parser.read_ds_line(edit self, line: Str, fields: [Str], following: [Str]) {
   name = @current else fail Problem.record_without_domain
+  if @stray_domain is some(stray) { fail Problem.stray_domain(stray) }
   if fields is [word] and word.equals_no_case_ascii("none") {
+    check_comment(line)
     @listings.get_or_insert(name, Listing {}).says_none = true
   } else {
     @read_record(name, line, fields, following)
@@ -103,10 +120,7 @@ fn Parser.read_unlabeled(edit self, line: Str, following: [Str]) {
 }
 
 fn Parser.read_record(edit self, name: domain.Name, line: Str, fields: [Str], following: [Str]) {
-  if line.cut(';').1 is some(comment) and seems_to_hold_record(comment.words().list()) {
-    fail Problem.stray_record(line)
-  }
-
+  check_comment(line)
   record = parse_wrapped(fields, following) catch problem { fail Problem.bad_record(line, problem) }
   @listings.get_or_insert(name, Listing {}).records.add(record)
 }
@@ -115,6 +129,12 @@ fn Parser.read_ttl(edit self, name: domain.Name, line: Str, word: Str) {
   ttl = timing.parse_ttl(word) else fail Problem.bad_ttl(line)
   edit listing = @listings.get_or_insert(name, Listing {})
   listing.longest_ttl = max(ttl, listing.longest_ttl else ttl)
+}
+
+fn check_comment(line: Str) {
+  if line.cut(';').1 is some(comment) and seems_to_hold_record(comment.words().list()) {
+    fail Problem.stray_record(line)
+  }
 }
 
 // Mail programs wrap long lines. So while a digest is too short, it goes on in the next line, if

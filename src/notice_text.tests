@@ -67,6 +67,35 @@ test "a record in any other form fails the notice" {
   expect parse("Domain: a.test\nDS: {record_of(:first)}\n{line}") fails :stray_record(line)
 }
 
+test "a record can't hide in the comment after DS: none" {
+  line = "DS: none; {record_of(:first)}"
+  expect parse("Domain: a.test\n{line}") fails :stray_record(line)
+  expect_records("Domain: a.test\nDS: none; as you asked", [("a.test", [])])
+}
+
+test "a domain that's named in another form doesn't give its records to the one before" {
+  first = "Domain: a.test\nDS: {record_of(:first)}"
+  line = each(
+    "* Domain: c.test",
+    "Second domain name: C.test.",
+    "\u{2003}Domain: c.test",
+    "ThanksDomain: c.test",  // from HTML blocks that ran together
+  )
+  expect parse("{first}\n{line}\nDS: {record_of(:second)}") fails :stray_domain(line)
+
+  // It's just prose if no DS line depends on it.
+  expect_records("{first}\n{line}", [("a.test", [:first])])
+  expect_records("{first}\n{line}\nDomain: b.test\nDS: none", [
+    ("a.test", [:first]),
+    ("b.test", []),
+  ])
+}
+
+test "prose that names no other domain may come between a domain and its records" {
+  line = each("Your domain: A.test", "Manage your domain: https://c.test/", "Parent domain: test")
+  expect_records("Domain: a.test\n{line}\nDS: {record_of(:first)}", [("a.test", [:first])])
+}
+
 test "prose about DS records isn't a record" {
   line =
     each("a.test DS records changed", "Change in DS records", "DS 11111 is new", "Call 1 555 0100")
