@@ -1,6 +1,7 @@
 // These tests run the real main on a simulated machine.
 import server/scenarios { CommandResult, run_command, start_command, write_file }
-import ./model { Mail, Step, TtlHours }
+import ./mail_writer
+import ./model { World }
 import ./samples { record_of }
 
 const separator = "From registrar@example.net Fri Jan  1 00:00:00 2027\n"
@@ -76,29 +77,12 @@ test "a reader that goes away ends the tool with 141" with scenarios {
   })
 }
 
-test "the report matches the model, and is the same each time" (
-  mails: List<Mail>,
-  steps: List<Step>,
-  ttl: TtlHours,
-) with scenarios {
-  mailbox = mails.map(mail => model.mail_text(mail)).join("")
-  var log = "domain a.test ttl {ttl * 3600}\ndomain b.test ttl 0\n"
-  for step in steps {
-    log.add("{model.clock(step.hour)} a.test retire needs {record_of(step.key)}\n")
-  }
-
-  with_files(mailbox, log, () => {
+test "the whole report matches the model, and is the same each time" (world: World) with scenarios {
+  mailbox = world.mails.map(mail => mail_writer.message_text(mail)).join("")
+  expected = world.outcome()
+  with_files(mailbox, world.log_text(), () => {
     outcome = run_command("mbox log")
+    expect outcome == CommandResult { stdout: expected.report, exit_code: expected.exit_code }
     expect run_command("mbox log") == outcome
-
-    lines = outcome.stdout.lines().map(line => line.trim()).filter(line => {
-      line.cut(' ').0 is "from" | "DS" | "ok" | "FLAGGED" | "confirmed" | "REJECTED"
-    })
-
-    starts = model.expected_starts(mails, steps, ttl)
-    expect lines.size == starts.size
-    for index, start in starts { expect lines[index].first_bytes(start.size) == start }
-
-    expect outcome.exit_code == if model.has_findings(mails, steps, ttl) { 1 } else { 0 }
   })
 }

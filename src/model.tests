@@ -3,80 +3,199 @@ import ./samples { Key, record_of }
 
 pub type Hour = Int where 0 <= it <= 9
 pub type TtlHours = Int where 0 <= it <= 3
-pub type Flaw = unknown_domain | unreadable_record
 
-// Every notice is about a.test. One with a flaw has a second listing, which spoils it.
-pub data Mail { hour: Hour, keys: List<Key>, flaw: Flaw?, is_zone_form: Bool }
-pub data Step { hour: Hour, key: Key }
+pub table Domain | text: Str {
+  first          | "a.test"
+  second         | "b.test"
+}
 
-pub fn mail_text(mail: Mail) -> Text {
-  var text = "From registrar@example.net Fri Jan  1 00:00:00 2027\n"
-  text.add("Date: 1 Jan 2027 {mail.hour + 10}:00 +1000\n\nDomain: a.test\n")
-  if mail.keys.is_empty() { text.add("DS: none\n") }
-  for key in mail.keys {
-    text.add("{if mail.is_zone_form { "a.test. IN DS" } else { "DS:" }} {record_of(key)}\n")
+// A flaw is one more listing, which spoils its notice. The log knows idle.test, but not c.test.
+pub table Flaw      | domain: Str | line: Str {
+  unknown_domain    | "c.test"    | "DS: none"
+  unreadable_record | "idle.test" | "DS: 1 13 2 XYZ"
+}
+
+pub type Form = labeled | zone_file(stated_ttl: TtlHours?)
+pub data Listing { keys: List<Key>, form: Form }
+
+// `listings` has a place for each Domain.
+pub data Mail { hour: Hour, listings: [Listing?; 2], flaw: Flaw?, is_flaw_first: Bool }
+pub data Step { domain: Domain, hour: Hour, key: Key? }
+pub data World { mails: List<Mail>, steps: List<Step>, ttls: [TtlHours; 2] }
+
+// The log's order of domains isn't that of their names.
+const declared = [Domain.second, :first]
+const first_step_line = 4
+
+pub fn World.log_text(self) -> Text {
+  var text = ""
+  for domain in declared {
+    text.add("domain {domain.text} ttl {@ttls[Int(domain)] * 3600}\n")
   }
 
-  text + match mail.flaw {
-    some(:unknown_domain) => "Domain: c.test\nDS: none\n\n"
-    some(:unreadable_record) => "Domain: b.test\nDS: 1 13 2 XYZ\n\n"
-    none => "\n"
+  text.add("domain idle.test ttl 0\n")
+  for step in @steps {
+    need = if step.key is some(key) { "{record_of(key)}" } else { "nothing" }
+    text.add("{clock(step.hour)} {step.domain.text} retire needs {need}\n")
+  }
+
+  text
+}
+
+fn clock(hour: Int) -> Text { "2027-01-01T{hour.zero_pad(2)}:00:00Z" }
+
+fn Mail.rejection(self) -> Str? {
+  match @flaw {
+    some(:unknown_domain) => "unknown domain c.test"
+    some(:unreadable_record) => `unreadable record "DS: 1 13 2 XYZ": the digest isn't hexadecimal`
+    none if @listings.all(listing => listing is none) => "it lists no domain's DS records"
+    none => none
   }
 }
 
-pub fn clock(hour: Int) -> Text { "2027-01-01T0{hour}:00:00Z" }
+// What one accepted notice says of one domain.
+data Notice { message: Int, hour: Hour, listing: Listing }
 
-fn is_served(mails: [Mail], key: Key, hour: Int) -> Bool {
-  so_far = mails.filter(mail => mail.flaw is none and mail.hour <= hour)
-  latest = so_far.map(mail => mail.hour).max() else return false
-  so_far.all(mail => mail.hour != latest or mail.keys.has(key))
+fn World.notices_about(self, domain: Domain) -> List<Notice> {
+  var notices = List<Notice>()
+  for index, mail in @mails {
+    if mail.rejection() is none and mail.listings[Int(domain)] is some(listing) {
+      notices.push(Notice { message: index + 1, hour: mail.hour, listing })
+    }
+  }
+
+  notices
 }
 
-fn is_safe(mails: [Mail], step: Step, ttl: Int) -> Bool {
-  for hour in step.hour - ttl..=step.hour {
-    if not is_served(mails, step.key, hour) { return false }
+fn is_served(notices: [Notice], key: Key, hour: Int) -> Bool {
+  so_far = notices.filter(notice => notice.hour <= hour)
+  latest = so_far.map(notice => notice.hour).max() else return false
+  so_far.all(notice => notice.hour != latest or notice.listing.keys.has(key))
+}
+
+fn is_safe(notices: [Notice], key: Key, step_hour: Int, ttl: Int) -> Bool {
+  for hour in step_hour - ttl..=step_hour {
+    if not is_served(notices, key, hour) { return false }
   }
 
   true
 }
 
-fn confirmation_hour(mails: [Mail], step: Step) -> Int? {
-  var hour: Int = step.hour
-  while hour <= 9 and not is_served(mails, step.key, hour) { hour += 1 }
+fn confirmation_hour(notices: [Notice], key: Key, step_hour: Int) -> Int? {
+  var hour = step_hour
+  while hour <= 9 and not is_served(notices, key, hour) { hour += 1 }
   if hour > 9 { return none }
-  while is_served(mails, step.key, hour - 1) { hour -= 1 }
+  while is_served(notices, key, hour - 1) { hour -= 1 }
   hour
 }
 
-// Returns how the report's lines about history, verdicts, confirmations and rejections begin.
-pub fn expected_starts(mails: [Mail], steps: [Step], ttl: Int) -> List<Text> {
-  var starts = List<Text>()
+fn withdrawal_hour(notices: [Notice], key: Key) -> Int? {
+  for hour in reverse 0..10 {
+    if is_served(notices, key, hour) { return hour + 1 }
+  }
+
+  none
+}
+
+fn messages_at(notices: [Notice], hour: Int) -> Text {
+  numbers = notices.filter(notice => notice.hour == hour).map(notice => "{notice.message}")
+  "({if numbers.size > 1 { "messages" } else { "message" }} {numbers.join(", ")})"
+}
+
+fn stated_ttl(notice: Notice) -> Int {
+  if notice.listing.keys.is_empty() { return 0 }
+  if notice.listing.form is :zone_file(some(hours)) { hours } else { 0 }
+}
+
+fn ttl_warning(notices: [Notice], ttl: Int) -> Text? {
+  longest = try notices.map(notice => stated_ttl(notice)).max()
+  if longest <= ttl { return none }
+  source = try notices.first_where(notice => stated_ttl(notice) == longest)
+  "  WARNING: message {source.message} gives a longer TTL, of {longest * 3600}s"
+}
+
+fn history_lines(notices: [Notice]) -> List<Text> {
+  if notices.is_empty() { return ["  no notices"] }
+
+  var lines = List<Text>()
   for hour in 0..=9 {
-    if not mails.any(mail => mail.flaw is none and mail.hour == hour) { continue }
-    starts.push("from {clock(hour)}")
-    for key in Key.all {
-      if is_served(mails, key, hour) { starts.push("DS {record_of(key)}") }
+    same_hour = notices.filter(notice => notice.hour == hour)
+    if same_hour.is_empty() { continue }
+
+    next = notices.map(notice => notice.hour).filter(later => later > hour).min()
+    until = if next is some(end) { " until {clock(end)}" } else { "" }
+    lines.push("  from {clock(hour)}{until} {messages_at(notices, hour)}")
+
+    served = Key.all.filter(key => is_served(notices, key, hour))
+    if served.is_empty() { lines.push("    no DS records") }
+    for key in served { lines.push("    DS {record_of(key)}") }
+    if not same_hour.all(notice => Set.of(notice.listing.keys) == Set.of(served)) {
+      lines.push("    WARNING: these notices disagree, so only the records in all of them count")
     }
   }
 
-  for step in steps.sorted_by(each => each.hour) {
-    starts.push("{if is_safe(mails, step, ttl) { "ok" } else { "FLAGGED" }} {clock(step.hour)}")
-    if confirmation_hour(mails, step) is some(hour) { starts.push("confirmed {clock(hour)}") }
-  }
-
-  for index, mail in mails {
-    if mail.flaw is not none { starts.push("REJECTED message {index + 1}:") }
-  }
-
-  starts
+  lines
 }
 
-pub fn has_findings(mails: [Mail], steps: [Step], ttl: Int) -> Bool {
-  mails.any(mail => mail.flaw is not none)
-    or mails.any(one => mails.any(other => disagree(one, other)))
-    or steps.any(step => not is_safe(mails, step, ttl))
+fn step_lines(notices: [Notice], ttl: Int, step: Step, line_number: Int) -> List<Text> {
+  title = "{clock(step.hour)} retire (log line {line_number})"
+  key = step.key else return ["  unchecked {title}"]
+  has_passed = is_safe(notices, key, step.hour, ttl)
+
+  var lines: List<Text> = ["  {if has_passed { "ok" } else { "FLAGGED" }} {title}"]
+  lines.push("    needs DS {record_of(key)}")
+  if confirmation_hour(notices, key, step.hour) is some(hour) {
+    source = "{clock(hour)} {messages_at(notices, hour)}"
+    lines.push("    confirmed {source}, TTL over at {clock(hour + ttl)}")
+    if not has_passed { lines.push("    taken {hour + ttl - step.hour}h too early") }
+  } else if withdrawal_hour(notices, key) is some(hour) {
+    lines.push("    withdrawn {clock(hour)} {messages_at(notices, hour)}")
+  } else {
+    lines.push("    no notice confirms that record")
+  }
+
+  lines
 }
 
-fn disagree(one: Mail, other: Mail) -> Bool {
-  one.hour == other.hour and Set.of(one.keys) != Set.of(other.keys)
+fn World.domain_lines(self, domain: Domain) -> List<Text> {
+  notices = @notices_about(domain)
+  ttl = @ttls[Int(domain)]
+
+  var lines: List<Text> = ["{domain.text} (parent TTL {ttl * 3600}s)"]
+  if ttl_warning(notices, ttl) is some(warning) { lines.push(warning) }
+  lines += history_lines(notices)
+  for hour in 0..=9 {
+    for index, step in @steps {
+      if step.domain == domain and step.hour == hour {
+        lines += step_lines(notices, ttl, step, first_step_line + index)
+      }
+    }
+  }
+
+  lines + [""]
+}
+
+pub data Outcome { report: Text, exit_code: u8 }
+
+pub fn World.outcome(self) -> Outcome {
+  var lines = declared.flat_map(domain => @domain_lines(domain))
+  lines.extend(["idle.test (parent TTL 0s)", "  no notices", ""])
+  for index, mail in @mails {
+    if mail.rejection() is some(reason) { lines.push("REJECTED message {index + 1}: {reason}") }
+  }
+
+  checked = @steps.count(step => step.key is not none)
+  flagged = lines.count(line => line.starts_with("  FLAGGED"))
+  rejected = lines.count(line => line.starts_with("REJECTED"))
+  warnings = lines.count(line => line.contains("WARNING"))
+  if rejected > 0 { lines.push("") }
+  lines.push(
+    "{checked.with_noun("step", "steps")} checked, {flagged} flagged, "
+      + "{rejected.with_noun("notice", "notices")} rejected, "
+      + "{warnings.with_noun("warning", "warnings")}\n"
+  )
+  Outcome {
+    report: lines.join("\n"),
+    exit_code: if flagged + rejected + warnings > 0 { 1 } else { 0 },
+  }
 }
