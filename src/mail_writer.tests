@@ -1,31 +1,160 @@
-// Writes the model's notices as the messages of an mbox file.
+// Writes the model's notices as mail messages, in the many ways that mean the same.
+import codec
 import ./model { Domain, Listing, Mail }
-import ./samples { record_of }
+import ./samples { Key, record_of }
 
-fn listing_lines(domain: Domain, listing: Listing) -> List<Text> {
-  heading: List<Text> = ["Domain: {domain.text}"]
-  if listing.keys.is_empty() { return heading + ["DS: none"] }
+pub type Layout =
+  | plain
+  | html
+  | plain_and_html  // alternatives, of which the HTML says something else
+  | html_in_parts   // the only alternative, beside a picture
+  | split           // plain text, an attachment that says something else, and then HTML
 
-  records = listing.keys.map(key => record_of(key))
-  match listing.form {
-    :labeled => heading + records.map(record => "DS: {record}")
-    :zone_file(none) => heading + records.map(record => "{domain.text}. IN DS {record}")
-    :zone_file(some(hours)) => records.map(record => "{domain.text}. {hours * 3600} IN DS {record}")
+pub type Encoding = identity | base64 | quoted_printable
+pub type WrapWidth = Int where 1 <= it <= 63
+
+// What stands around each line of the notice in HTML.
+pub table Markup | start: Str                  | end: Str {
+  paragraph      | "<p>"                       | "</p>"
+  line_break     | "<b>"                       | "</b><br>\n"
+  table_row      | "<table><tr><td>&nbsp;<td>" | "</table>"
+  list_item      | "<li style='color: red'>"   | ""
+  preformatted   | "<pre>"                     | "</pre>"
+}
+
+// What stands around a record in HTML to show that it doesn't count.
+pub table Retraction | start: Str         | end: Str {
+  s                  | "<s>"              | "</s>"
+  strike             | "<strike>"         | "</strike>"
+  del                | "<del>"            | "</del>"
+  quotation          | "<blockquote><p>"  | "</blockquote>"
+  own_style          | "<span style='text-decoration: line-through'><span></span>" | "</span>"
+  class              | "<span class=old>" | "</span>"
+  hidden             | "<div hidden>"     | "</div>"
+  comment            | "<!--"             | "-->"
+}
+
+pub data Style {
+  layout: Layout,
+  encoding: Encoding,
+  markup: Markup,
+  retraction: Retraction,
+  digest_width: WrapWidth?,
+  has_crlf: Bool,
+}
+
+// This goes wherever it mustn't be read. No notice in the model lists it.
+const decoy = "DS: 44444 13 1 2BB183AF5F22588179A53B0A98631FAD1A292118"
+
+// A statement is one line of the notice, or several if its digest is wrapped.
+type Statement = List<Text>
+
+fn record_statement(start: Str, key: Key, style: Style) -> Statement {
+  line = "{start} {record_of(key)}"
+  width = style.digest_width else return [line]
+  (fields, some(digest)) = line.cut_last(' ') else panic("a record has several fields")
+  var pieces = digest.bytes.chunks(width).map(piece => "  {piece.utf8_lossy()}")
+  pieces[0] = fields + pieces[0]
+  pieces
+}
+
+fn listing_statements(domain: Domain, listing: Listing, style: Style) -> List<Statement> {
+  heading: List<Statement> = [["Domain: {domain.text}"]]
+  if listing.keys.is_empty() { return heading + [["DS: none"]] }
+
+  start = match listing.form {
+    :labeled => "DS:"
+    :zone_file(none) => "{domain.text}. IN DS"
+    :zone_file(some(hours)) => "{domain.text}. {hours * 3600} IN DS"
+  }
+
+  records = listing.keys.map(key => record_statement(start, key, style))
+  if listing.form is :zone_file(some(_)) { records } else { heading + records }
+}
+
+fn statements_of(mail: Mail) -> List<Statement> {
+  var statements = List<Statement>()
+  for domain in Domain.all {
+    listing = mail.listings[Int(domain)] else continue
+    statements += listing_statements(domain, listing, mail.style)
+  }
+
+  flaw = mail.flaw else return statements
+  spoiler: List<Statement> = [["Domain: {flaw.domain}"], [flaw.line]]
+  if mail.is_flaw_first { spoiler + statements } else { statements + spoiler }
+}
+
+fn plain_part(statements: [Statement], style: Style) -> Text {
+  body = statements.map(lines => "{lines.join("\n")}\n> {decoy}").join("\n")
+  part("text/plain", "Grüße from your registrar\n\n{body}", style)
+}
+
+fn html_part(statements: [Statement], style: Style) -> Text {
+  (markup, retraction) = (style.markup, style.retraction)
+  var page = "<title>{decoy}</title><style>.old \{ text-decoration: line-through }</style>"
+  page.add("<p>Grüße from your registrar</p>")
+  for lines in statements {
+    joined = lines.join(if markup is :preformatted { "\n" } else { "<br>" })
+    page.add(
+      "{markup.start}{joined}{markup.end}<div>{retraction.start}{decoy}{retraction.end}</div>"
+    )
+  }
+
+  part("text/html", page, style)
+}
+
+fn part(content_type: Str, body: Str, style: Style) -> Text {
+  header = "Content-Type: {content_type}; charset=utf-8\nContent-Transfer-Encoding:"
+  match style.encoding {
+    :identity => "{header} 8bit\n\n{body}"
+    :base64 =>
+      "{header} base64\n\n{body.bytes.chunks(57).map(line => codec.base64(line)).join("\n")}"
+    :quoted_printable => {
+      lines = body.bytes.chunks(25).map(line => line.map(byte => quoted(byte)).join(""))
+      "{header} quoted-printable\n\n{lines.join("=\n")}"
+    }
   }
 }
 
-fn body_lines(mail: Mail) -> List<Text> {
-  var lines = List<Text>()
-  for domain in Domain.all {
-    if mail.listings[Int(domain)] is some(listing) { lines += listing_lines(domain, listing) }
+fn quoted(byte: u8) -> Text {
+  if byte.is_letter() or byte.is_digit() {
+    "{Char(byte)}"
+  } else {
+    "={codec.hex([byte]).upper_ascii()}"
   }
+}
 
-  flaw = mail.flaw else return lines
-  spoiler: List<Text> = ["Domain: {flaw.domain}", flaw.line]
-  if mail.is_flaw_first { spoiler + lines } else { lines + spoiler }
+fn multipart(kind: Str, parts: [Text]) -> Text {
+  var text = "Content-Type: multipart/{kind}; boundary={kind}\n\n"
+  for each_part in parts { text.add("--{kind}\n{each_part}\n") }
+  text + "--{kind}--"
+}
+
+fn content_of(statements: [Statement], style: Style) -> Text {
+  other: List<Statement> = [["Domain: a.test"], [decoy]]
+  match style.layout {
+    :plain => plain_part(statements, style)
+    :html => html_part(statements, style)
+    :plain_and_html =>
+      multipart("alternative", [plain_part(statements, style), html_part(other, style)])
+    :html_in_parts => {
+      related =
+        multipart("related", [html_part(statements, style), part("image/png", decoy, style)])
+      multipart("alternative", [related])
+    }
+    :split => {
+      half = statements.size / 2
+      multipart("mixed", [
+        plain_part(statements[..half], style),
+        "Content-Disposition: attachment; filename=old.txt\n{plain_part(other, style)}",
+        html_part(statements[half..], style),
+      ])
+    }
+  }
 }
 
 pub fn message_text(mail: Mail) -> Text {
-  "From registrar@example.net Fri Jan  1 00:00:00 2027\n"
-    + "Date: 1 Jan 2027 {mail.hour + 10}:00 +1000\n\n{body_lines(mail).join("\n")}\n\n"
+  text =
+    "Date: 1 Jan 2027 {mail.hour + 10}:00 +1000\n{content_of(statements_of(mail), mail.style)}\n"
+  if mail.style.has_crlf { text.replace("\n", "\r\n") } else { text }
 }

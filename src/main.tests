@@ -78,7 +78,7 @@ test "a reader that goes away ends the tool with 141" with scenarios {
 }
 
 test "the whole report matches the model, and is the same each time" (world: World) with scenarios {
-  mailbox = world.mails.map(mail => mail_writer.message_text(mail)).join("")
+  mailbox = world.mails.map(mail => "{separator}{mail_writer.message_text(mail)}\n").join("")
   expected = world.outcome()
   with_files(mailbox, world.log_text(), () => {
     outcome = run_command("mbox log")

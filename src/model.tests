@@ -1,4 +1,5 @@
 // A slow model of the whole program, which looks at what the parent served in each hour.
+import ./mail_writer { Style }
 import ./samples { Key, record_of }
 
 pub type Hour = Int where 0 <= it <= 9
@@ -19,7 +20,14 @@ pub type Form = labeled | zone_file(stated_ttl: TtlHours?)
 pub data Listing { keys: List<Key>, form: Form }
 
 // `listings` has a place for each Domain.
-pub data Mail { hour: Hour, listings: [Listing?; 2], flaw: Flaw?, is_flaw_first: Bool }
+pub data Mail {
+  hour: Hour,
+  listings: [Listing?; 2],
+  flaw: Flaw?,
+  is_flaw_first: Bool,
+  style: Style,
+}
+
 pub data Step { domain: Domain, hour: Hour, key: Key? }
 pub data World { mails: List<Mail>, steps: List<Step>, ttls: [TtlHours; 2] }
 

@@ -1,4 +1,6 @@
 import codec
+import ./mail_writer
+import ./model
 import ./samples { hour, record_of, records_of }
 
 const date_header = "Date: Fri, 1 Jan 2027 05:00:00 +0200\n"
@@ -52,6 +54,27 @@ test "a struck-out record isn't confirmed" {
   page = "<pre>{body()}{start}DS: {record_of(:second)}"
   expect_sample_notice("{date_header}Content-Type: text/html\n\n{page}{end}")
   expect problem_in("{date_header}Content-Type: text/html\n\n{page}") is some(:damaged(_))
+}
+
+test "a notice reads the same in every style" (
+  hours: model.Hour,
+  first: model.Listing,
+  second: model.Listing,
+  style: mail_writer.Style,
+) {
+  mail = model.Mail {
+    hour: hours,
+    listings: [first, second],
+    flaw: none,
+    is_flaw_first: false,
+    style,
+  }
+
+  expect read_mail(mail_writer.message_text(mail)).reading is :readable(notice)
+    and notice.at == hour(hours)
+    and notice.listings.size == 2
+    and notice.listings.get("a.test")?.records == records_of(first.keys)
+    and notice.listings.get("b.test")?.records == records_of(second.keys)
 }
 
 test "an attached message isn't read" {

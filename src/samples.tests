@@ -13,7 +13,7 @@ pub fn record_of(key: Key) -> ds.Record {
     key_tag: key.tag,
     algorithm: 13,
     digest_type: 2,
-    digest: List.filled(32, key.digest_byte),
+    digest: List.filled_by(32, at => key.digest_byte +% u8(at * 7)),  // No two pieces are alike.
   }
 }
 
