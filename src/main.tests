@@ -6,6 +6,9 @@ import ./samples { record_of }
 
 const separator = "From registrar@example.net Fri Jan  1 00:00:00 2027\n"
 
+const folder_data: Text =
+  "{separator}X-IMAP: 1 1\nSubject: DON'T DELETE THIS MESSAGE -- FOLDER INTERNAL DATA\n\n\n"
+
 fn sample_mailbox() -> Text {
   "{separator}Date: 1 Jan 2027 10:00 +0100\n\nDomain: a.test\nDS: {record_of(:first)}\n\n"
 }
@@ -30,12 +33,15 @@ test "a step that waited exits with 0" with scenarios {
     1 step checked, 0 flagged, 0 notices rejected, 0 warnings
 
     """
-  folder_data = each(
-    "",
-    "{separator}X-IMAP: 1 1\nSubject: DON'T DELETE THIS MESSAGE -- FOLDER INTERNAL DATA\n\n\n",
-  )
-  with_files(folder_data + sample_mailbox(), log_with_step_at("10:00:00"), () => {
+  with_files(each("", folder_data) + sample_mailbox(), log_with_step_at("10:00:00"), () => {
     expect run_command("mbox log") == CommandResult { stdout }
+  })
+}
+
+test "past the mailbox's start, what looks like folder data is still reported" with scenarios {
+  with_files(sample_mailbox() + folder_data, log_with_step_at("10:00:00"), () => {
+    outcome = run_command("mbox log")
+    expect outcome.exit_code == 1 and outcome.stdout.contains("\nREJECTED message 2 ")
   })
 }
 

@@ -77,6 +77,10 @@ test "a notice reads the same in every style" (
     and notice.listings.get("b.test")?.records == records_of(second.keys)
 }
 
+test "each part of the body ends its last line" {
+  expect_sample_notice(multipart("mixed", ["\nDomain: a.test", "\nDS: {record_of(:first)}"]))
+}
+
 test "an attached message isn't read" {
   attached = "Content-Type: message/rfc822\n\n{date_header}\nDomain: b.test\nDS: none\n"
   expect_sample_notice(multipart("mixed", ["\n{body()}", attached]))
@@ -108,3 +112,19 @@ test "a damaged message isn't used" {
 }
 
 expect problem_in("{date_header}\nHappy New Year!") == :bad_text(:no_domain)
+
+test "a rejection says what's wrong" {
+  line = "DS: {record_of(:first)}"
+  (text, reason) = each(
+    ("Domain: a test", `unreadable domain name "a test"`),
+    ("a.test. 2147483648 DS {record_of(:first)}", `: the TTL is over 2147483647`),
+    ("Old DS: 1 2", `unreadable record "Old DS: 1 2": it isn't a DS line or a zone file's line`),
+    ("{body()}* Domain: b.test\n{line}", `follows "* Domain: b.test", which isn't a Domain line`),
+    (line, "a DS line comes before any Domain line"),
+    (body() + body(), "it has two listings for a.test"),
+    ("Domain: a.test", "it names a.test, but lists no DS record for it"),
+    ("{body()}DS: none", "it says both that a.test has DS records and that it has none"),
+  )
+  expect problem_in("{date_header}\n{text}") is some(problem)
+    and problem.message().ends_with(reason)
+}

@@ -41,11 +41,23 @@ test "a listing that's unclear is refused" {
 }
 
 test "a zone file's line names its own domain" {
-  start =
-    each("a.test. 86400 IN DS", "A.test\tin\t60\tds", "a.test IN DS", "a.test 60 DS", "a.test DS")
+  start = each(
+    "a.test. 86400 IN DS",
+    "A.test\tin\t60\tds",
+    "a.test IN DS",
+    "a.test 60 DS",
+    "a.test in ds",
+    "a.test DS",
+  )
   line = "{start} {each("{record_of(:first)}", "( {record_of(:first)}) ; note: the new key")}"
   expect_records(";a.test. IN DS\n{line}", [("a.test", [:first])])
   expect_records(each("Domain: a.test\n{line}", "{line}\nDomain: a.test"), [("a.test", [:first])])
+}
+
+test "a listing's TTL is the longest that any of its records states" {
+  (one, two, three) = each((60, 5, 1), (5, 60, 1), (1, 5, 60))
+  text = [one, two, three].map(ttl => "a.test. {ttl} IN DS {record_of(:first)}").join("\n")
+  expect parse(text).get("a.test")?.longest_ttl == 60
 }
 
 test "a zone file's line may be unreadable too" {
@@ -59,6 +71,7 @@ test "a record in any other form fails the notice" {
     "Removed: a.test. IN DS {record_of(:second)}",
     "a.test. 1d IN DS {record_of(:second)}",
     "86400 IN DS {record_of(:second)}",
+    "Next: a.test. IN DS pending",
     "DS: {record_of(:twin)}; {record_of(:second)}",
     "Old DS: 22222 13 2 BB",
     "{record_of(:second)}",

@@ -24,6 +24,12 @@ echo 'domain a.test ttl 60' > log
 expect_exit 0 "$PROGRAM" mbox log
 expect_text out 'no DS records'
 
+# A clean report that couldn't be written isn't an all-clear.
+if [ -w /dev/full ]; then
+  expect_exit 3 sh -c '"$PROGRAM" mbox log > /dev/full'
+  expect_text err 'the report is incomplete'
+fi
+
 example=$(dirname "$0")/../example
 expect_exit 1 "$PROGRAM" "$example/notices.mbox" "$example/steps.log"
 diff "$example/report.txt" out
