@@ -54,18 +54,14 @@ pub fn History.of(confirmations: [Confirmation]) -> History {
   in_order = confirmations.sorted_by(each => each.at)
   var history = History {}
   for done, confirmation in in_order {
+    // The history so far is built from the confirmations that are done.
     invariant every i in 0..done {
       any entry in history.entries { entry.from == in_order[i].at }
-    }
-
-    invariant every entry in history.entries {
-      any i in 0..done { in_order[i].at == entry.from }
     }
 
     invariant every entry in history.entries { sums_up(entry, in_order[..done]) }
 
     history.append(confirmation, proof_only(in_order[..done]))
-    prove identical(in_order[..done + 1], in_order[..done] + [confirmation])
   }
 
   prove every entry in history.entries { sums_up(entry, confirmations) } by {

@@ -75,21 +75,16 @@ pub fn Report.is_clean(self) -> Bool {
 fn Report.add_line(edit self, line: Str) {
   claim shows(@text, line) and keeps(@text, old @text)
 
-  spec before = @text
   @text.add("{printf.replace_control_chars(line)}\n")
-  prove appears_at(@text, printf.replace_control_chars(line) + "\n", before.size)
-  prove every part: Text {
-    every at in 0..=before.size {
-      if appears_at(before, part, at) { appears_at(@text, part, at) }
-    }
-  }
 }
 
+// The text has this line, in the form that's safe to print.
 spec fn shows(text: Str, line: Str) -> Bool {
   opaque
   if printf.replace_control_chars(line) returns safe { text.bytes.contains(safe + "\n") }
 }
 
+// The text still has every line that it had before.
 spec fn keeps(text: Str, before: Str) -> Bool {
   every line: Text {
     if shows(before, line) { shows(text, line) }

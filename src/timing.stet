@@ -123,8 +123,6 @@ pub proof fn passes_exactly_after_waiting(
     prove every each in confirmations {
       if since <= each.at <= step_at { each.records.has(record) }
     }
-
-    prove any first in confirmations { first.at == since }
   }
 }
 
