@@ -5,7 +5,9 @@ SPEC.md is a brief. These are the choices made where it's silent, for the owner 
 
 1. **What does the registrar's notice look like?** There's no sample, so README.md defines a form.
    A notice is taken to list *every* DS record that the parent now holds for a domain. Prose isn't
-   understood, so a mail in that form which means "requested" or "removed" would be misread.
+   understood, so a mail in that form which means "requested" or "removed" would be misread. So
+   would `DS:` lines whose domain is named only in a sentence, or in a quoted or struck-out line:
+   they go to the `Domain:` line before them.
 2. **Where do the known domains and the parent's TTL come from?** From the operator's log, which
    gives one TTL for each domain. A notice that states a longer TTL gets a warning, but the log's
    still decides.

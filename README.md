@@ -57,25 +57,47 @@ either of these forms:
     example.org. 86400 IN DS 60485 5 1 2BB183AF5F22588179A53B0A98631FAD1A292118
 
 `DS: none` says that there are no records. A digest may be wrapped over several lines. Prose, quoted
-lines and attachments are passed over. A notice is rejected as a whole if it names a domain that
-isn't in the log, has a record that can't be read or is in another form, lists nothing, has no date
-with a known zone, or is damaged. Senders aren't checked, so export only the registrar's mail.
+or struck-out lines and attachments are passed over. A notice is rejected as a whole if it names a
+domain that isn't in the log, has a record that can't be read or is in another form, lists nothing,
+has no date with a known zone, or is damaged. Senders aren't checked, so export only the registrar's
+mail.
 
 ## What's proved, and what's only tested
 
-Proved, for every input:
-- Given a history, a step is judged too early exactly when it came before its matching confirmation
-  plus the TTL, and it never passes without a matching confirmation.
-- If a step passes, the history reaches back a whole TTL before it, and no entry in force during that
-  time lacks the step's record.
-- A history is in order of confirmation time, and no two of its entries overlap. It has an entry for
-  each time of confirmation, with exactly the records that all the confirmations of that time list.
+The proofs begin after the files have been read: with the log's domains and steps, and with each
+message either found unreadable or turned into a date and lists of records. From there, for every
+input:
 - A notice that was found unreadable, or that names an unknown domain, goes on the list of rejected
-  notices and changes no domain's confirmations. Any other adds one to each domain that it names.
+  notices and changes nothing else, so it gives no confirmation and no TTL. Any other adds one
+  confirmation to each domain that it names, and its TTL is kept if that's the domain's longest yet.
+- A domain's history is in order of confirmation time, and no two of its entries overlap. It has an
+  entry for each time at which that domain was confirmed. The entry has exactly the records that all
+  the notices of that time list, has each of their message numbers, and is disputed exactly when they
+  differ.
+- A step is judged too early exactly when it came before its matching confirmation plus the TTL, and
+  it never passes without one. If it passes, no entry in force during the TTL before it lacks its
+  record. If its record was withdrawn, the verdict names the entry that dropped it for good.
+- The time that's worked out for `TTL over at` is the confirmation plus the TTL. A step that was too
+  early would pass from that moment and no sooner, unless its record is dropped by then. This covers
+  dates before the year 10000, and it's tested that later ones are refused.
+- The report has a line for every step, marked by its own domain's notices and TTL. A step that
+  needs a record is `ok` if one of those notices is a whole TTL old at the step, and every one from
+  that date up to the step lists the record. Otherwise it's `FLAGGED`, and just those are counted as
+  flagged. The report also has a line for every rejected notice.
+- Once a report is made, it's printed whole, or the exit code is 3. The exit code is never 0 if it
+  has a flagged step or a rejected notice.
 
 The compiler also checks that the program uses no clock and no random numbers.
 
-Only tested: reading the log, the mailbox and each notice, including which notices are unreadable;
-passing each domain's history, TTL and steps to the proved code; the report's text and warnings; the
-exit codes; and that two runs give the same report. The whole program is compared with a slow model
-on generated mailboxes, and is run on 200,000 notices and steps, which take about a second.
+Only tested:
+- Reading the log, the mailbox and each notice, including which notices are unreadable and what HTML
+  is passed over, and numbering the messages and handing each to the proved code.
+- The wording and order of the report's lines, and that it has no others. The proofs stop short of
+  the text of the history, the warnings, the summary and the lines below a step, so it's only tested
+  that those show the right entries, message numbers and times.
+- The other exit codes, and that two runs give the same report.
+
+The whole report and the exit code are compared with a slow model, on generated mailboxes and logs
+with notices and steps for two domains. Those notices come in plain text, HTML and several multipart
+layouts and encodings, with wrapped digests, and with quoted, struck-out and attached records that
+mustn't count. The program is also run on 200,000 notices and steps, which take about a second.
