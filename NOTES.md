@@ -43,9 +43,9 @@ SPEC.md is a brief. These are the choices made where it's silent, for the owner 
   with no record, or both `DS: none` and a record. `Domain name:` and `DS record:` are labels too.
 - A notice is also rejected if a `DS:` line follows one that names another domain in a looser form,
   such as `* Domain: example.org` or `Second domain: example.org`.
-- In HTML, quoted, struck-out and hidden text is passed over, whether its tag or its own `style` says
-  so. Of a style sheet, only a rule that strikes out a class, as in `.old` or `td.old`, is followed.
-  A notice is rejected if such an element has no end tag.
+- In HTML, quoted, struck-out and hidden text is passed over, whether its tag or its own `style`
+  says so. Of a style sheet, only a rule that strikes out a class, as in `.old` or `td.old`, is
+  followed. A notice is rejected if such an element has no end tag.
 - Domains are reported in the log's order, and each one's steps in order of time.
 - The message in which a mail program keeps a folder's own data is skipped, and has no number.
 - Control characters in the report are replaced, so that a mail can't forge a line.

@@ -72,8 +72,8 @@ input:
   confirmation to each domain that it names, and its TTL is kept if that's the domain's longest yet.
 - A domain's history is in order of confirmation time, and no two of its entries overlap. It has an
   entry for each time at which that domain was confirmed. The entry has exactly the records that all
-  the notices of that time list, has each of their message numbers, and is disputed exactly when they
-  differ.
+  the notices of that time list, has each of their message numbers, and is disputed exactly when
+  they differ.
 - A step is judged too early exactly when it came before its matching confirmation plus the TTL, and
   it never passes without one. If it passes, no entry in force during the TTL before it lacks its
   record. If its record was withdrawn, the verdict names the entry that dropped it for good.
