@@ -56,6 +56,12 @@ test "a struck-out record isn't confirmed" {
   expect problem_in("{date_header}Content-Type: text/html\n\n{page}") is some(:damaged(_))
 }
 
+test "a struck-out domain doesn't give its records to the one before" {
+  page = "<pre>{body()}<s>Domain: c.test</s>\nDS: {record_of(:second)}"
+  expect problem_in("{date_header}Content-Type: text/html\n\n{page}")
+    is some(:bad_text(:stray_domain(_)))
+}
+
 test "a notice reads the same in every style" (
   hours: model.Hour,
   first: model.Listing,

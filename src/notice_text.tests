@@ -104,6 +104,21 @@ test "a domain that's named in another form doesn't give its records to the one 
   ])
 }
 
+test "nor does one that's named in a sentence, a heading or a quotation" {
+  line = each(
+    "The records for c.test are now:",
+    "c.test",
+    "Zone: c.test",
+    "* Domain: c.test (renewed)",
+    "* Domain: bücher.test",
+    "> Domain: c.test",
+    "; c.test",
+    "c.test. IN DS {record_of(:twin)}",
+  )
+  text = "Domain: a.test\nDS: {record_of(:first)}\n{line}\nDS: {record_of(:second)}"
+  expect parse(text) fails :stray_domain(line)
+}
+
 test "prose that names no other domain may come between a domain and its records" {
   line = each("Your domain: A.test", "Manage your domain: https://c.test/", "Parent domain: test")
   expect_records("Domain: a.test\n{line}\nDS: {record_of(:first)}", [("a.test", [:first])])
