@@ -62,6 +62,58 @@ test "a struck-out domain doesn't give its records to the one before" {
     is some(:bad_text(:stray_domain(_)))
 }
 
+table Mention | text: Str            | is_own: Bool {
+  own         | "a.test"             | true
+  own_spelled | "A.Test."            | true
+  other       | "c.test"             | false
+  child       | "x.a.test"           | false
+  longer      | "a.test.example"     | false
+  hyphenated  | "b-a.test"           | false
+  accented    | "üa.test"            | false
+  cyrillic    | "пример.рф"          | false
+  encoded     | "xn--e1afm.xn--p1ai" | false
+}
+
+// What may come on either side of a name in a line.
+table Filler | text: Str {
+  space      | " "
+  words      | " and now for "
+  label      | " zone:"
+  bracket    | "("
+  emphasis   | "*"
+  quote      | "“"
+  comma      | ","
+  semicolon  | ";"
+  arrow      | "> "
+  link       | " https://registrar.example/help "
+}
+
+test "a DS line counts for a domain just if no other was named in between" (
+  mention: Mention,
+  before: List<Filler>,
+  after: List<Filler>,
+  retraction: mail_writer.Retraction?,
+) {
+  line =
+    before.map(each => each.text).join("") + mention.text + after.map(each => each.text).join("")
+  last = "DS: {record_of(:second)}"
+  content = match retraction {
+    none => "\n{body()}{line}\n{last}"
+    some(:comment) => return  // It's no part of the notice's text.
+    some(marks) =>
+      "Content-Type: text/html\n\n<style>.old \{ text-decoration: line-through }</style>"
+        + "<pre>{body()}{marks.start}{line}{marks.end}\n{last}"
+  }
+
+  reading = read_mail(date_header + content).reading
+  if mention.is_own {
+    expect reading is :readable(notice)
+      and notice.listings.get("a.test")?.records == records_of([:first, :second])
+  } else {
+    expect reading is :unreadable(_)
+  }
+}
+
 test "a notice reads the same in every style" (
   hours: model.Hour,
   first: model.Listing,
