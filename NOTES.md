@@ -5,9 +5,7 @@ SPEC.md is a brief. These are the choices made where it's silent, for the owner 
 
 1. **What does the registrar's notice look like?** There's no sample, so README.md defines a form.
    A notice is taken to list *every* DS record that the parent now holds for a domain. Prose isn't
-   understood, so a mail in that form which means "requested" or "removed" would be misread. So
-   would `DS:` lines whose domain is named only in a sentence, or in a quoted or struck-out line:
-   they go to the `Domain:` line before them.
+   understood, so a mail in that form which means "requested" or "removed" would be misread.
 2. **Where do the known domains and the parent's TTL come from?** From the operator's log, which
    gives one TTL for each domain. A notice that states a longer TTL gets a warning, but the log's
    still decides.
@@ -41,8 +39,9 @@ SPEC.md is a brief. These are the choices made where it's silent, for the owner 
   doesn't restart the wait.
 - A notice is rejected if it has two Date headers, two `Domain:` lines for one domain, a `Domain:`
   with no record, or both `DS: none` and a record. `Domain name:` and `DS record:` are labels too.
-- A notice is also rejected if a `DS:` line follows one that names another domain in a looser form,
-  such as `* Domain: example.org` or `Second domain: example.org`.
+- A notice is also rejected if another domain's name comes between a `Domain:` line and one of its
+  `DS:` lines, in any words, even quoted or struck out. Links, e-mail addresses and `Name server:`
+  lines don't count.
 - In HTML, quoted, struck-out and hidden text is passed over, whether its tag or its own `style`
   says so. Of a style sheet, only a rule that strikes out a class, as in `.old` or `td.old`, is
   followed. A notice is rejected if such an element has no end tag.

@@ -1,11 +1,16 @@
+// Returns the lines that aren't blank or quoted.
 fn lines_of(source: Str) -> List<Text> {
-  convert(source).lines().map(line => line.words().list().join(" ")).filter(line => line != "")
+  lines = convert(source).lines().map(line => line.words().list().join(" "))
+  lines.filter(line => line != "" and not line.starts_with(">"))
 }
 
 expect lines_of("<p>Domain:\r\n<b>a</b>.test<br>DS: 1 &amp; 2") == ["Domain: a.test", "DS: 1 & 2"]
 expect lines_of("<tr><th>DS:</th><td>1</td></tr><tr><td>2<td>3") == ["DS: 1", "2 3"]
 expect lines_of("<pre>a\nb</pre>c\nd") == ["a", "b", "c d"]
 expect lines_of("<style>a</style></s><blockquote>b<del>c</del>d</blockquote><!--e-->f") == ["f"]
+
+expect convert("<title>a</title>b<s>c\nd</s>e<br>f") == "> c d\nbe\nf\n"
+expect convert("<pre>a<s>\nb</s>\nc") == "\na\n> b\n\nc\n"
 
 test "a block is on lines of its own" {
   tag = each(

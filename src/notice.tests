@@ -177,7 +177,10 @@ test "a rejection says what's wrong" {
     ("Domain: a test", `unreadable domain name "a test"`),
     ("a.test. 2147483648 DS {record_of(:first)}", `: the TTL is over 2147483647`),
     ("Old DS: 1 2", `unreadable record "Old DS: 1 2": it isn't a DS line or a zone file's line`),
-    ("{body()}* Domain: b.test\n{line}", `follows "* Domain: b.test", which isn't a Domain line`),
+    (
+      "{body()}* Domain: b.test\n{line}",
+      `follows "* Domain: b.test", which seems to name another domain`,
+    ),
     (line, "a DS line comes before any Domain line"),
     (body() + body(), "it has two listings for a.test"),
     ("Domain: a.test", "it names a.test, but lists no DS record for it"),

@@ -36,7 +36,7 @@ pub fn Problem.message(self) -> Text {
     :bad_record(line, problem) => "unreadable record \"{line}\": {problem.message}"
     :bad_ttl(line) => "unreadable record \"{line}\": the TTL is over {timing.max_ttl_seconds}"
     :stray_record(line) => "unreadable record \"{line}\": it isn't a DS line or a zone file's line"
-    :stray_domain(line) => "a DS line follows \"{line}\", which isn't a Domain line"
+    :stray_domain(line) => "a DS line follows \"{line}\", which seems to name another domain"
     :record_without_domain => "a DS line comes before any Domain line"
     :named_twice(name) => "it has two listings for {name}"
     :no_records(name) => "it names {name}, but lists no DS record for it"
@@ -67,6 +67,8 @@ pub fn parse(text: Str) -> Map<domain.Name, Listing> {
 }
 
 fn Parser.read_line(edit self, line: Str, following: [Str]) {
+  if @current is some(name) and names_another(line, name) { @stray_domain = line }
+
   // A reply's quotation and a zone file's comment confirm nothing.
   if line.starts_with(">") or line.starts_with(";") { return }
 
@@ -74,10 +76,7 @@ fn Parser.read_line(edit self, line: Str, following: [Str]) {
   match (label.trim().lower_ascii(), value) {
     ("domain" | "domain name", some(name)) => @read_domain(name.trim())
     ("ds" | "ds record", some(fields)) => @read_ds_line(line, record_words(fields), following)
-    (words, _) => {
-      if value is some(name) and @seems_to_name_another(words, name.trim()) { @stray_domain = line }
-      @read_unlabeled(line, following)
-    }
+    else => @read_unlabeled(line, following)
   }
 }
 
@@ -89,13 +88,20 @@ fn Parser.read_domain(edit self, value: Str) {
   @stray_domain = none
 }
 
-// The DS lines after "* Domain: example.org" aren't the current domain's.
-fn Parser.seems_to_name_another(self, label: Str, value: Str) -> Bool {
-  (label.ends_with("domain") or label.ends_with("domain name"))
-    and domain.parse(value) is some(name)
-    and name.has('.')
-    and name != @current
+// The DS lines after "And for example.org:" may not be the current domain's. A link, an e-mail
+// address or a name server isn't what records are listed for.
+fn names_another(line: Str, current: domain.Name) -> Bool {
+  if not line.has('.') or is_name_server_line(line) { return false }
+  line.words().any(word => {
+    not is_link(word) and domain.names_in(word).any(name => domain.parse(name) != current)
+  })
 }
+
+fn is_name_server_line(line: Str) -> Bool {
+  line.cut(':').0.trim().lower_ascii() is "name server" | "nameserver"
+}
+
+fn is_link(word: Str) -> Bool { word.contains("://") or word.has('@') }
 
 fn Parser.read_ds_line(edit self, line: Str, fields: [Str], following: [Str]) {
   name = @current else fail Problem.record_without_domain

@@ -120,7 +120,13 @@ test "nor does one that's named in a sentence, a heading or a quotation" {
 }
 
 test "prose that names no other domain may come between a domain and its records" {
-  line = each("Your domain: A.test", "Manage your domain: https://c.test/", "Parent domain: test")
+  line = each(
+    "Your domain: A.test",
+    "Manage your domain: https://c.test/",
+    "Parent domain: test",
+    "Changed by ann@c.test",
+    "Name Server: ns1.c.test",
+  )
   expect_records("Domain: a.test\n{line}\nDS: {record_of(:first)}", [("a.test", [:first])])
 }
 
