@@ -80,6 +80,26 @@ test "a record in any other form fails the notice" {
   expect parse("Domain: a.test\nDS: {record_of(:first)}\n{line}") fails :stray_record(line)
 }
 
+test "so does one with punctuation, names for its numbers or a line for each field" {
+  digest = "B2".repeat(32)
+  lines = each(
+    "22222, 13, 2, {digest}",
+    "| 22222 | 13 | 2 | {digest} |",
+    "We added (22222 13 2 {digest}).",
+    "We added 22222 13 2\n{digest}",
+    "DS 2: 22222 ECDSAP256SHA256 SHA-256 {digest}",
+    "Key tag: 22222\nAlgorithm: 13\nDigest type: 2\nDigest: {digest}",
+    "- DS: pending",
+    "* Domain: b.test\n* DS: none",
+  )
+  expect parse("Domain: a.test\nDS: {record_of(:first)}\n{lines}") fails :stray_record(_)
+}
+
+test "a digest that's too long isn't cut short where it's wrapped" {
+  text = "Domain: a.test\nDS: 22222 13 1 {"B2".repeat(20)}\n  {"B2".repeat(12)}"
+  expect parse(text) fails :bad_record(_, :long_digest)
+}
+
 test "a record can't hide in the comment after DS: none" {
   line = "DS: none; {record_of(:first)}"
   expect parse("Domain: a.test\n{line}") fails :stray_record(line)
