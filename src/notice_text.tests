@@ -1,3 +1,4 @@
+import codec
 import ./samples { Key, record_of, records_of }
 
 fn expect_records(text: Str, expected: [(Str, List<Key>)]) {
@@ -95,6 +96,46 @@ test "so does one with punctuation, names for its numbers or a line for each fie
   expect parse("Domain: a.test\nDS: {record_of(:first)}\n{lines}") fails :stray_record(_)
 }
 
+type PieceSize = Int where 1 <= it <= 64
+
+table Joint | text: Str {
+  space     | " "
+  comma     | ", "
+  bar       | "|"
+  colon     | ":"
+  bracket   | " ("
+  quote     | "”"
+  line      | "\n  "
+  paragraph | "\n\n"
+}
+
+table Lead | text: Str {
+  nothing  | ""
+  prose    | "We also hold"
+  label    | "Digest:"
+  comment  | "DS: {record_of(:first)} ;"
+  ds_line  | "DS:"
+}
+
+test "a digest is never passed over, however it's set out" (
+  lead: Lead,
+  fields: [Joint?; 3],
+  joint: Joint,
+  piece_size: PieceSize,
+  is_upper: Bool,
+) {
+  record = record_of(:second)
+  var text = "Domain: a.test\nDS: {record_of(:first)}\n{lead.text} "
+  for index, number in ["{record.key_tag}", "13", "2"] {
+    if fields[index] is some(after) { text.add(number + after.text) }
+  }
+
+  digits = if is_upper { codec.hex(record.digest).upper_ascii() } else { codec.hex(record.digest) }
+  text.add(digits.bytes.chunks(piece_size).map(piece => piece.utf8_lossy()).join(joint.text))
+  listings = parse(text) catch _ { return }
+  expect listings.get("a.test")?.records == records_of([:first, :second])
+}
+
 test "a digest that's too long isn't cut short where it's wrapped" {
   text = "Domain: a.test\nDS: 22222 13 1 {"B2".repeat(20)}\n  {"B2".repeat(12)}"
   expect parse(text) fails :bad_record(_, :long_digest)
@@ -148,6 +189,15 @@ test "prose that names no other domain may come between a domain and its records
     "Name Server: ns1.c.test",
   )
   expect_records("Domain: a.test\n{line}\nDS: {record_of(:first)}", [("a.test", [:first])])
+}
+
+test "dates, numbers and links aren't digests" {
+  line = each(
+    "Dates: 2026-01-04 14:30:00, 2027-01-04 14:30:00, 2028-01-04 14:30:00",
+    "Order 3f2b8c1e-9d4a-4e6f-b7a0-c5d1e2f3a4b5, call +1 555 0100",
+    "Unsubscribe: https://registrar.example/?token={"B2".repeat(32)}",
+  )
+  expect_records("Domain: a.test\nDS: {record_of(:first)}\n{line}", [("a.test", [:first])])
 }
 
 test "prose about DS records isn't a record" {
