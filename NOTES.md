@@ -42,6 +42,9 @@ SPEC.md is a brief. These are the choices made where it's silent, for the owner 
 - A notice is also rejected if another domain's name comes between a `Domain:` line and one of its
   `DS:` lines, in any words, even quoted or struck out. Links, e-mail addresses and `Name server:`
   lines don't count.
+- Prose is taken to hold a record in another form if it has a record's fields in a row, a label such
+  as `* DS:`, or 40 hex digits with only spaces and punctuation between them, of which 5 are letters.
+  So a reference number that looks like a digest rejects its notice, unless it's in a link.
 - In HTML, quoted, struck-out and hidden text is passed over, whether its tag or its own `style`
   says so. Of a style sheet, only a rule that strikes out a class, as in `.old` or `td.old`, is
   followed. A notice is rejected if such an element has no end tag.

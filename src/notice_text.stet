@@ -6,6 +6,7 @@
 //     example.org. 86400 IN DS 33333 13 2 CCCC…
 //
 // Other lines are prose, and are passed over unless they seem to hold a record.
+import unicode
 import ./domain
 import ./ds
 import ./timing { TtlSeconds }
@@ -49,6 +50,8 @@ type Parser {
   named: Set<domain.Name> = Set(),  // by any Domain line so far
   current: domain.Name? = none,     // from the latest one
   stray_domain: Text? = none,       // a line since then that seems to name another domain
+  wrapped_lines: Int = 0,           // how many of the next lines were read with the latest record
+  hex_run: HexRun = HexRun {},
 }
 
 // Fails if any part can't be read, since the rest would misstate what the parent holds.
@@ -71,6 +74,12 @@ fn Parser.read_line(edit self, line: Str, following: [Str]) {
 
   // A reply's quotation and a zone file's comment confirm nothing.
   if line.starts_with(">") or line.starts_with(";") { return }
+
+  if @wrapped_lines > 0 {
+    @wrapped_lines -= 1
+    @check_comment(line)
+    return
+  }
 
   (label, value) = line.cut(':')
   match (label.trim().lower_ascii(), value) {
@@ -107,7 +116,7 @@ fn Parser.read_ds_line(edit self, line: Str, fields: [Str], following: [Str]) {
   name = @current else fail Problem.record_without_domain
   if @stray_domain is some(stray) { fail Problem.stray_domain(stray) }
   if fields is [word] and word.equals_no_case_ascii("none") {
-    check_comment(line)
+    @check_comment(line)
     @listings.get_or_insert(name, Listing {}).says_none = true
   } else {
     @read_record(name, line, fields, following)
@@ -120,14 +129,17 @@ fn Parser.read_unlabeled(edit self, line: Str, following: [Str]) {
     name = domain.parse(words[0]) else fail Problem.bad_name(words[0])
     @read_record(name, line, words[at + 1..], following)
     if words[1..at].first_where(word => is_number(word)) is some(ttl) { @read_ttl(name, line, ttl) }
-  } else if seems_to_hold_record(line.words().list()) {
-    fail Problem.stray_record(line)
+  } else {
+    @check_prose(line, line)
   }
 }
 
 fn Parser.read_record(edit self, name: domain.Name, line: Str, fields: [Str], following: [Str]) {
-  check_comment(line)
-  record = parse_wrapped(fields, following) catch problem { fail Problem.bad_record(line, problem) }
+  @hex_run = HexRun {}
+  @check_comment(line)
+  (words, wrapped_lines) = unwrap(fields, following)
+  record = ds.parse(words) catch problem { fail Problem.bad_record(line, problem) }
+  @wrapped_lines = wrapped_lines
   @listings.get_or_insert(name, Listing {}).records.add(record)
 }
 
@@ -137,24 +149,62 @@ fn Parser.read_ttl(edit self, name: domain.Name, line: Str, word: Str) {
   listing.longest_ttl = max(ttl, listing.longest_ttl else ttl)
 }
 
-fn check_comment(line: Str) {
-  if line.cut(';').1 is some(comment) and seems_to_hold_record(comment.words().list()) {
-    fail Problem.stray_record(line)
+fn Parser.check_comment(edit self, line: Str) {
+  if line.cut(';').1 is some(comment) { @check_prose(line, comment) }
+}
+
+// Passing over a record in some other form would leave a wrong set in the history.
+fn Parser.check_prose(edit self, line: Str, prose: Str) {
+  words = prose.words().list()
+  if has_marked_ds_label(prose) or has_record_fields(words) { fail Problem.stray_record(line) }
+  for word in words {
+    if is_link(word) { continue }
+    for char in word.chars {
+      @hex_run.add(char)
+      if @hex_run.is_digest() { fail Problem.stray_record(line) }
+    }
   }
 }
 
-// Mail programs wrap long lines. So while a digest is too short, it goes on in the next line, if
-// that has only hex digits.
-fn parse_wrapped(fields: [Str], following: [Str]) -> ds.Record {
-  var words = copy fields
+// The hex digits in the prose since the last record or other letter. Spaces, punctuation and line
+// breaks don't end a run, since a digest may be set out with any of them.
+type HexRun { digits: Int = 0, letters: Int = 0 }
+
+fn HexRun.add(edit self, char: Char) {
+  if char.to_digit(16) is not none {
+    @digits += 1
+    if not char.is_digit() { @letters += 1 }
+  } else if unicode.is_letter(char) {
+    self = HexRun {}
+  }
+}
+
+const min_digest_digits = 40  // SHA-1
+const min_digest_letters = 5  // A row of dates or numbers only has those that end the word before.
+
+fn HexRun.is_digest(self) -> Bool {
+  @digits >= min_digest_digits and @letters >= min_digest_letters
+}
+
+// Mail programs wrap long lines. So a digest goes on in the next line, if that has only hex digits,
+// and either more are needed or it has too many to be a word. Returns all of the record's words,
+// and how many more lines they took.
+fn unwrap(fields: [Str], following: [Str]) -> (List<Str>, Int) {
+  var words = copy fields, wrapped_lines = 0
   for line in following {
-    if not has_short_digest(words) { break }
     more = record_words(line)
     if more.is_empty() or not more.all(word => ds.is_hex(word)) { break }
-    words.extend(more)
+
+    needs_more = has_short_digest(words)
+    if needs_more or is_digest_like(more[0]) {
+      words.extend(more)
+      wrapped_lines += 1
+    }
+
+    if not needs_more { break }
   }
 
-  ds.parse(words)
+  (words, wrapped_lines)
 }
 
 fn has_short_digest(fields: [Str]) -> Bool {
@@ -187,8 +237,15 @@ fn find_ds_type(words: [Str]) -> Size? {
   if is_record { at } else { none }
 }
 
-// Passing over a record in some other form would leave a wrong set in the history.
-fn seems_to_hold_record(words: [Str]) -> Bool {
+const marks = ascii_set_where(byte => not byte.is_letter())
+
+// As in "* DS: none" or "2. DS record: pending".
+fn has_marked_ds_label(prose: Str) -> Bool {
+  (label, value) = prose.cut(':')
+  value is not none and label.trim_chars(marks).lower_ascii() is "ds" | "ds record"
+}
+
+fn has_record_fields(words: [Str]) -> Bool {
   for at in 0..words.size {
     is_found = match words[at..] {
       ["IN", "DS", ..] => true

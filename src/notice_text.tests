@@ -200,6 +200,11 @@ test "dates, numbers and links aren't digests" {
   expect_records("Domain: a.test\nDS: {record_of(:first)}\n{line}", [("a.test", [:first])])
 }
 
+test "the notes on several records don't add up to a digest" {
+  lines = "DS: {record_of(:first)} ; added 2027-01-04 14:30:00\n".repeat(3)
+  expect_records("Domain: a.test\n{lines}", [("a.test", [:first])])
+}
+
 test "prose about DS records isn't a record" {
   line =
     each("a.test DS records changed", "Change in DS records", "DS 11111 is new", "Call 1 555 0100")
