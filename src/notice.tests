@@ -45,6 +45,22 @@ test "a notice that has only HTML is read" {
   expect_sample_notice("{date_header}Content-Type: text/html\n\n{page}")
 }
 
+test "HTML is read in the lines that a mail program shows" {
+  record = "{record_of(:first)}"
+  page = each(
+    "<section>Domain: a.test</section><section>DS: {record}</section>",
+    "<div style='white-space: pre-wrap'>{body()}</div>",
+  )
+  expect_sample_notice("{date_header}Content-Type: text/html\n\n{page}")
+}
+
+test "a listing isn't lost in the line before it" {
+  page =
+    "<pre>{body()}</pre><div style='white-space: pre-wrap'>Also\nDomain: b.test\nDS: none</div>"
+  expect read_mail("{date_header}Content-Type: text/html\n\n{page}").reading is :readable(notice)
+    and notice.listings.has("b.test")
+}
+
 test "a struck-out record isn't confirmed" {
   (start, end) = each(
     ("<s>", "</s>"),
