@@ -13,13 +13,18 @@ pub type Layout =
 pub type Encoding = identity | base64 | quoted_printable
 pub type WrapWidth = Int where 1 <= it <= 63
 
-// What stands around each line of the notice in HTML.
-pub table Markup | start: Str                  | end: Str {
-  paragraph      | "<p>"                       | "</p>"
-  line_break     | "<b>"                       | "</b><br>\n"
-  table_row      | "<table><tr><td>&nbsp;<td>" | "</table>"
-  list_item      | "<li style='color: red'>"   | ""
-  preformatted   | "<pre>"                     | "</pre>"
+// What stands around each line of the notice in HTML, and where its digest is wrapped.
+pub table Markup | start: Str | end: Str | wrap: Str {
+  paragraph      | "<p>" | "</p>" | "<br>"
+  line_break     | "<b>" | "</b><br>\n" | "<br>"
+  table_row      | "<table><tr><td>&nbsp;<td>" | "</table>" | "<br>"
+  list_item      | "<li style='color: red'>" | "" | "<br>"
+  preformatted   | "<pre>" | "</pre>" | "\n"
+  section        | "Note<section>" | "</section>Note" | "<br>"
+  centered       | "Note<center>" | "</center>Note" | "<br>"
+  styled_block   | "Note<b style='display: block'>" | "</b>Note" | "<br>"
+  styled_breaks  | "<b style='white-space: pre-line'>Note\n" | "\nNote</b>" | "\n"
+  class_breaks   | "<p class=lines><b>Note</b>\n" | "</p>" | "\n"
 }
 
 // What stands around a record in HTML to show that it doesn't count.
@@ -92,9 +97,10 @@ fn plain_part(statements: [Statement], style: Style) -> Text {
 fn html_part(statements: [Statement], style: Style) -> Text {
   (markup, retraction) = (style.markup, style.retraction)
   var page = "<title>{decoy}</title><style>.old \{ text-decoration: line-through }</style>"
+  page.add("<style>.lines \{ white-space: pre-wrap }</style>")
   page.add("<p>Grüße from your registrar</p>")
   for lines in statements {
-    joined = lines.join(if markup is :preformatted { "\n" } else { "<br>" })
+    joined = lines.join(markup.wrap)
     page.add(
       "{markup.start}{joined}{markup.end}<div>{retraction.start}{decoy}{retraction.end}</div>"
     )
