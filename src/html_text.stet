@@ -1,6 +1,6 @@
 // Turns a notice that has only an HTML version into lines of text.
 import html
-import html/appearance { StyleSheet }
+import html/appearance { Style, StyleSheet }
 
 // An element that's left out has no end tag, so there's no telling which text is inside it.
 pub data Unclosed { tag: Text }
@@ -9,12 +9,14 @@ pub data Unclosed { tag: Text }
 fn is_metadata(tag: html.Tag) -> Bool { tag.name is "script" | "style" | "title" | "template" }
 
 // The text in these elements is quoted, struck out or hidden, so it confirms nothing.
-fn is_retracted(tag: html.Tag, sheet: StyleSheet) -> Bool {
+fn is_retracted(tag: html.Tag, style: Style) -> Bool {
   if tag.name is "blockquote" | "q" | "del" | "s" | "strike" { return true }
-
-  from_sheet = sheet.style_for(tag.name, tag.get("class") else "")
-  style = appearance.read_style(tag.get("style") else "", tag.get("hidden"), from_sheet)
   style.is_struck or style.is_invisible or style.is_displayed == false
+}
+
+fn style_of(tag: html.Tag, sheet: StyleSheet) -> Style {
+  from_sheet = sheet.style_for(tag.name, tag.get("class") else "")
+  appearance.read_style(tag.get("style") else "", tag.get("hidden"), from_sheet)
 }
 
 // A style applies to the whole page, including what comes before it.
@@ -49,6 +51,8 @@ fn Region.leave(edit self, name: Str) {
 }
 
 fn Region.is_open(self) -> Bool { not @depths.is_empty() }
+
+fn Region.ends_at(self, name: Str) -> Bool { @depths.get(name) == 1 }
 
 fn Region.check_closed(self) {
   if @depths.keys().first() is some(tag) { fail Unclosed { tag } }
@@ -86,43 +90,59 @@ fn Writer.end_line(edit self) {
 type Gap = joined | space | new_line
 
 // What stands for an element's start or end. A table's row becomes one line.
-table gap_at(tag: Str) -> Gap {
-  "br" or "p" or "div" or "pre" or "hr" or "blockquote" => :new_line
-  "table" or "tr" or "ul" or "ol" or "li" or "dl" or "dt" => :new_line
-  "h1" or "h2" or "h3" or "h4" or "h5" or "h6" => :new_line
-  "td" or "th" or "dd"                         => :space
-  else                                         => :joined
+fn gap_at(tag: Str) -> Gap {
+  if tag is "td" | "th" | "dd" { return :space }
+  if appearance.separates_words(tag) { :new_line } else { :joined }
+}
+
+type Converter {
+  writer: Writer = Writer {},
+  metadata: Region = Region {},
+  retracted: Region = Region {},
+  preformatted: Region = Region {},
+  styled_blocks: Region = Region {},  // inline elements that a style puts on lines of their own
+}
+
+fn Converter.start(edit self, tag: html.Tag, style: Style) {
+  gap = gap_at(tag.name)
+  is_styled_block = gap is :joined and style.is_block and not html.is_void(tag.name)
+  @writer.separate(if is_styled_block { :new_line } else { gap })
+  @styled_blocks.enter(tag, is_styled_block)
+  @metadata.enter(tag, is_metadata(tag))
+  @retracted.enter(tag, is_retracted(tag, style))
+  @preformatted.enter(tag, style.keeps_line_breaks else (tag.name == "pre"))
+}
+
+fn Converter.end(edit self, name: Str) {
+  @writer.separate(if @styled_blocks.ends_at(name) { :new_line } else { gap_at(name) })
+  @styled_blocks.leave(name)
+  @metadata.leave(name)
+  @retracted.leave(name)
+  @preformatted.leave(name)
+}
+
+fn Converter.add_text(edit self, words: Str) {
+  if @metadata.is_open() { return }
+  shown = if @preformatted.is_open() { words } else { words.replace("\n", " ") }
+  @writer.add(shown, @retracted.is_open())
 }
 
 pub fn convert(source: Str) -> Text {
   tokens = html.tokens(source)
   sheet = read_style_sheet(tokens)
 
-  var writer = Writer {}, metadata = Region {}, retracted = Region {}, is_preformatted = false
+  var converter = Converter {}
   for token in tokens {
     match token {
-      :start(tag) => {
-        writer.separate(gap_at(tag.name))
-        metadata.enter(tag, is_metadata(tag))
-        retracted.enter(tag, is_retracted(tag, sheet))
-        if tag.name == "pre" { is_preformatted = true }
-      }
-      :end(name) => {
-        writer.separate(gap_at(name))
-        metadata.leave(name)
-        retracted.leave(name)
-        if name == "pre" { is_preformatted = false }
-      }
-      :text(words) => if not metadata.is_open() {
-        shown = if is_preformatted { words } else { words.replace("\n", " ") }
-        writer.add(shown, retracted.is_open())
-      }
+      :start(tag) => converter.start(tag, style_of(tag, sheet))
+      :end(name) => converter.end(name)
+      :text(words) => converter.add_text(words)
       :comment(_) => {}
     }
   }
 
-  metadata.check_closed()
-  retracted.check_closed()
-  writer.end_line()
-  writer.text
+  converter.metadata.check_closed()
+  converter.retracted.check_closed()
+  converter.writer.end_line()
+  converter.writer.text
 }

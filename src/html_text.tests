@@ -9,7 +9,7 @@ expect lines_of("<tr><th>DS:</th><td>1</td></tr><tr><td>2<td>3") == ["DS: 1", "2
 expect lines_of("<pre>a\nb</pre>c\nd") == ["a", "b", "c d"]
 expect lines_of("<style>a</style></s><blockquote>b<del>c</del>d</blockquote><!--e-->f") == ["f"]
 
-expect convert("<title>a</title>b<s>c\nd</s>e<br>f") == "> c d\nbe\nf\n"
+expect convert("<script>a</script>b<s>c\nd</s>e<br>f") == "> c d\nbe\nf\n"
 expect convert("<pre>a<s>\nb</s>\nc") == "\na\n> b\n\nc\n"
 
 test "a block is on lines of its own" {

@@ -14,17 +14,17 @@ pub type Encoding = identity | base64 | quoted_printable
 pub type WrapWidth = Int where 1 <= it <= 63
 
 // What stands around each line of the notice in HTML, and where its digest is wrapped.
-pub table Markup | start: Str | end: Str | wrap: Str {
-  paragraph      | "<p>" | "</p>" | "<br>"
-  line_break     | "<b>" | "</b><br>\n" | "<br>"
-  table_row      | "<table><tr><td>&nbsp;<td>" | "</table>" | "<br>"
-  list_item      | "<li style='color: red'>" | "" | "<br>"
-  preformatted   | "<pre>" | "</pre>" | "\n"
-  section        | "Note<section>" | "</section>Note" | "<br>"
-  centered       | "Note<center>" | "</center>Note" | "<br>"
-  styled_block   | "Note<b style='display: block'>" | "</b>Note" | "<br>"
-  styled_breaks  | "<b style='white-space: pre-line'>Note\n" | "\nNote</b>" | "\n"
-  class_breaks   | "<p class=lines><b>Note</b>\n" | "</p>" | "\n"
+pub table Markup | start: Str                                | end: Str         | wrap: Str {
+  paragraph      | "<p>"                                     | "</p>"           | "<br>"
+  line_break     | "<b>"                                     | "</b><br>\n"     | "<br>"
+  table_row      | "<table><tr><td>&nbsp;<td>"               | "</table>"       | "<br>"
+  list_item      | "<li style='color: red'>"                 | ""               | "<br>"
+  preformatted   | "<pre>"                                   | "</pre>"         | "\n"
+  section        | "Note<section>"                           | "</section>Note" | "<br>"
+  centered       | "Note<center>"                            | "</center>Note"  | "<br>"
+  styled_block   | "Note<b style='display: block'>"          | "</b>Note"       | "<br>"
+  styled_breaks  | "<b style='white-space: pre-line'>Note\n" | "\nNote</b>"     | "\n"
+  class_breaks   | "<p class=lines><b>Note</b>\n"            | "</p>"           | "\n"
 }
 
 // What stands around a record in HTML to show that it doesn't count.
