@@ -72,6 +72,18 @@ test "a struck-out record isn't confirmed" {
   expect problem_in("{date_header}Content-Type: text/html\n\n{page}") is some(:damaged(_))
 }
 
+test "nor is one that a style sheet strikes out or hides" {
+  rule = each(
+    "tr.old td \{ text-decoration: line-through }",
+    "#gone \{ text-decoration: line-through }",
+    "@media screen \{ .old \{ text-decoration: line-through } }",
+    ".old \{ display: none }",
+  )
+  row = "<tr class=old id=gone><td>DS: {record_of(:second)}</td></tr>"
+  page = "<style>{rule}</style><pre>{body()}</pre><table>{row}</table>"
+  expect problem_in("{date_header}Content-Type: text/html\n\n{page}") is not none
+}
+
 test "a struck-out domain doesn't give its records to the one before" {
   page = "<pre>{body()}<s>Domain: c.test</s>\nDS: {record_of(:second)}"
   expect problem_in("{date_header}Content-Type: text/html\n\n{page}")
