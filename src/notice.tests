@@ -84,6 +84,41 @@ test "nor is one that a style sheet strikes out or hides" {
   expect problem_in("{date_header}Content-Type: text/html\n\n{page}") is not none
 }
 
+const last_row = "<div class='x old' id=gone data-old><i></i><span>"
+
+// Each of these matches `last_row` or its span.
+table Selector | text: Str {
+  class        | ".old"
+  two_classes  | "div.x.old"
+  id           | "#gone"
+  tag          | "SPAN"
+  attribute    | "[data-old]"
+  descendant   | ".old span"
+  child        | "div>*"
+  sibling      | "i + span"
+  position     | "span:last-child"
+  negation     | "span:not(.new)"
+  listed       | "h1, #gone, h2"
+}
+
+table Retracting | text: Str {
+  struck         | "color: red; text-decoration: line-through"
+  struck_line    | "TEXT-DECORATION-LINE:line-through !important"
+  undisplayed    | "/* } */ display: none"
+  invisible      | "visibility: hidden;"
+}
+
+test "whatever rule retracts a record, it isn't confirmed, and retracted prose does no harm" {
+  rule = "{each(Selector.all).text} \{ {each(Retracting.all).text} }"
+  css = each(rule, "p \{ color: red } @media (min-width: 1px) \{ {rule} }", "<!-- {rule} -->")
+  start =
+    "{date_header}Content-Type: text/html\n\n<style>{css}</style><pre>{body()}</pre>{last_row}"
+  expect_sample_notice("{start}Thank you</span></div>")
+
+  message = "{start}DS: {record_of(:second)}</span></div>"
+  if problem_in(message) is none { expect_sample_notice(message) }
+}
+
 test "a struck-out domain doesn't give its records to the one before" {
   page = "<pre>{body()}<s>Domain: c.test</s>\nDS: {record_of(:second)}"
   expect problem_in("{date_header}Content-Type: text/html\n\n{page}")
