@@ -46,8 +46,9 @@ SPEC.md is a brief. These are the choices made where it's silent, for the owner 
   as `* DS:`, or 40 hex digits with only spaces and punctuation between them, of which 5 are letters.
   So a reference number that looks like a digest rejects its notice, unless it's in a link.
 - In HTML, quoted, struck-out and hidden text is passed over, whether its tag or its own `style`
-  says so. Of a style sheet, only a rule that strikes out a class, as in `.old` or `td.old`, is
-  followed. A notice is rejected if such an element has no end tag.
+  says so, or a style sheet's rule that strikes out a class, as in `.old` or `td.old`. A notice is
+  rejected if such an element has no end tag, or if any other rule might strike out or hide
+  something that it lists.
 - Domains are reported in the log's order, and each one's steps in order of time.
 - The message in which a mail program keeps a folder's own data is skipped, and has no number.
 - Control characters in the report are replaced, so that a mail can't forge a line.

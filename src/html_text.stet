@@ -1,6 +1,7 @@
 // Turns a notice that has only an HTML version into lines of text.
 import html
 import html/appearance { Style, StyleSheet }
+import ./css_doubts { Doubts }
 
 // An element that's left out has no end tag, so there's no telling which text is inside it.
 pub data Unclosed { tag: Text }
@@ -10,8 +11,7 @@ fn is_metadata(tag: html.Tag) -> Bool { tag.name is "script" | "style" | "title"
 
 // The text in these elements is quoted, struck out or hidden, so it confirms nothing.
 fn is_retracted(tag: html.Tag, style: Style) -> Bool {
-  if tag.name is "blockquote" | "q" | "del" | "s" | "strike" { return true }
-  style.is_struck or style.is_invisible or style.is_displayed == false
+  tag.name is "blockquote" | "q" | "del" | "s" | "strike" or css_doubts.retracts(style)
 }
 
 fn style_of(tag: html.Tag, sheet: StyleSheet) -> Style {
@@ -20,7 +20,7 @@ fn style_of(tag: html.Tag, sheet: StyleSheet) -> Style {
 }
 
 // A style applies to the whole page, including what comes before it.
-fn read_style_sheet(tokens: [html.Token]) -> StyleSheet {
+fn read_css(tokens: [html.Token]) -> Text {
   var css = "", is_in_style = false
   for token in tokens {
     match token {
@@ -31,9 +31,7 @@ fn read_style_sheet(tokens: [html.Token]) -> StyleSheet {
     }
   }
 
-  var sheet = StyleSheet.new()
-  sheet.add(css)
-  sheet
+  css
 }
 
 // The open elements of some kind. Each lasts until its own end tag, so `depths` counts the open
@@ -103,13 +101,13 @@ type Converter {
   styled_blocks: Region = Region {},  // inline elements that a style puts on lines of their own
 }
 
-fn Converter.start(edit self, tag: html.Tag, style: Style) {
+fn Converter.start(edit self, tag: html.Tag, style: Style, is_doubted: Bool) {
   gap = gap_at(tag.name)
   is_styled_block = gap is :joined and style.is_block and not html.is_void(tag.name)
   @writer.separate(if is_styled_block { :new_line } else { gap })
   @styled_blocks.enter(tag, is_styled_block)
   @metadata.enter(tag, is_metadata(tag))
-  @retracted.enter(tag, is_retracted(tag, style))
+  @retracted.enter(tag, is_doubted or is_retracted(tag, style))
   @preformatted.enter(tag, style.keeps_line_breaks else (tag.name == "pre"))
 }
 
@@ -127,22 +125,36 @@ fn Converter.add_text(edit self, words: Str) {
   @writer.add(shown, @retracted.is_open())
 }
 
-pub fn convert(source: Str) -> Text {
-  tokens = html.tokens(source)
-  sheet = read_style_sheet(tokens)
-
+fn Converter.run(tokens: [html.Token], sheet: StyleSheet, doubts: Doubts) -> Converter {
   var converter = Converter {}
   for token in tokens {
     match token {
-      :start(tag) => converter.start(tag, style_of(tag, sheet))
+      :start(tag) => converter.start(tag, style_of(tag, sheet), doubts.covers(tag))
       :end(name) => converter.end(name)
       :text(words) => converter.add_text(words)
       :comment(_) => {}
     }
   }
 
-  converter.metadata.check_closed()
-  converter.retracted.check_closed()
   converter.writer.end_line()
-  converter.writer.text
+  converter
+}
+
+// `certain` is `text`, but treats all that a style sheet might retract as retracted.
+pub data Converted { text: Text, certain: Text }
+
+pub fn convert(source: Str) -> Converted {
+  tokens = html.tokens(source)
+  css = read_css(tokens)
+  var sheet = StyleSheet.new()
+  sheet.add(css)
+
+  trusting = Converter.run(tokens, sheet, Doubts.none())
+  trusting.metadata.check_closed()
+  trusting.retracted.check_closed()
+  text = trusting.writer.text
+
+  doubts = Doubts.of(css, tokens)
+  certain = if doubts.is_empty() { text } else { Converter.run(tokens, sheet, doubts).writer.text }
+  Converted { text, certain }
 }

@@ -2,7 +2,7 @@
 import zone
 import extra/mime
 import ./domain
-import ./html_text
+import ./html_text { Converted }
 import ./notice_text { Listing }
 
 pub data Notice { at: Moment, listings: Map<domain.Name, Listing> }
@@ -12,6 +12,7 @@ pub type Problem =
   | no_date
   | several_dates
   | bad_date(Text)
+  | doubtful_style
   | bad_text(notice_text.Problem)
 
 pub fn Problem.message(self) -> Text {
@@ -20,6 +21,7 @@ pub fn Problem.message(self) -> Text {
     :no_date => "it has no Date header"
     :several_dates => "it has more than one Date header"
     :bad_date(date) => "\"{date}\" isn't a date with a known time zone"
+    :doubtful_style => "its style sheet may strike out or hide some of what it lists"
     :bad_text(problem) => problem.message()
   }
 }
@@ -45,8 +47,13 @@ pub fn read_mail(bytes: [u8]) -> Mail {
 
 fn read_notice(message: mime.Part) -> Notice {
   at = read_date(message.headers)
-  text = read_body(message)
-  listings = notice_text.parse(text) catch problem { fail Problem.bad_text(problem) }
+  body = read_body(message)
+  listings = notice_text.parse(body.text) catch problem { fail Problem.bad_text(problem) }
+  if body.certain != body.text {
+    certain = notice_text.parse(body.certain) catch _ { fail Problem.doubtful_style }
+    if certain != listings { fail Problem.doubtful_style }
+  }
+
   Notice { at, listings }
 }
 
@@ -61,19 +68,25 @@ fn read_date(headers: mime.Headers) -> Moment {
 
 const no_break_space = "\u{A0}"
 
-fn read_body(message: mime.Part) -> Text {
-  var body = ""
+fn read_body(message: mime.Part) -> Converted {
+  var body = Converted { text: "", certain: "" }
   for part in message.body_parts("text/plain") {
     text = part.text_strict() catch reason { fail Problem.damaged("{reason}") }
     is_html = part.headers.content_type() == "text/html"
-    if is_html { body.add(read_html(text)) } else { body.add(text) }
-    body.push('\n')
+    converted = if is_html { read_html(text) } else { Converted { text, certain: text } }
+    add_part(edit body.text, converted.text)
+    add_part(edit body.certain, converted.certain)
   }
 
-  body.replace(no_break_space, " ")
+  body
 }
 
-fn read_html(source: Str) -> Text {
+fn add_part(edit body: Text, part: Str) {
+  body.add(part.replace(no_break_space, " "))
+  body.push('\n')
+}
+
+fn read_html(source: Str) -> Converted {
   html_text.convert(source) catch unclosed {
     fail Problem.damaged("a quoted, struck-out or hidden <{unclosed.tag}> has no end tag")
   }

@@ -81,7 +81,7 @@ test "nor is one that a style sheet strikes out or hides" {
   )
   row = "<tr class=old id=gone><td>DS: {record_of(:second)}</td></tr>"
   page = "<style>{rule}</style><pre>{body()}</pre><table>{row}</table>"
-  expect problem_in("{date_header}Content-Type: text/html\n\n{page}") is not none
+  expect problem_in("{date_header}Content-Type: text/html\n\n{page}") == :doubtful_style
 }
 
 const last_row = "<div class='x old' id=gone data-old><i></i><span>"
@@ -95,6 +95,7 @@ table Selector | text: Str {
   attribute    | "[data-old]"
   descendant   | ".old span"
   child        | "div>*"
+  implied      | "body .old"
   sibling      | "i + span"
   position     | "span:last-child"
   negation     | "span:not(.new)"
