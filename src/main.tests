@@ -45,6 +45,16 @@ test "past the mailbox's start, what looks like folder data is still reported" w
   })
 }
 
+test "a notice that ran into the one before doesn't take its date" with scenarios {
+  earlier = "{separator}Date: 1 Jan 2027 00:00 +0000\n\na.test. IN DS {record_of(:second)}\n"
+  later = "Date: 1 Jan 2027 09:30 +0000\n\na.test. IN DS {record_of(:first)}\n"
+  joint = each("Regards{separator}", "\nFrom root\n")
+  with_files(earlier + joint + later, log_with_step_at("10:00:00"), () => {
+    outcome = run_command("mbox log")
+    expect outcome.exit_code == 1 and outcome.stdout.contains("\nREJECTED message 1: ")
+  })
+}
+
 test "a step that's a second early exits with 1" with scenarios {
   with_files(sample_mailbox(), log_with_step_at("09:59:59"), () => {
     outcome = run_command("mbox log")
