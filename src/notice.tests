@@ -199,6 +199,30 @@ test "a notice reads the same in every style" (
     and notice.listings.get("b.test")?.records == records_of(second.keys)
 }
 
+table Separator | text: Str {
+  usual         | "From registrar@example.net Fri Jan  1 00:00:00 2027"
+  thunderbird   | "From - Fri Jan 01 00:00:00 2027"
+  local         | "From root"
+}
+
+test "two notices that ran together are never read as one" (
+  first: model.Mail,
+  second: model.Mail,
+  separator: Separator,
+  has_line_break: Bool,
+  has_trace: Bool,
+) {
+  start = mail_writer.message_text(first).trim_end() + if has_line_break { "\n\n" } else { "" }
+  trace = if has_trace { "Received: by example.net;\r\n 1 Jan 2027 00:00 +0000\r\n" } else { "" }
+  expect problem_in("{start}{separator.text}\n{trace}{mail_writer.message_text(second)}")
+    is some(:damaged(_))
+}
+
+test "prose may begin with From, and give a date" {
+  prose = each("From now on it holds:\nDate: 1 Jan 2027", "From Acme\n\nDate: 1 Jan 2027")
+  expect_sample_notice("{date_header}\n{prose}\n{body()}")
+}
+
 test "each part of the body ends its last line" {
   expect_sample_notice(multipart("mixed", ["\nDomain: a.test", "\nDS: {record_of(:first)}"]))
 }
