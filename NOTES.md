@@ -49,6 +49,8 @@ SPEC.md is a brief. These are the choices made where it's silent, for the owner 
   says so, or a style sheet's rule that strikes out a class, as in `.old` or `td.old`. A notice is
   rejected if such an element has no end tag, or if any other rule might strike out or hide
   something that it lists.
+- A notice is rejected as damaged if its body has an mbox separator and a Date header, as when two
+  files were joined with no line break. The message that ran into it isn't read or numbered.
 - Domains are reported in the log's order, and each one's steps in order of time.
 - The message in which a mail program keeps a folder's own data is skipped, and has no number.
 - Control characters in the report are replaced, so that a mail can't forge a line.

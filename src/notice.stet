@@ -1,5 +1,6 @@
 // Reads one mail message as a registrar's notice.
 import zone
+import extra/mbox
 import extra/mime
 import ./domain
 import ./html_text { Converted }
@@ -46,6 +47,7 @@ pub fn read_mail(bytes: [u8]) -> Mail {
 }
 
 fn read_notice(message: mime.Part) -> Notice {
+  if holds_next_message(message.body) { fail Problem.damaged("another message has run into it") }
   at = read_date(message.headers)
   body = read_body(message)
   listings = notice_text.parse(body.text) catch problem { fail Problem.bad_text(problem) }
@@ -55,6 +57,29 @@ fn read_notice(message: mime.Part) -> Notice {
   }
 
   Notice { at, listings }
+}
+
+// Where the mailbox's separator was spoiled, the next notice's records would get this one's date.
+fn holds_next_message(body: [u8]) -> Bool {
+  var is_in_header = false
+  for line in body.split('\n') {
+    if line.trim().is_empty() {
+      is_in_header = false
+    } else if is_in_header {
+      if line.cut(':').0.equals_no_case_ascii("date") { return true }
+    } else if line.find_bytes("From ") is some(at) {
+      is_in_header = is_separator(line[at..])
+    }
+  }
+
+  false
+}
+
+// The mailbox's reader doesn't split at "From root", though some programs write that.
+fn is_separator(line: [u8]) -> Bool {
+  if line.words().count() == 2 { return true }
+  _ = mbox.parse(concat([line, "\n"])) catch _ { return false }
+  true
 }
 
 // A zone is never guessed, since a wrong one could pass a step that came hours too early.
