@@ -44,3 +44,14 @@ test "a bad step is refused" {
   expect problem_in("{at} b.test retire needs nothing") == :undeclared("b.test")
   expect problem_in("{at} a.test retire needs {each("", "22222")}") == :bad_record(:missing_fields)
 }
+
+test "a step's need isn't taken for part of its action" {
+  step = "2027-01-01T00:00:00Z a.test retire needs {record_of(:first)}"
+  line = each(
+    "{step} # the rest needs nothing",
+    "{step} and needs {record_of(:second)}",
+    "{step}2027-01-02T00:00:00Z a.test tidy up needs nothing",
+    "# January\r{step}",
+  )
+  expect problem_in(line) is not none
+}
