@@ -1,4 +1,4 @@
-import ./samples { hour, record_of }
+import ./samples { Key, hour, record_of }
 
 test "a log with every kind of line" {
   log = parse("""
@@ -54,4 +54,30 @@ test "a step's need isn't taken for part of its action" {
     "# January\r{step}",
   )
   expect problem_in(line) is not none
+}
+
+table Joint | text: Str {
+  line      | "\n"
+  crlf      | "\r\n"
+  cr        | "\r"
+  lost      | ""
+  space     | " "
+  comment   | " # "
+  cr_note   | "\n# note\r"
+}
+
+test "a log is refused, or has every step that was written" (steps: List<(Key?, Joint)>) {
+  var text = "domain a.test ttl 60\n"
+  for (key, joint) in steps {
+    need = if key is some(needed) { "{record_of(needed)}" } else { "nothing" }
+    text.add("{hour(0)} a.test retire what needs 2 keys needs {need}{joint.text}")
+  }
+
+  log = parse(text) catch _ {
+    expect steps.any(((_, joint)) => joint is not :line | :crlf)
+    return
+  }
+
+  expect log.zones.values()[0].steps.map(step => step.needs)
+    == steps.map(((key, _)) => key.map(needed => record_of(needed)))
 }
