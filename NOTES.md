@@ -30,7 +30,8 @@ SPEC.md is a brief. These are the choices made where it's silent, for the owner 
 6. The same mailbox and log always give the same report.
 
 ## Other rules
-- One bad line in the log stops the run with no report, so that no step goes unchecked.
+- One bad line in the log stops the run with no report, so that no step goes unchecked. That
+  includes a step with a second need among its words, and a CR inside a line.
 - Domain names match in any case, with or without a final dot. An international name has to be in its
   `xn--` form.
 - A record's algorithm is a number, its digest type is from 1 to 6, and its digest has that type's

@@ -19,6 +19,8 @@ pub data StepLog { zones: Map<domain.Name, Zone> = Map() }
 pub type Problem =
   | bad_declaration
   | bad_step
+  | several_needs
+  | stray_cr
   | bad_name
   | bad_ttl
   | bad_time
@@ -30,6 +32,8 @@ pub fn Problem.message(self) -> Text {
   match self {
     :bad_declaration => "expected `domain NAME ttl SECONDS`"
     :bad_step => "expected `TIME DOMAIN ACTION needs RECORD`, or `needs nothing`"
+    :several_needs => "a step has one need, so put each on a line of its own"
+    :stray_cr => "a line has to end in LF or CR LF, and not in CR alone"
     :bad_name => "the domain's name isn't valid"
     :bad_ttl => "the TTL isn't a number of seconds from 0 to {timing.max_ttl_seconds}"
     :bad_time => "expected `domain`, or a time with its zone, such as 2027-01-06T09:00:00Z"
@@ -46,15 +50,15 @@ pub fn parse(text: Str) -> StepLog {
   var log = StepLog {}
   for index, line in text.trim_prefix("\u{FEFF}").lines() {
     line_number = index + 1
-    log.add_line(line_number, line.words().list()) catch problem {
-      fail BadLine { line_number, problem }
-    }
+    log.add_line(line_number, line) catch problem { fail BadLine { line_number, problem } }
   }
 
   log
 }
 
-fn StepLog.add_line(edit self, line_number: Int, words: [Str]) {
+fn StepLog.add_line(edit self, line_number: Int, line: Str) {
+  if line.trim().has('\r') { fail Problem.stray_cr }
+  words = line.words().list()
   first = words.first() else return
   if first.starts_with("#") { return }
   if first == "domain" { @declare(words) } else { @add_step(line_number, words) }
@@ -77,8 +81,24 @@ fn StepLog.add_step(edit self, line_number: Int, words: [Str]) {
   rest = words[2..]
   action_size = rest.find_last_where(word => word == "needs") else fail Problem.bad_step
   if action_size == 0 { fail Problem.bad_step }
+  if states_need(rest[..action_size]) { fail Problem.several_needs }
   action = rest[..action_size].join(" ")
   zone.steps.push(Step { line_number, at, action, needs: parse_need(rest[action_size + 1..]) })
+}
+
+// A need that was taken for part of the action would never be checked.
+fn states_need(action: [Str]) -> Bool {
+  for at in 0..action.size {
+    is_found = match action[at..] {
+      ["needs", word, ..] if word.starts_with("nothing") => true
+      ["needs", tag, algorithm, ..] => tag.to_u64() is not none and algorithm.to_u64() is not none
+      else => false
+    }
+
+    if is_found { return true }
+  }
+
+  false
 }
 
 fn parse_need(words: [Str]) -> ds.Record? {

@@ -51,9 +51,9 @@ test "a step's need isn't taken for part of its action" {
     "{step} # the rest needs nothing",
     "{step} and needs {record_of(:second)}",
     "{step}2027-01-02T00:00:00Z a.test tidy up needs nothing",
-    "# January\r{step}",
   )
-  expect problem_in(line) is not none
+  expect problem_in(line) == :several_needs
+  expect problem_in("# January\r{step}") == :stray_cr
 }
 
 table Joint | text: Str {
