@@ -24,7 +24,12 @@ pub type Inbox {
   pub readonly longest_ttls: Map<domain.Name, StatedTtl> = Map(),
 }
 
-pub fn Inbox.new() -> Inbox { Inbox {} }
+pub fn Inbox.new() -> Inbox {
+  claim result.rejections.is_empty() and result.longest_ttls.is_empty()
+  claim every name: domain.Name { result.confirmations_for(name).is_empty() }
+
+  Inbox {}
+}
 
 pub fn Inbox.history(self, name: domain.Name) -> History {
   claim result.is_built_from(@confirmations_for(name))

@@ -81,6 +81,9 @@ fn main() -> u8 {
     }
   }
 
+  // Unless the arguments only got help or an error, there's a report or the exit code is 2.
+  claim cli.read failed or Report.of returned _ or result == 2
+
   options = cli.read<Options>("dsmail") catch e { return cli.report(e) }
   findings = build_report(options) catch bad { return report_error(:bad_input, bad.message) }
   io.with_stdout(add => add(findings.text)) catch e {
