@@ -4,8 +4,18 @@
 SPEC.md is a brief. These are the choices made where it's silent, for the owner to confirm.
 
 1. **What does the registrar's notice look like?** There's no sample, so README.md defines a form.
-   A notice is taken to list *every* DS record that the parent now holds for a domain. Prose isn't
-   understood, so a mail in that form which means "requested" or "removed" would be misread.
+   A notice is taken to list *every* DS record that the parent now holds for a domain. These need a
+   real notice to settle, and the first three can pass a step that should be flagged:
+   - Prose isn't understood. Records count as held even under "Removed:" or "Requested:", or in a
+     reply that quotes with "Original Message" and not `>`. The alternative is to reject any prose
+     among a domain's lines, which would catch most of these, but reject some sound notices too.
+   - `DS:` lines go to the `Domain:` line before them if their own domain is named only in a link,
+     or not at all. An unknown domain in the subject, or in prose that no `DS:` line follows, is
+     passed over. The alternative would reject every notice that names the registrar's own site.
+   - HTML that's hidden by other means, such as `opacity: 0`, a font size of 0, a closed `<dialog>`
+     or a linked style sheet, is read as if it were shown. The alternative is to refuse HTML.
+   - A notice is rejected if a label and its value are on separate lines, as in a `<dl>`, if a line
+     is wrapped outside its digest, or if its plain version only says to see the HTML one.
 2. **Where do the known domains and the parent's TTL come from?** From the operator's log, which
    gives one TTL for each domain. A notice that states a longer TTL gets a warning, but the log's
    still decides.
@@ -17,12 +27,16 @@ SPEC.md is a brief. These are the choices made where it's silent, for the owner 
 5. **What if two notices with the same date disagree?** Their order can't be known, so only the
    records that all of them list count as confirmed, and the disagreement is reported.
 6. **Is the mailbox trusted?** Yes. Senders aren't checked, and a notice's Date header is its
-   confirmation time, even if that's in the future.
+   confirmation time, even if that's in the future or in 1970. A message that's marked as deleted,
+   but is still in the file, counts too.
+7. **Should a rejected notice hold back its domain's steps?** It doesn't, since it may change no
+   history. So if it withdrew a record, a later step still shows `ok`, though the exit code is 1.
 
 ## Rules that must always hold
 1. A step is flagged exactly when it came before its matching confirmation plus the parent's TTL,
    or no confirmation matches it.
-2. A step never passes unless the parent held its DS record for the whole TTL before it.
+2. A step never passes unless, by the accepted notices, the parent held its DS record for the whole
+   TTL before it.
 3. A domain's history is in order of confirmation time, and no two of its entries overlap.
 4. A history holds just what the accepted notices confirmed, whatever their order in the mailbox.
 5. A notice that names an unknown domain or an unreadable record is reported, and never changes any

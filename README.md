@@ -26,7 +26,7 @@ That prints:
 
 Times are in UTC, and messages are numbered from 1 in the mailbox's order. The exit code is 0 if all
 is well, 1 for a flagged step, a rejected notice or a warning, 2 if the arguments or a file can't be
-used, and 3 if the report couldn't be written.
+used, and 3 if the report couldn't be written. If a pipe's reader goes away first, it's 141.
 
 ## The log
 
@@ -59,8 +59,8 @@ either of these forms:
 `DS: none` says that there are no records. A digest may be wrapped over several lines. Prose, quoted
 or struck-out lines and attachments are passed over. A notice is rejected as a whole if it names a
 domain that isn't in the log, has a record that can't be read or is in another form, lists nothing,
-has no date with a known zone, or is damaged. Senders aren't checked, so export only the registrar's
-mail.
+has no date with a known zone, or is damaged. So is one that names another domain between a
+`Domain:` line and its records. Senders aren't checked, so export only the registrar's mail.
 
 ## What's proved, and what's only tested
 
@@ -84,20 +84,25 @@ input:
   needs a record is `ok` if one of those notices is a whole TTL old at the step, and every one from
   that date up to the step lists the record. Otherwise it's `FLAGGED`, and just those are counted as
   flagged. The report also has a line for every rejected notice.
-- Once a report is made, it's printed whole, or the exit code is 3. The exit code is never 0 if it
-  has a flagged step or a rejected notice.
+- Unless the arguments are refused or ask for help, a report is made or the exit code is 2. A report
+  is printed whole, or the exit code is 3, unless a closed pipe ends the program first. The exit
+  code is never 0 if the report has a flagged step or a rejected notice.
 
 The compiler also checks that the program uses no clock and no random numbers.
 
 Only tested:
 - Reading the log, the mailbox and each notice, including which notices are unreadable and what HTML
   is passed over, and numbering the messages and handing each to the proved code.
-- The wording and order of the report's lines, and that it has no others. The proofs stop short of
-  the text of the history, the warnings, the summary and the lines below a step, so it's only tested
-  that those show the right entries, message numbers and times.
-- The other exit codes, and that two runs give the same report.
+- The wording and order of the report's lines, and that it has no others. That includes printing a
+  step's mark as the right word, and giving a rejected notice the right reason. The proofs stop
+  short of the text of the history, the warnings, the summary and the lines below a step, so it's
+  only tested that those show the right entries, message numbers and times.
+- The other exit codes, including 0 when all is well and 1 for a warning, and that two runs give the
+  same report.
 
 The whole report and the exit code are compared with a slow model, on generated mailboxes and logs
 with notices and steps for two domains. Those notices come in plain text, HTML and several multipart
 layouts and encodings, with wrapped digests, and with quoted, struck-out and attached records that
-mustn't count. The program is also run on 200,000 notices and steps, which take about a second.
+mustn't count. The program is also run on 200,000 notices and steps for 10,000 domains, which take a
+second or two. A domain's time grows with its notices times its steps, so 20,000 of each for one
+domain take about four seconds.
