@@ -2,7 +2,7 @@
 import server/scenarios { CommandResult, run_command, start_command, write_file }
 import ./mail_writer
 import ./model { World }
-import ./samples { record_of }
+import ./samples { Key, record_of }
 
 const separator = "From registrar@example.net Fri Jan  1 00:00:00 2027\n"
 
@@ -67,6 +67,123 @@ test "an empty mailbox confirms nothing" with scenarios {
     outcome = run_command("mbox log")
     expect outcome.exit_code == 1 and outcome.stdout.contains("no notice confirms that record\n")
   })
+}
+
+// `date` is a day of January 2027 and a time in UTC.
+fn mail_of(date: (Int, Str), body: Str, content_type: Str = "text/plain") -> Text {
+  header = "Date: {date.0} Jan 2027 {date.1} +0000\nSubject: DS update\n"
+  "{separator}{header}Content-Type: {content_type}\n\n{body}\n\n"
+}
+
+fn log_needing(name: Str, key: Key, day: Int = 6) -> Text {
+  step = "2027-01-{day.zero_pad(2)}T10:00:00Z {name} retire the old key needs {record_of(key)}"
+  "domain {name} ttl 86400\n{step}\n"
+}
+
+fn expect_report(mails: [Text], log: Str, exit_code: u8, report: Str) {
+  with_files(mails.join(""), log, () => {
+    expect run_command("mbox log") == CommandResult { stdout: "{report}\n", exit_code }
+  })
+}
+
+test "a removed record isn't held" with scenarios {
+  heading = each("The following DS record was removed:", "Previous records:")
+  mail = mail_of((4, "10:00"), "{heading}\n\nDomain: example.com\nDS: {record_of(:second)}")
+  report = """
+    example.com (parent TTL 86400s)
+      no notices
+      FLAGGED 2027-01-06T10:00:00Z retire the old key (log line 2)
+        needs DS {record_of(:second)}
+        no notice confirms that record
+
+    REJECTED message 1 "DS update": a record follows "{heading}", so the parent may not hold it
+
+    1 step checked, 1 flagged, 1 notice rejected, 0 warnings
+    """
+  expect_report([mail], log_needing("example.com", :second), 1, report)
+}
+
+test "the wait starts at the confirmation, and not at the request" with scenarios {
+  line = "example.com. 86400 IN DS {record_of(:second)}"
+  request = mail_of((4, "10:00"), "Dear customer,\n\n  Requested:  \n{line}")
+  confirmation = mail_of((6, "09:00"), "The parent now holds:\n{line}")
+  report = """
+    example.com (parent TTL 86400s)
+      from 2027-01-06T09:00:00Z (message 2)
+        DS {record_of(:second)}
+      FLAGGED 2027-01-06T10:00:00Z retire the old key (log line 2)
+        needs DS {record_of(:second)}
+        confirmed 2027-01-06T09:00:00Z (message 2), TTL over at 2027-01-07T09:00:00Z
+        taken 23h too early
+
+    REJECTED message 1 "DS update": a record follows "Requested:", so the parent may not hold it
+
+    1 step checked, 1 flagged, 1 notice rejected, 0 warnings
+    """
+  expect_report([request, confirmation], log_needing("example.com", :second), 1, report)
+}
+
+test "the records above such a heading don't count either" with scenarios {
+  page = "<p>Domain: example.net</p><p>DS: {record_of(:twin)}</p><p>Domain: example.com</p>"
+    + "<h3>Records (OLD):</h3><p>DS: {record_of(:first)}</p>"
+    + "<h3>Pending:</h3><p>DS: {record_of(:second)}</p>"
+  mails = [
+    mail_of((1, "10:00"), "Domain: example.com\nDS: {record_of(:first)}"),
+    mail_of((4, "10:00"), page, "text/html"),
+  ]
+  log = log_needing("example.com", :second) + log_needing("example.net", :twin)
+  report = """
+    example.com (parent TTL 86400s)
+      from 2027-01-01T10:00:00Z (message 1)
+        DS {record_of(:first)}
+      FLAGGED 2027-01-06T10:00:00Z retire the old key (log line 2)
+        needs DS {record_of(:second)}
+        no notice confirms that record
+
+    example.net (parent TTL 86400s)
+      no notices
+      FLAGGED 2027-01-06T10:00:00Z retire the old key (log line 4)
+        needs DS {record_of(:twin)}
+        no notice confirms that record
+
+    REJECTED message 2 "DS update": a record follows "Records (OLD):", so the parent may not hold it
+
+    2 steps checked, 2 flagged, 1 notice rejected, 0 warnings
+    """
+  expect_report(mails, log, 1, report)
+}
+
+test "those words do no harm elsewhere, or above DS: none" with scenarios {
+  body = """
+    The old record was removed.
+    > Requested:
+    The records for old-town.example are now:
+    Domain: old-town.example
+    DS: {record_of(:second)}
+
+    If this change failed:
+    call us.
+    """
+  mails = [
+    mail_of((2, "10:00"), body),
+    mail_of((3, "10:00"), "All DS records were removed:\nDomain: example.com\nDS: none"),
+  ]
+  log = log_needing("old-town.example", :second) + "domain example.com ttl 86400\n"
+  report = """
+    old-town.example (parent TTL 86400s)
+      from 2027-01-02T10:00:00Z (message 1)
+        DS {record_of(:second)}
+      ok 2027-01-06T10:00:00Z retire the old key (log line 2)
+        needs DS {record_of(:second)}
+        confirmed 2027-01-02T10:00:00Z (message 1), TTL over at 2027-01-03T10:00:00Z
+
+    example.com (parent TTL 86400s)
+      from 2027-01-03T10:00:00Z (message 2)
+        no DS records
+
+    1 step checked, 0 flagged, 0 notices rejected, 0 warnings
+    """
+  expect_report(mails, log, 0, report)
 }
 
 fn refusal(message: Str) -> CommandResult {
