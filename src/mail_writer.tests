@@ -85,7 +85,7 @@ fn statements_of(mail: Mail) -> List<Statement> {
   }
 
   flaw = mail.flaw else return statements
-  spoiler: List<Statement> = [["Domain: {flaw.domain}"], [flaw.line]]
+  spoiler: List<Statement> = [["Domain: {flaw.domain}"], [flaw.heading], [flaw.line]]
   if mail.is_flaw_first { spoiler + statements } else { statements + spoiler }
 }
 

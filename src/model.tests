@@ -11,9 +11,10 @@ pub table Domain | text: Str {
 }
 
 // A flaw is one more listing, which spoils its notice. The log knows idle.test, but not c.test.
-pub table Flaw      | domain: Str | line: Str {
-  unknown_domain    | "c.test"    | "DS: none"
-  unreadable_record | "idle.test" | "DS: 1 13 2 XYZ"
+pub table Flaw      | domain: Str | heading: Str  | line: Str {
+  unknown_domain    | "c.test"    | "Held:"       | "DS: none"
+  unreadable_record | "idle.test" | "Held:"       | "DS: 1 13 2 XYZ"
+  removed_record    | "idle.test" | "We removed:" | "DS: {record_of(:first)}"
 }
 
 pub type Form = labeled | zone_file(stated_ttl: TtlHours?)
@@ -56,6 +57,7 @@ fn Mail.rejection(self) -> Str? {
   match @flaw {
     some(:unknown_domain) => "unknown domain c.test"
     some(:unreadable_record) => `unreadable record "DS: 1 13 2 XYZ": the digest isn't hexadecimal`
+    some(:removed_record) => `a record follows "We removed:", so the parent may not hold it`
     none if @listings.all(listing => listing is none) => "it lists no domain's DS records"
     none => none
   }

@@ -1,7 +1,8 @@
 import codec
+import unicode
 import ./mail_writer
 import ./model
-import ./samples { hour, record_of, records_of }
+import ./samples { Key, hour, record_of, records_of }
 
 const date_header = "Date: Fri, 1 Jan 2027 05:00:00 +0200\n"
 
@@ -176,6 +177,119 @@ test "a DS line counts for a domain just if no other was named in between" (
   } else {
     expect reading is :unreadable(_)
   }
+}
+
+data Line { text: Text, is_retracted: Bool = false }
+data Html { markup: mail_writer.Markup, retraction: mail_writer.Retraction }
+
+// Writes plain text if there's no `html`, and then a line that's retracted is quoted.
+fn message_of(lines: [Line], html: Html?) -> Text {
+  some(Html { markup, retraction }) = html else {
+    shown = lines.map(line => if line.is_retracted { "> {line.text}" } else { line.text })
+    return "{date_header}\n{shown.join("\n")}"
+  }
+
+  var page = "<style>.old \{ text-decoration: line-through } .lines \{ white-space: pre }</style>"
+  for line in lines {
+    page.add(
+      if line.is_retracted {
+        "<div>{retraction.start}{line.text}{retraction.end}</div>"
+      } else {
+        markup.start + line.text + markup.end
+      }
+    )
+  }
+
+  "{date_header}Content-Type: text/html\n\n{page}"
+}
+
+table Word  | text: Str   | is_refused: Bool {
+  removed   | "removed"   | true
+  deleted   | "DELETED"   | true
+  previous  | "Previous"  | true
+  old       | "oLd"       | true
+  requested | "requested" | true
+  pending   | "Pending"   | true
+  failed    | "failed"    | true
+  current   | "current"   | false
+  longer    | "older"     | false
+  ending    | "hold"      | false
+  joined    | "old-town"  | false
+  numbered  | "old2"      | false
+  accented  | "éold"      | false
+}
+
+// What comes between a line's start and the word.
+table Opening | text: Str {
+  nothing     | ""
+  words       | "The records that are "
+  bracket     | "Records\t("
+  quotes      | "* “"
+  wide_space  | "Records\u{2003}"
+  comment     | ";"
+}
+
+table Closing | text: Str        | makes_heading: Bool {
+  colon       | ":"              | true
+  spaces      | " : \t"          | true
+  words       | ", as of today:" | true
+  marks       | "”)*:"           | true
+  wide_space  | ":\u{2003}"      | true
+  nothing     | ""               | false
+  period      | "."              | false
+  inner_colon | ": see below"    | false
+}
+
+data Remark { opening: Opening, word: Word, closing: Closing, is_retracted: Bool }
+
+fn Remark.line(self) -> Line {
+  Line { text: @opening.text + @word.text + @closing.text, is_retracted: @is_retracted }
+}
+
+fn Remark.is_refused(self) -> Bool {
+  @word.is_refused and @closing.makes_heading and not @is_retracted
+}
+
+// A remark, and then one domain's listing. The remark may come after the Domain line.
+data Section { remark: Remark, is_domain_first: Bool, key: Key?, is_zone_file: Bool }
+
+fn Section.lines(self, name: Str) -> List<Line> {
+  (remark, named) = (@remark.line(), Line { text: "Domain: {name}" })
+  start = if @is_zone_file { "{name}. IN DS" } else { "DS:" }
+  entry = Line { text: if @key is some(key) { "{start} {record_of(key)}" } else { "DS: none" } }
+  if @is_domain_first { [named, remark, entry] } else { [remark, named, entry] }
+}
+
+type Sections = List<Section> where 1 <= it.size <= 4
+
+test "a notice is read just if no heading above a record says that it may not be held" (
+  sections: Sections,
+  footer: Remark,
+  html: Html?,
+) {
+  var lines = List<Line>()
+  for index, section in sections { lines += section.lines("d{index}.test") }
+  reading = read_mail(message_of(lines + [footer.line()], html)).reading
+
+  last_record = sections.find_last_where(section => section.key is not none)
+  above = if last_record is some(last) { sections[..last + 1] } else { [] }
+  if above.first_where(section => section.remark.is_refused()) is some(first) {
+    heading = unicode.trim(first.remark.line().text)
+    expect reading is :unreadable(problem)
+      and problem.message() == "a record follows \"{heading}\", so the parent may not hold it"
+  } else {
+    for index, section in sections {
+      keys: List<Key> = if section.key is some(key) { [key] } else { [] }
+      expect reading is :readable(notice)
+        and notice.listings.get("d{index}.test")?.records == records_of(keys)
+    }
+  }
+}
+
+test "a record isn't confirmed if a style sheet might leave it under such a heading" {
+  heading = each("<p class=x>Removed:</p>", "<p>Removed: <span class=x>nothing</span></p>")
+  page = "<style>.x \{ display: none }</style>{heading}<pre>{body()}</pre>"
+  expect problem_in("{date_header}Content-Type: text/html\n\n{page}") is not none
 }
 
 test "a notice reads the same in every style" (
