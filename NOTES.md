@@ -6,9 +6,7 @@ SPEC.md is a brief. These are the choices made where it's silent, for the owner 
 1. **What does the registrar's notice look like?** There's no sample, so README.md defines a form.
    A notice is taken to list *every* DS record that the parent now holds for a domain. These need a
    real notice to settle, and the first three can pass a step that should be flagged:
-   - Prose isn't understood. Records count as held even under "Removed:" or "Requested:", or in a
-     reply that quotes with "Original Message" and not `>`. The alternative is to reject any prose
-     among a domain's lines, which would catch most of these, but reject some sound notices too.
+   - Records count as held in a reply that quotes with "Original Message" and not `>`.
    - `DS:` lines go to the `Domain:` line before them if their own domain is named only in a link,
      or not at all. An unknown domain in the subject, or in prose that no `DS:` line follows, is
      passed over. The alternative would reject every notice that names the registrar's own site.
@@ -42,6 +40,10 @@ SPEC.md is a brief. These are the choices made where it's silent, for the owner 
 5. A notice that names an unknown domain or an unreadable record is reported, and never changes any
    domain's history.
 6. The same mailbox and log always give the same report.
+7. No record below a heading that says `removed`, `deleted`, `previous`, `old`, `requested`,
+   `pending` or `failed` ever enters a history, in plain text or in HTML.
+8. A rejected notice is reported, and changes no domain's history, not even with the records above
+   its heading.
 
 ## Other rules
 - One bad line in the log stops the run with no report, so that no step goes unchecked. That
@@ -64,6 +66,9 @@ SPEC.md is a brief. These are the choices made where it's silent, for the owner 
   says so, or a style sheet's rule that strikes out a class, as in `.old` or `td.old`. A notice is
   rejected if such an element has no end tag, or if any other rule might strike out or hide
   something that it lists.
+- A notice that's rejected for a heading is reported with the first such heading, trimmed. A `;`
+  comment can be a heading, and so can a line that a style sheet only might hide. Around a heading's
+  words, all but letters and digits counts as punctuation.
 - A notice is rejected as damaged if its body has an mbox separator and a Date header, as when two
   files were joined with no line break. The message that ran into it isn't read or numbered.
 - Domains are reported in the log's order, and each one's steps in order of time.

@@ -62,6 +62,15 @@ domain that isn't in the log, has a record that can't be read or is in another f
 has no date with a known zone, or is damaged. So is one that names another domain between a
 `Domain:` line and its records. Senders aren't checked, so export only the registrar's mail.
 
+A heading is a line that ends with a colon, and isn't quoted, struck out or hidden. A notice is
+rejected as a whole if a heading anywhere above one of its records has one of the words `removed`,
+`deleted`, `previous`, `old`, `requested`, `pending` or `failed`. `DS: none` isn't a record. Words
+are split at spaces, and match in any case, without the punctuation at their ends, so `(OLD):` counts
+and `old-town.example` doesn't. That's all that is understood of prose, and it errs both ways:
+- Other wording, such as "We received your request.", isn't noticed, so **the mailbox must hold only
+  confirmations**.
+- A sound notice under "As you requested, the records are now:" is refused.
+
 ## What's proved, and what's only tested
 
 The proofs begin after the files have been read: with the log's domains and steps, and with each

@@ -5,7 +5,8 @@
 //     DS: 22222 13 2 BBBB…
 //     example.org. 86400 IN DS 33333 13 2 CCCC…
 //
-// Other lines are prose, and are passed over unless they seem to hold a record.
+// Other lines are prose, and are passed over unless they seem to hold a record, or are a heading
+// that says the records below may not be held.
 import unicode
 import ./domain
 import ./ds
@@ -25,6 +26,7 @@ pub type Problem =
   | bad_ttl(line: Text)
   | stray_record(line: Text)
   | stray_domain(line: Text)
+  | doubtful_heading(Text)
   | record_without_domain
   | named_twice(domain.Name)
   | no_records(domain.Name)
@@ -38,6 +40,7 @@ pub fn Problem.message(self) -> Text {
     :bad_ttl(line) => "unreadable record \"{line}\": the TTL is over {timing.max_ttl_seconds}"
     :stray_record(line) => "unreadable record \"{line}\": it isn't a DS line or a zone file's line"
     :stray_domain(line) => "a DS line follows \"{line}\", which seems to name another domain"
+    :doubtful_heading(line) => "a record follows \"{line}\", so the parent may not hold it"
     :record_without_domain => "a DS line comes before any Domain line"
     :named_twice(name) => "it has two listings for {name}"
     :no_records(name) => "it names {name}, but lists no DS record for it"
@@ -50,6 +53,7 @@ type Parser {
   named: Set<domain.Name> = Set(),  // by any Domain line so far
   current: domain.Name? = none,     // from the latest one
   stray_domain: Text? = none,       // a line since then that seems to name another domain
+  doubtful_heading: Text? = none,   // the first in the notice so far
   wrapped_lines: Int = 0,           // how many of the next lines were read with the latest record
   hex_run: HexRun = HexRun {},
 }
@@ -58,7 +62,10 @@ type Parser {
 pub fn parse(text: Str) -> Map<domain.Name, Listing> {
   var parser = Parser {}
   lines = text.lines()
-  for index, line in lines { parser.read_line(line.trim(), lines[index + 1..]) }
+  for index, line in lines {
+    parser.read_line(line.trim(), lines[index + 1..])
+    parser.note_heading(line)
+  }
 
   if parser.listings.is_empty() { fail Problem.no_domain }
   for name, listing in parser.listings {
@@ -87,6 +94,26 @@ fn Parser.read_line(edit self, line: Str, following: [Str]) {
     ("ds" | "ds record", some(fields)) => @read_ds_line(line, record_words(fields), following)
     else => @read_unlabeled(line, following)
   }
+}
+
+fn Parser.note_heading(edit self, line: Str) {
+  shown = unicode.trim_where(line, char => is_unseen(char))
+  if @doubtful_heading is none and is_doubtful_heading(shown) { @doubtful_heading = shown }
+}
+
+fn is_unseen(char: Char) -> Bool { char.is_space() or unicode.is_default_ignorable(char) }
+
+// Struck-out and hidden HTML comes here as quoted lines.
+fn is_doubtful_heading(line: Str) -> Bool {
+  line.ends_with(":")
+    and not line.starts_with(">")
+    and unicode.words(line).any(word => is_doubtful_word(word))
+}
+
+fn is_doubtful_word(word: Str) -> Bool {
+  bare = unicode.trim_where(word, char => not unicode.is_letter(char) and not char.is_digit())
+  bare.lower_ascii() is "removed" | "deleted" | "previous" | "old" | "requested" | "pending"
+    | "failed"
 }
 
 fn Parser.read_domain(edit self, value: Str) {
@@ -135,6 +162,7 @@ fn Parser.read_unlabeled(edit self, line: Str, following: [Str]) {
 }
 
 fn Parser.read_record(edit self, name: domain.Name, line: Str, fields: [Str], following: [Str]) {
+  if @doubtful_heading is some(heading) { fail Problem.doubtful_heading(heading) }
   @hex_run = HexRun {}
   @check_comment(line)
   (words, wrapped_lines) = unwrap(fields, following)

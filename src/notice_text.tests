@@ -191,6 +191,17 @@ test "prose that names no other domain may come between a domain and its records
   expect_records("Domain: a.test\n{line}\nDS: {record_of(:first)}", [("a.test", [:first])])
 }
 
+test "a heading is one even beside characters that can't be seen" {
+  text = "\u{FEFF}Removed:\u{200B}\nDomain: a.test\nDS: {record_of(:first)}"
+  expect parse(text) fails :doubtful_heading("Removed:")
+}
+
+test "a record's line may be a heading, but only for those below" {
+  line = "DS: {record_of(:first)} ; and pending:"
+  expect_records("Domain: a.test\n{line}", [("a.test", [:first])])
+  expect parse("Domain: a.test\n{line}\nDS: {record_of(:second)}") fails :doubtful_heading(line)
+}
+
 test "dates, numbers and links aren't digests" {
   line = each(
     "Dates: 2026-01-04 14:30:00, 2027-01-04 14:30:00, 2028-01-04 14:30:00",
