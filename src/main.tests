@@ -186,6 +186,63 @@ test "those words do no harm elsewhere, or above DS: none" with scenarios {
   expect_report(mails, log, 0, report)
 }
 
+test "a reply or a forwarded notice doesn't bring a record back" with scenarios {
+  listing = "Domain: example.com\nDS: {record_of(:first)}"
+  both = "{listing}\nDS: {record_of(:second)}"
+  reply = "Yes, we sent that.\n\n-----Original Message-----\nSent: 1 January 2027\n\n{both}"
+  forwarded = "<div>For your files.</div><div>---------- Forwarded message ---------</div>"
+    + "<div>Domain: example.com</div><div>DS: {record_of(:second)}</div>"
+  mails = [
+    mail_of((1, "10:00"), both),
+    mail_of((2, "10:00"), listing),
+    mail_of((3, "10:00"), reply),
+    mail_of((4, "10:00"), forwarded, "text/html"),
+  ]
+  report = """
+    example.com (parent TTL 86400s)
+      from 2027-01-01T10:00:00Z until 2027-01-02T10:00:00Z (message 1)
+        DS {record_of(:first)}
+        DS {record_of(:second)}
+      from 2027-01-02T10:00:00Z (message 2)
+        DS {record_of(:first)}
+      FLAGGED 2027-01-06T10:00:00Z retire the old key (log line 2)
+        needs DS {record_of(:second)}
+        withdrawn 2027-01-02T10:00:00Z (message 2)
+
+    REJECTED message 3 "DS update": it lists no domain's DS records
+    REJECTED message 4 "DS update": it lists no domain's DS records
+
+    1 step checked, 1 flagged, 2 notices rejected, 0 warnings
+    """
+  expect_report(mails, log_needing("example.com", :second), 1, report)
+}
+
+test "what a notice quotes doesn't reject it" with scenarios {
+  body = """
+    We have read your original message.
+    Domain: example.com
+    DS: {record_of(:second)}
+
+    --- ORIGINAL MESSAGE ---
+    Requested:
+    Domain: example.com
+    DS: {record_of(:twin)}
+    Domain: other.example
+    DS: 1 13 2 ABC
+    """
+  report = """
+    example.com (parent TTL 86400s)
+      from 2027-01-04T10:00:00Z (message 1)
+        DS {record_of(:second)}
+      ok 2027-01-06T10:00:00Z retire the old key (log line 2)
+        needs DS {record_of(:second)}
+        confirmed 2027-01-04T10:00:00Z (message 1), TTL over at 2027-01-05T10:00:00Z
+
+    1 step checked, 0 flagged, 0 notices rejected, 0 warnings
+    """
+  expect_report([mail_of((4, "10:00"), body)], log_needing("example.com", :second), 0, report)
+}
+
 fn refusal(message: Str) -> CommandResult {
   CommandResult { exit_code: 2, stderr: "dsmail: {message}\n" }
 }
