@@ -1,6 +1,6 @@
 // Writes the model's notices as mail messages, in the many ways that mean the same.
 import codec
-import ./model { Domain, Listing, Mail }
+import ./model { Domain, Flaw, Listing, Mail }
 import ./samples { Key, record_of }
 
 pub type Layout =
@@ -37,6 +37,12 @@ pub table Retraction | start: Str         | end: Str {
   class              | "<span class=old>" | "</span>"
   hidden             | "<div hidden>"     | "</div>"
   comment            | "<!--"             | "-->"
+}
+
+// The line that begins a quotation.
+pub table Marker | text: Str {
+  reply          | "-----Original Message-----"
+  forward        | "---------- Forwarded message ---------"
 }
 
 pub data Style {
@@ -77,16 +83,31 @@ fn listing_statements(domain: Domain, listing: Listing, style: Style) -> List<St
   if listing.form is :zone_file(some(_)) { records } else { heading + records }
 }
 
-fn statements_of(mail: Mail) -> List<Statement> {
+fn notice_statements(
+  listings: [Listing?; 2],
+  flaw: Flaw?,
+  is_flaw_first: Bool,
+  style: Style,
+) -> List<Statement> {
   var statements = List<Statement>()
   for domain in Domain.all {
-    listing = mail.listings[Int(domain)] else continue
-    statements += listing_statements(domain, listing, mail.style)
+    listing = listings[Int(domain)] else continue
+    statements += listing_statements(domain, listing, style)
   }
 
-  flaw = mail.flaw else return statements
-  spoiler: List<Statement> = [["Domain: {flaw.domain}"], [flaw.heading], [flaw.line]]
-  if mail.is_flaw_first { spoiler + statements } else { statements + spoiler }
+  fault = flaw else return statements
+  spoiler: List<Statement> = [["Domain: {fault.domain}"], [fault.heading], [fault.line]]
+  if is_flaw_first { spoiler + statements } else { statements + spoiler }
+}
+
+fn statements_of(mail: Mail) -> List<Statement> {
+  var statements = notice_statements(mail.listings, mail.flaw, mail.is_flaw_first, mail.style)
+  if mail.quotation is some(quoted) {
+    statements.push([quoted.marker.text])
+    statements += notice_statements(quoted.listings, quoted.flaw, mail.is_flaw_first, mail.style)
+  }
+
+  statements
 }
 
 fn plain_part(statements: [Statement], style: Style) -> Text {

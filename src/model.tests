@@ -1,5 +1,5 @@
 // A slow model of the whole program, which looks at what the parent served in each hour.
-import ./mail_writer { Style }
+import ./mail_writer { Marker, Style }
 import ./samples { Key, record_of }
 
 pub type Hour = Int where 0 <= it <= 9
@@ -20,12 +20,16 @@ pub table Flaw      | domain: Str | heading: Str  | line: Str {
 pub type Form = labeled | zone_file(stated_ttl: TtlHours?)
 pub data Listing { keys: List<Key>, form: Form }
 
+// An earlier notice, at the end of a mail. It never changes the outcome.
+pub data Quotation { marker: Marker, listings: [Listing?; 2], flaw: Flaw? }
+
 // `listings` has a place for each Domain.
 pub data Mail {
   hour: Hour,
   listings: [Listing?; 2],
   flaw: Flaw?,
   is_flaw_first: Bool,
+  quotation: Quotation?,
   style: Style,
 }
 

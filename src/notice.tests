@@ -292,10 +292,92 @@ test "a record isn't confirmed if a style sheet might leave it under such a head
   expect problem_in("{date_header}Content-Type: text/html\n\n{page}") is not none
 }
 
+table Phrase | text: Str                   | is_marker: Bool {
+  original   | "Original Message"          | true
+  forwarded  | "Forwarded message"         | true
+  upper      | "FORWARDED MESSAGE"         | true
+  spaced     | "original \u{A0}message"    | true
+  sentence   | "See your original message" | false
+  labeled    | "Original message:"         | false
+  plural     | "Forwarded messages"        | false
+  starred    | "*Original Message*"        | false
+  nothing    | ""                          | false
+}
+
+table Edge   | text: Str {
+  hyphens    | "--"
+  space      | " "
+  tab        | "\t"
+  long_dash  | "—"
+  wide_space | "\u{2003}"
+  zero_width | "\u{200B}"
+}
+
+test "a notice ends just at a line that has only a quotation's marker" (
+  before: List<Edge>,
+  phrase: Phrase,
+  after: List<Edge>,
+  is_retracted: Bool,
+  html: Html?,
+) {
+  text =
+    before.map(edge => edge.text).join("") + phrase.text + after.map(edge => edge.text).join("")
+  lines = [
+    Line { text: "Domain: a.test" },
+    Line { text: "DS: {record_of(:first)}" },
+    Line { text, is_retracted },
+    Line { text: "DS: {record_of(:second)}" },
+  ]
+  keys: List<Key> = if phrase.is_marker and not is_retracted { [:first] } else { [:first, :second] }
+  expect read_mail(message_of(lines, html)).reading is :readable(notice)
+    and notice.listings.get("a.test")?.records == records_of(keys)
+}
+
+const marker = "-----Original Message-----"
+
+test "nothing that a quotation says changes its notice" (quoted: Text) {
+  expect_sample_notice("{date_header}\n{body()}{marker}\n{quoted}")
+}
+
+test "nor does what a style sheet might retract there" {
+  rule = "{each(Selector.all).text} \{ {each(Retracting.all).text} }"
+  quoted = "<p>{marker}</p>{last_row}DS: {record_of(:second)}</span></div>"
+  page = "<style>{rule}</style><pre>{body()}</pre>{quoted}"
+  expect_sample_notice("{date_header}Content-Type: text/html\n\n{page}")
+}
+
+test "a rule that needs a class from the quotation casts no doubt above it" {
+  own = "<table><tr><td>Domain: a.test<tr><td>DS: {record_of(:first)}</table>"
+  quoted = "{marker}<table class=old><tr><td>DS: {record_of(:second)}</table>"
+  page = "<style>.old td \{ text-decoration: line-through }</style>{own}{quoted}"
+  expect_sample_notice("{date_header}Content-Type: text/html\n\n{page}")
+}
+
+test "a notice is rejected if a style sheet might hide its marker, or a record above that" {
+  rest = each(
+    "<p class=x>{marker}</p><p>DS: {record_of(:second)}</p>",
+    "<p class=x>DS: {record_of(:second)}</p><p>{marker}</p>",
+  )
+  page = "<pre>{body()}</pre>{rest}<style>.x \{ display: none }</style>"
+  expect problem_in("{date_header}Content-Type: text/html\n\n{page}") == :doubtful_style
+}
+
+test "damage counts even in a quotation" {
+  text = "\n{body()}{marker}\n"
+  message = each(
+    multipart("mixed", [text]).trim_suffix("--cut--\n"),
+    multipart("mixed", [text, "Content-Transfer-Encoding: base64\n\nRFM6I"]),
+    "{date_header}Content-Type: text/html\n\n<pre>{text}<s>Sent today",
+    "{date_header}{text}From root\n{date_header}\n{body()}",
+  )
+  expect problem_in(message) is some(:damaged(_))
+}
+
 test "a notice reads the same in every style" (
   hours: model.Hour,
   first: model.Listing,
   second: model.Listing,
+  quotation: model.Quotation?,
   style: mail_writer.Style,
 ) {
   mail = model.Mail {
@@ -303,6 +385,7 @@ test "a notice reads the same in every style" (
     listings: [first, second],
     flaw: none,
     is_flaw_first: false,
+    quotation,
     style,
   }
 
