@@ -5,8 +5,7 @@ SPEC.md is a brief. These are the choices made where it's silent, for the owner 
 
 1. **What does the registrar's notice look like?** There's no sample, so README.md defines a form.
    A notice is taken to list *every* DS record that the parent now holds for a domain. These need a
-   real notice to settle, and the first three can pass a step that should be flagged:
-   - Records count as held in a reply that quotes with "Original Message" and not `>`.
+   real notice to settle, and the first two can pass a step that should be flagged:
    - `DS:` lines go to the `Domain:` line before them if their own domain is named only in a link,
      or not at all. An unknown domain in the subject, or in prose that no `DS:` line follows, is
      passed over. The alternative would reject every notice that names the registrar's own site.
@@ -38,10 +37,11 @@ SPEC.md is a brief. These are the choices made where it's silent, for the owner 
 3. A domain's history is in order of confirmation time, and no two of its entries overlap.
 4. A history holds just what the accepted notices confirmed, whatever their order in the mailbox.
 5. A notice that names an unknown domain or an unreadable record is reported, and never changes any
-   domain's history.
+   domain's history. What it only quotes doesn't count as named.
 6. The same mailbox and log always give the same report.
 7. No record below a heading that says `removed`, `deleted`, `previous`, `old`, `requested`,
-   `pending` or `failed` ever enters a history, in plain text or in HTML.
+   `pending` or `failed`, or in a quotation that begins with `Original Message` or `Forwarded
+   message`, ever enters a history, in plain text or in HTML.
 8. A rejected notice is reported, and changes no domain's history, not even with the records above
    its heading.
 
@@ -69,6 +69,9 @@ SPEC.md is a brief. These are the choices made where it's silent, for the owner 
 - A notice that's rejected for a heading is reported with the first such heading, trimmed. A `;`
   comment can be a heading, and so can a line that a style sheet only might hide. Around a heading's
   words, all but letters and digits counts as punctuation.
+- An `Original Message` or `Forwarded message` line that's itself quoted, struck out or hidden begins
+  no quotation. If a style sheet only might hide it, and the listings depend on that, the notice is
+  rejected.
 - A notice is rejected as damaged if its body has an mbox separator and a Date header, as when two
   files were joined with no line break. The message that ran into it isn't read or numbered.
 - Domains are reported in the log's order, and each one's steps in order of time.

@@ -71,6 +71,12 @@ and `old-town.example` doesn't. That's all that is understood of prose, and it e
   confirmations**.
 - A sound notice under "As you requested, the records are now:" is refused.
 
+A line that has only `Original Message` or `Forwarded message`, in any case, with any dashes and
+spaces around it, begins a quotation that runs to the end of the body. Nothing that it says confirms
+a record or rejects the notice, though a damaged message is rejected wherever the damage is. So a
+reply with no listing above that line is rejected for listing nothing. Apart from `>` and HTML's
+quotation tags, **other ways of marking a reply aren't recognized**, such as "On Monday, you wrote:".
+
 ## What's proved, and what's only tested
 
 The proofs begin after the files have been read: with the log's domains and steps, and with each

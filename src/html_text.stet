@@ -2,6 +2,7 @@
 import html
 import html/appearance { Style, StyleSheet }
 import ./css_doubts { Doubts }
+import ./notice_text
 
 // An element that's left out has no end tag, so there's no telling which text is inside it.
 pub data Unclosed { tag: Text }
@@ -58,7 +59,12 @@ fn Region.check_closed(self) {
 
 // A line's retracted words are written above it as a quotation, since they may name the domain that
 // the next records are for.
-type Writer { text: Text = "", line: Text = "", retracted: Text = "" }
+type Writer {
+  text: Text = "",
+  line: Text = "",
+  retracted: Text = "",
+  is_in_quotation: Bool = false,
+}
 
 fn Writer.add(edit self, words: Str, is_retracted: Bool) {
   for index, piece in words.split('\n').list() {
@@ -81,6 +87,7 @@ fn Writer.separate(edit self, gap: Gap) {
 fn Writer.end_line(edit self) {
   if not @retracted.is_blank() { @text.add("> {@retracted}\n") }
   @text.add("{@line}\n")
+  if notice_text.begins_quotation(@line) { @is_in_quotation = true }
   @retracted.clear()
   @line.clear()
 }
@@ -99,6 +106,7 @@ type Converter {
   retracted: Region = Region {},
   preformatted: Region = Region {},
   styled_blocks: Region = Region {},  // inline elements that a style puts on lines of their own
+  own_tokens: Size = 0,               // how many come before any quotation that runs to the end
 }
 
 fn Converter.start(edit self, tag: html.Tag, style: Style, is_doubted: Bool) {
@@ -134,6 +142,8 @@ fn Converter.run(tokens: [html.Token], sheet: StyleSheet, doubts: Doubts) -> Con
       :text(words) => converter.add_text(words)
       :comment(_) => {}
     }
+
+    if not converter.writer.is_in_quotation { converter.own_tokens += 1 }
   }
 
   converter.writer.end_line()
@@ -154,7 +164,8 @@ pub fn convert(source: Str) -> Converted {
   trusting.retracted.check_closed()
   text = trusting.writer.text
 
-  doubts = Doubts.of(css, tokens)
+  // An element in the quotation is neither around nor before one above it, so it casts no doubt.
+  doubts = Doubts.of(css, tokens[..trusting.own_tokens])
   certain = if doubts.is_empty() { text } else { Converter.run(tokens, sheet, doubts).writer.text }
   Converted { text, certain }
 }

@@ -6,7 +6,7 @@
 //     example.org. 86400 IN DS 33333 13 2 CCCC…
 //
 // Other lines are prose, and are passed over unless they seem to hold a record, or are a heading
-// that says the records below may not be held.
+// that says the records below may not be held. Nothing is read from "Original Message" on.
 import unicode
 import ./domain
 import ./ds
@@ -61,7 +61,8 @@ type Parser {
 // Fails if any part can't be read, since the rest would misstate what the parent holds.
 pub fn parse(text: Str) -> Map<domain.Name, Listing> {
   var parser = Parser {}
-  lines = text.lines()
+  body = text.lines()
+  lines = body[..body.find_where(line => begins_quotation(line)) else body.size]
   for index, line in lines {
     parser.read_line(line.trim(), lines[index + 1..])
     parser.note_heading(line)
@@ -75,6 +76,17 @@ pub fn parse(text: Str) -> Map<domain.Name, Listing> {
 
   parser.listings
 }
+
+// The rest of the body is then an earlier message, which this one's date doesn't apply to.
+pub fn begins_quotation(line: Str) -> Bool {
+  phrase = unicode.trim_where(line, char => is_unseen(char) or is_dash(char))
+  (kind, rest) = unicode.split_prefix_where(phrase, char => not char.is_space())
+  unicode.trim(rest).equals_no_case_ascii("message")
+    and kind.lower_ascii() is "original" | "forwarded"
+}
+
+fn is_dash(char: Char) -> Bool { unicode.category(char) is :dash_punctuation }
+fn is_unseen(char: Char) -> Bool { char.is_space() or unicode.is_default_ignorable(char) }
 
 fn Parser.read_line(edit self, line: Str, following: [Str]) {
   if @current is some(name) and names_another(line, name) { @stray_domain = line }
@@ -100,8 +112,6 @@ fn Parser.note_heading(edit self, line: Str) {
   shown = unicode.trim_where(line, char => is_unseen(char))
   if @doubtful_heading is none and is_doubtful_heading(shown) { @doubtful_heading = shown }
 }
-
-fn is_unseen(char: Char) -> Bool { char.is_space() or unicode.is_default_ignorable(char) }
 
 // Struck-out and hidden HTML comes here as quoted lines.
 fn is_doubtful_heading(line: Str) -> Bool {
