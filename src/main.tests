@@ -243,6 +243,28 @@ test "what a notice quotes doesn't reject it" with scenarios {
   expect_report([mail_of((4, "10:00"), body)], log_needing("example.com", :second), 0, report)
 }
 
+test "a notice may name its registrar and its name servers" with scenarios {
+  (start, end) = ("Domain: example.com", "DS: {record_of(:second)}")
+  details = "Registrar: Names.example, Inc.\nName servers: ns1.host.example, ns2.host.example"
+  mails = [
+    mail_of((3, "10:00"), "{start}\n{details}\n{end}"),
+    mail_of((4, "10:00"), "{start}\nNAMESERVERS: ns1.host.example\nNS: ns2.host.example\n{end}"),
+  ]
+  report = """
+    example.com (parent TTL 86400s)
+      from 2027-01-03T10:00:00Z until 2027-01-04T10:00:00Z (message 1)
+        DS {record_of(:second)}
+      from 2027-01-04T10:00:00Z (message 2)
+        DS {record_of(:second)}
+      ok 2027-01-04T10:00:00Z retire the old key (log line 2)
+        needs DS {record_of(:second)}
+        confirmed 2027-01-03T10:00:00Z (message 1), TTL over at 2027-01-04T10:00:00Z
+
+    1 step checked, 0 flagged, 0 notices rejected, 0 warnings
+    """
+  expect_report(mails, log_needing("example.com", :second, day: 4), 0, report)
+}
+
 fn refusal(message: Str) -> CommandResult {
   CommandResult { exit_code: 2, stderr: "dsmail: {message}\n" }
 }
