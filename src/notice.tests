@@ -203,6 +203,46 @@ fn message_of(lines: [Line], html: Html?) -> Text {
   "{date_header}Content-Type: text/html\n\n{page}"
 }
 
+table Label    | text: Str         | is_passed_over: Bool {
+  name_server  | "Name server:"    | true
+  nameserver   | "Nameserver:"     | true
+  name_servers | "Name servers:"   | true
+  nameservers  | "Nameservers :"   | true
+  ns           | "NS:"             | true
+  registrar    | "Registrar:"      | true
+  nothing      | ""                | false
+  no_colon     | "Name servers"    | false
+  longer       | "Registrar zone:" | false
+  ending       | "DNS:"            | false
+}
+
+test "a name between a domain and its records is passed over just after certain labels" (
+  details: List<(Label, Mention)>,
+  is_upper: Bool,
+  html: Html?,
+) {
+  var lines: List<Line> = [Line { text: "Domain: a.test" }]
+  for (label, mention) in details {
+    start = if is_upper { label.text.upper_ascii() } else { label.text }
+    lines.push(Line { text: "{start} {mention.text}" })
+  }
+
+  message = message_of(lines + [Line { text: "DS: {record_of(:first)}" }], html)
+  if details.all(((label, mention)) => label.is_passed_over or mention.is_own) {
+    expect_sample_notice(message)
+  } else {
+    expect problem_in(message) is some(:bad_text(:stray_domain(_)))
+  }
+}
+
+test "such a label hides neither a record nor the next line's names" {
+  label = each(Label.all.filter(label => label.is_passed_over)).text
+  expect problem_in("{date_header}\n{body()}{label} {record_of(:second)}")
+    is some(:bad_text(:stray_record(_)))
+  expect problem_in("{date_header}\n{body()}{label}\n  c.test\nDS: {record_of(:second)}")
+    == :bad_text(:stray_domain("c.test"))
+}
+
 table Word  | text: Str   | is_refused: Bool {
   removed   | "removed"   | true
   deleted   | "DELETED"   | true
