@@ -57,8 +57,8 @@ SPEC.md is a brief. These are the choices made where it's silent, for the owner 
 - A notice is rejected if it has two Date headers, two `Domain:` lines for one domain, a `Domain:`
   with no record, or both `DS: none` and a record. `Domain name:` and `DS record:` are labels too.
 - A notice is also rejected if another domain's name comes between a `Domain:` line and one of its
-  `DS:` lines, in any words, even quoted or struck out. Links, e-mail addresses and `Name server:`
-  lines don't count.
+  `DS:` lines, in any words, even quoted or struck out. Links and e-mail addresses don't count, and
+  nor do the lines whose labels README.md gives.
 - Prose is taken to hold a record in another form if it has a record's fields in a row, a label such
   as `* DS:`, or 40 hex digits with only spaces and punctuation between them, of which 5 are letters.
   So a reference number that looks like a digest rejects its notice, unless it's in a link.

@@ -60,7 +60,9 @@ either of these forms:
 or struck-out lines and attachments are passed over. A notice is rejected as a whole if it names a
 domain that isn't in the log, has a record that can't be read or is in another form, lists nothing,
 has no date with a known zone, or is damaged. So is one that names another domain between a
-`Domain:` line and its records. Senders aren't checked, so export only the registrar's mail.
+`Domain:` line and its records, except on a line labelled `Name server:`, `Name servers:`,
+`Nameserver:`, `Nameservers:`, `NS:` or `Registrar:`, in any case. Senders aren't checked, so export
+only the registrar's mail.
 
 A heading is a line that ends with a colon, and isn't quoted, struck out or hidden. A notice is
 rejected as a whole if a heading anywhere above one of its records has one of the words `removed`,

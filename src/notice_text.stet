@@ -135,16 +135,17 @@ fn Parser.read_domain(edit self, value: Str) {
 }
 
 // The DS lines after "And for example.org:" may not be the current domain's. A link, an e-mail
-// address or a name server isn't what records are listed for.
+// address, a name server or the registrar isn't what records are listed for.
 fn names_another(line: Str, current: domain.Name) -> Bool {
-  if not line.has('.') or is_name_server_line(line) { return false }
+  if not line.has('.') or names_provider(line) { return false }
   line.words().any(word => {
     not is_link(word) and domain.names_in(word).any(name => domain.parse(name) != current)
   })
 }
 
-fn is_name_server_line(line: Str) -> Bool {
-  line.cut(':').0.trim().lower_ascii() is "name server" | "nameserver"
+fn names_provider(line: Str) -> Bool {
+  label = line.cut(':').0.trim().lower_ascii()
+  label is "name server" | "name servers" | "nameserver" | "nameservers" | "ns" | "registrar"
 }
 
 fn is_link(word: Str) -> Bool { word.contains("://") or word.has('@') }
