@@ -1,33 +1,9 @@
 # Notes
 
 ## Open questions
-SPEC.md is a brief. These are the choices made where it's silent, for the owner to confirm.
-
-1. **What does the registrar's notice look like?** There's no sample, so README.md defines a form.
-   A notice is taken to list *every* DS record that the parent now holds for a domain. These need a
-   real notice to settle, and the first two can pass a step that should be flagged:
-   - `DS:` lines go to the `Domain:` line before them if their own domain is named only in a link,
-     or not at all. An unknown domain in the subject, or in prose that no `DS:` line follows, is
-     passed over. The alternative would reject every notice that names the registrar's own site.
-   - HTML that's hidden by other means, such as `opacity: 0`, a font size of 0, a closed `<dialog>`
-     or a linked style sheet, is read as if it were shown. The alternative is to refuse HTML.
-   - A notice is rejected if a label and its value are on separate lines, as in a `<dl>`, if a line
-     is wrapped outside its digest, or if its plain version only says to see the HTML one.
-2. **Where do the known domains and the parent's TTL come from?** From the operator's log, which
-   gives one TTL for each domain. A notice that states a longer TTL gets a warning, but the log's
-   still decides.
-3. **Which confirmation matches a step?** A step names the whole DS record that it needs, since key
-   tags can collide. If the parent held that record at the step, the match is the notice since which
-   it had held it without a break. Otherwise it's the next notice that lists the record.
-4. **What if no confirmation matches?** The step is flagged. That includes a record that was
-   confirmed long before, but withdrawn again by the time of the step.
-5. **What if two notices with the same date disagree?** Their order can't be known, so only the
-   records that all of them list count as confirmed, and the disagreement is reported.
-6. **Is the mailbox trusted?** Yes. Senders aren't checked, and a notice's Date header is its
-   confirmation time, even if that's in the future or in 1970. A message that's marked as deleted,
-   but is still in the file, counts too.
-7. **Should a rejected notice hold back its domain's steps?** It doesn't, since it may change no
-   history. So if it withdrew a record, a later step still shows `ok`, though the exit code is 1.
+1. **Does an `Original Message` or `Forwarded message` line begin a quotation if it's itself quoted,
+   struck out or hidden?** It doesn't, so that a notice below a `<blockquote>` is still read. But if
+   only that line is quoted, the earlier notice below it counts as new.
 
 ## Rules that must always hold
 1. A step is flagged exactly when it came before its matching confirmation plus the parent's TTL,
@@ -46,10 +22,27 @@ SPEC.md is a brief. These are the choices made where it's silent, for the owner 
    its heading.
 
 ## Other rules
+- The known domains and each one's parent TTL come from the operator's log. A notice that states a
+  longer TTL gets a warning, but the log's still decides.
+- A step names the whole DS record that it needs, since key tags can collide. If the parent held
+  that record at the step, the match is the notice since which it had held it without a break.
+  Otherwise it's the next notice that lists the record.
+- A step that no confirmation matches is flagged. That includes one whose record was confirmed long
+  before, but withdrawn again by the time of the step.
+- If notices with the same date disagree, only the records that all of them list count as confirmed,
+  and the disagreement is reported.
+- The mailbox is trusted, whatever a message's sender or date, and even if it's marked as deleted.
+- A rejected notice doesn't hold back its domain's steps, since it may change no history.
+- A notice is taken to list every DS record that the parent now holds for a domain. It's rejected if
+  a label and its value are on separate lines, as in a `<dl>`, if a line is wrapped outside its
+  digest, or if its plain version only says to see the HTML one.
+- `DS:` lines go to the `Domain:` line before them if their own domain is named only in a link, or
+  not at all. An unknown domain in the subject, or in prose that no `DS:` line follows, is passed
+  over.
 - One bad line in the log stops the run with no report, so that no step goes unchecked. That
   includes a step with a second need among its words, and a CR inside a line.
-- Domain names match in any case, with or without a final dot. An international name has to be in its
-  `xn--` form.
+- Domain names match in any case, with or without a final dot. An international name has to be in
+  its `xn--` form.
 - A record's algorithm is a number, its digest type is from 1 to 6, and its digest has that type's
   length. A TTL is from 0 to 2,147,483,647 seconds.
 - A notice that repeats the same records at a later time gets its own entry in the history, but
@@ -60,18 +53,17 @@ SPEC.md is a brief. These are the choices made where it's silent, for the owner 
   `DS:` lines, in any words, even quoted or struck out. Links and e-mail addresses don't count, and
   nor do the lines whose labels README.md gives.
 - Prose is taken to hold a record in another form if it has a record's fields in a row, a label such
-  as `* DS:`, or 40 hex digits with only spaces and punctuation between them, of which 5 are letters.
-  So a reference number that looks like a digest rejects its notice, unless it's in a link.
+  as `* DS:`, or 40 hex digits with only spaces and punctuation between them, of which 5 are
+  letters. So a reference number that looks like a digest rejects its notice, unless it's in a link.
 - In HTML, quoted, struck-out and hidden text is passed over, whether its tag or its own `style`
   says so, or a style sheet's rule that strikes out a class, as in `.old` or `td.old`. A notice is
   rejected if such an element has no end tag, or if any other rule might strike out or hide
-  something that it lists.
+  something that it lists. Text that's hidden by other means is read as if it were shown.
 - A notice that's rejected for a heading is reported with the first such heading, trimmed. A `;`
   comment can be a heading, and so can a line that a style sheet only might hide. Around a heading's
   words, all but letters and digits counts as punctuation.
-- An `Original Message` or `Forwarded message` line that's itself quoted, struck out or hidden begins
-  no quotation. If a style sheet only might hide it, and the listings depend on that, the notice is
-  rejected.
+- A notice is rejected if a style sheet might hide its `Original Message` or `Forwarded message`
+  line, and it would then list something else.
 - A notice is rejected as damaged if its body has an mbox separator and a Date header, as when two
   files were joined with no line break. The message that ran into it isn't read or numbered.
 - Domains are reported in the log's order, and each one's steps in order of time.

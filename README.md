@@ -47,9 +47,9 @@ is flagged if it came before that confirmation plus the TTL, or if no confirmati
 
 ## The notices
 
-The mailbox is an mbox file. A notice's Date header is its confirmation time. Its body, in plain text
-or else in HTML, lists **all** the DS records that the parent now holds for one or more domains, in
-either of these forms:
+The mailbox is an mbox file. A notice's Date header is its confirmation time. Its body, in plain
+text or else in HTML, lists **all** the DS records that the parent now holds for one or more
+domains, in either of these forms:
 
     Domain: example.com
     DS: 60485 5 1 2BB183AF5F22588179A53B0A98631FAD1A292118
@@ -61,14 +61,14 @@ or struck-out lines and attachments are passed over. A notice is rejected as a w
 domain that isn't in the log, has a record that can't be read or is in another form, lists nothing,
 has no date with a known zone, or is damaged. So is one that names another domain between a
 `Domain:` line and its records, except on a line labelled `Name server:`, `Name servers:`,
-`Nameserver:`, `Nameservers:`, `NS:` or `Registrar:`, in any case. Senders aren't checked, so export
-only the registrar's mail.
+`Nameserver:`, `Nameservers:`, `NS:` or `Registrar:`, in any case.
 
 A heading is a line that ends with a colon, and isn't quoted, struck out or hidden. A notice is
 rejected as a whole if a heading anywhere above one of its records has one of the words `removed`,
 `deleted`, `previous`, `old`, `requested`, `pending` or `failed`. `DS: none` isn't a record. Words
-are split at spaces, and match in any case, without the punctuation at their ends, so `(OLD):` counts
-and `old-town.example` doesn't. That's all that is understood of prose, and it errs both ways:
+are split at spaces, and match in any case, without the punctuation at their ends, so `(OLD):`
+counts and `old-town.example` doesn't. That's all that is understood of prose, and it errs both
+ways:
 - Other wording, such as "We received your request.", isn't noticed, so **the mailbox must hold only
   confirmations**.
 - A sound notice under "As you requested, the records are now:" is refused.
@@ -77,7 +77,31 @@ A line that has only `Original Message` or `Forwarded message`, in any case, wit
 spaces around it, begins a quotation that runs to the end of the body. Nothing that it says confirms
 a record or rejects the notice, though a damaged message is rejected wherever the damage is. So a
 reply with no listing above that line is rejected for listing nothing. Apart from `>` and HTML's
-quotation tags, **other ways of marking a reply aren't recognized**, such as "On Monday, you wrote:".
+quotation tags, **other ways of marking a reply aren't recognized**, such as "On Monday, you
+wrote:".
+
+## When a step can pass wrongly
+
+A step is only checked against what the accepted notices seem to say. It can show `ok` when it
+shouldn't if:
+- A notice lists a record that the parent doesn't hold, and says so in other words, or on a line
+  that isn't a heading above the record. That includes one with no colon at its end, and the first
+  line of a heading that's wrapped.
+- A reply or a forwarded notice is marked in a way that isn't recognized, so its records count at
+  the later date. That includes an `Original Message` line that's quoted, struck out or hidden when
+  the text below it isn't.
+- The notice that withdrew a record is missing, is rejected, or withdraws it only in prose or in a
+  quotation. A rejected notice makes the exit code 1, but holds back no step, so read each one.
+- `DS:` lines are for a domain that's named only in a link, an e-mail address, a name server's or
+  registrar's line, or the subject, or not at all. They go to the `Domain:` line before them.
+- HTML hides or strikes out a record by other means, such as `opacity: 0`, a font size of 0, a
+  closed `<dialog>` or a linked style sheet. It's read as if it were shown.
+- A notice's plain and HTML versions differ. Only the plain one is read.
+- The mailbox has a message that it shouldn't. Senders aren't checked, so export only the
+  registrar's mail. A Date header is believed even if it's in the future or in 1970, and a message
+  that's marked as deleted, but is still in the file, counts too.
+- The log's TTL is too short. A notice that states a longer one gets a warning, but the log's
+  decides.
 
 ## What's proved, and what's only tested
 
@@ -108,8 +132,9 @@ input:
 The compiler also checks that the program uses no clock and no random numbers.
 
 Only tested:
-- Reading the log, the mailbox and each notice, including which notices are unreadable and what HTML
-  is passed over, and numbering the messages and handing each to the proved code.
+- Reading the log, the mailbox and each notice, including which notices are unreadable, which
+  headings reject one, where a quotation begins and what HTML is passed over, and numbering the
+  messages and handing each to the proved code.
 - The wording and order of the report's lines, and that it has no others. That includes printing a
   step's mark as the right word, and giving a rejected notice the right reason. The proofs stop
   short of the text of the history, the warnings, the summary and the lines below a step, so it's
@@ -119,7 +144,7 @@ Only tested:
 
 The whole report and the exit code are compared with a slow model, on generated mailboxes and logs
 with notices and steps for two domains. Those notices come in plain text, HTML and several multipart
-layouts and encodings, with wrapped digests, and with quoted, struck-out and attached records that
-mustn't count. The program is also run on 200,000 notices and steps for 10,000 domains, which take a
-second or two. A domain's time grows with its notices times its steps, so 20,000 of each for one
-domain take about four seconds.
+layouts and encodings, with wrapped digests, and with removed, quoted, forwarded, struck-out and
+attached records that mustn't count. The program is also run on 200,000 notices and steps for 10,000
+domains, which take a second or two. A domain's time grows with its notices times its steps, so
+20,000 of each for one domain take about four seconds.
