@@ -379,6 +379,10 @@ test "nothing that a quotation says changes its notice" (quoted: Text) {
   expect_sample_notice("{date_header}\n{body()}{marker}\n{quoted}")
 }
 
+test "nor does the word Date, where it isn't a header" {
+  expect_sample_notice("{date_header}\n{body()}{marker}\n{each("From ", "Sent From Acme")}\nDate")
+}
+
 test "nor does what a style sheet might retract there" {
   rule = "{each(Selector.all).text} \{ {each(Retracting.all).text} }"
   quoted = "<p>{marker}</p>{last_row}DS: {record_of(:second)}</span></div>"
