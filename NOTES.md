@@ -65,7 +65,8 @@
 - A notice is rejected if a style sheet might hide its `Original Message` or `Forwarded message`
   line, and it would then list something else.
 - A notice is rejected as damaged if its body has an mbox separator and a Date header, as when two
-  files were joined with no line break. The message that ran into it isn't read or numbered.
+  files were joined with no line break. The message that ran into it isn't read or numbered. That
+  holds in a quotation too, where a line that ends like `From root` is taken for a separator.
 - Domains are reported in the log's order, and each one's steps in order of time.
 - The message in which a mail program keeps a folder's own data is skipped, and has no number.
 - Control characters in the report are replaced, so that a mail can't forge a line.

@@ -66,7 +66,7 @@ fn holds_next_message(body: [u8]) -> Bool {
     if line.trim().is_empty() {
       is_in_header = false
     } else if is_in_header {
-      if line.cut(':').0.equals_no_case_ascii("date") { return true }
+      if line.cut(':') is (name, some(_)) and name.equals_no_case_ascii("date") { return true }
     } else if line.find_bytes("From ") is some(at) {
       is_in_header = is_separator(line[at..])
     }

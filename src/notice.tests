@@ -376,7 +376,11 @@ test "a notice ends just at a line that has only a quotation's marker" (
 const marker = "-----Original Message-----"
 
 test "nothing that a quotation says changes its notice" (quoted: Text) {
-  expect_sample_notice("{date_header}\n{body()}{marker}\n{quoted}")
+  text = "{body()}{marker}\n{quoted}"
+  expect_sample_notice("{date_header}Content-Transfer-Encoding: base64\n\n{codec.base64(text)}")
+
+  // Unless it's encoded, a Date header may be that of a message that ran into this one.
+  if not quoted.lower_ascii().contains("date:") { expect_sample_notice("{date_header}\n{text}") }
 }
 
 test "nor does the word Date, where it isn't a header" {
