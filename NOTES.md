@@ -1,15 +1,17 @@
 # Notes
 
 ## Open questions
-1. **Does an `Original Message` or `Forwarded message` line begin a quotation if it's itself quoted,
-   struck out or hidden?** It doesn't, so that a notice below a `<blockquote>` is still read. But if
-   only that line is quoted, the earlier notice below it counts as new.
+1. **Does `DS: none` under a heading such as `Added:` or `Previous:` say that the parent holds
+   nothing?** It's taken to, since only `requested`, `pending` and `failed` reject it, and only a
+   record makes a notice partial. If a registrar means "none were added", or "there were none
+   before", a removal can pass wrongly.
 
 ## Rules that must always hold
-1. A step is flagged exactly when it came before its matching confirmation plus the parent's TTL,
-   or no confirmation matches it.
-2. A step never passes unless, by the accepted notices, the parent held its DS record for the whole
-   TTL before it.
+1. A step is flagged exactly when, for one of its needs, it came before the matching confirmation
+   plus the parent's TTL, or no confirmation matches. So a step with several needs passes exactly
+   when each would pass alone.
+2. A step that needs a record never passes unless, by the accepted notices, the parent held that
+   record for the whole TTL before it.
 3. A domain's history is in order of confirmation time, and no two of its entries overlap.
 4. A history holds just what the accepted notices confirmed, whatever their order in the mailbox.
 5. A notice that names an unknown domain or an unreadable record is reported, and never changes any
@@ -20,6 +22,12 @@
    message`, ever enters a history, in plain text or in HTML.
 8. A rejected notice is reported, and changes no domain's history, not even with the records above
    its heading.
+9. A step that needs a removal never passes if, by the accepted notices, the parent may have held
+   that record (for `all`, any record) at the step or during the TTL before it.
+10. No `DS: none` below a heading that says `requested`, `pending` or `failed` ever enters a
+    history.
+11. Whether a notice is partial matters only to removals. It never rejects the notice, or changes
+    the printed history or the judging of a plain record.
 
 ## Other rules
 - The known domains and each one's parent TTL come from the operator's log. A notice that states a
@@ -27,20 +35,31 @@
 - A step names the whole DS record that it needs, since key tags can collide. If the parent held
   that record at the step, the match is the notice since which it had held it without a break.
   Otherwise it's the next notice that lists the record.
+- At an entry of the history, the parent may hold every record that any of the entry's notices
+  lists. If one of them is partial, it may also hold all that it may at the entry before. A notice
+  is partial for a domain if a heading above one of that domain's records says `added`.
+- A removal is an entry at which the parent can't hold a record that it may at the entry before. For
+  `all`, it's one at which the parent may hold nothing, and that's the first entry or follows one at
+  which it may hold something. The match is the latest removal at or before the step, unless that's
+  undone by the time of the step. Otherwise it's the next one.
 - A step that no confirmation matches is flagged. That includes one whose record was confirmed long
   before, but withdrawn again by the time of the step.
 - If notices with the same date disagree, only the records that all of them list count as confirmed,
-  and the disagreement is reported.
+  only those that none lists can count as removed, and the disagreement is reported.
 - The mailbox is trusted, whatever a message's sender or date, and even if it's marked as deleted.
 - A rejected notice doesn't hold back its domain's steps, since it may change no history.
-- A notice is taken to list every DS record that the parent now holds for a domain. It's rejected if
-  a label and its value are on separate lines, as in a `<dl>`, if a line is wrapped outside its
-  digest, or if its plain version only says to see the HTML one.
+- The printed history takes a notice to list every DS record that the parent now holds for a domain,
+  even if it's partial. So a record that a partial notice leaves out is neither held nor removed.
+- A notice is rejected if a label and its value are on separate lines, as in a `<dl>`, if a line is
+  wrapped outside its digest, or if its plain version only says to see the HTML one.
 - `DS:` lines go to the `Domain:` line before them if their own domain is named only in a link, or
   not at all. An unknown domain in the subject, or in prose that no `DS:` line follows, is passed
   over.
 - One bad line in the log stops the run with no report, so that no step goes unchecked. That
-  includes a step with a second need among its words, and a CR inside a line.
+  includes a CR inside a line, and a step with a second need among its action's words: `needs` and
+  then `nothing`, two numbers, or `removal of` and either two numbers or the word `all`. Other uses,
+  such as "needs removal of allowances", are just words.
+- A step may state the same need twice, and it's then shown twice.
 - Domain names match in any case, with or without a final dot. An international name has to be in
   its `xn--` form.
 - A record's algorithm is a number, its digest type is from 1 to 6, and its digest has that type's
@@ -62,6 +81,10 @@
 - A notice that's rejected for a heading is reported with the first such heading, trimmed. A `;`
   comment can be a heading, and so can a line that a style sheet only might hide. Around a heading's
   words, all but letters and digits counts as punctuation.
+- A notice is partial if it would be so either with or without the text that a style sheet might
+  hide.
+- An `Original Message` or `Forwarded message` line begins no quotation if it's itself quoted,
+  struck out or hidden, so that a notice below a `<blockquote>` is still read.
 - A notice is rejected if a style sheet might hide its `Original Message` or `Forwarded message`
   line, and it would then list something else.
 - A notice is rejected as damaged if its body has an mbox separator and a Date header, as when two
