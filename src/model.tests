@@ -15,6 +15,7 @@ pub table Flaw      | domain: Str | heading: Str  | line: Str {
   unknown_domain    | "c.test"    | "Held:"       | "DS: none"
   unreadable_record | "idle.test" | "Held:"       | "DS: 1 13 2 XYZ"
   removed_record    | "idle.test" | "We removed:" | "DS: {record_of(:first)}"
+  requested_none    | "idle.test" | "Requested:"  | "DS: none"
 }
 
 pub type Form = labeled | zone_file(stated_ttl: TtlHours?)
@@ -62,6 +63,7 @@ fn Mail.rejection(self) -> Str? {
     some(:unknown_domain) => "unknown domain c.test"
     some(:unreadable_record) => `unreadable record "DS: 1 13 2 XYZ": the digest isn't hexadecimal`
     some(:removed_record) => `a record follows "We removed:", so the parent may not hold it`
+    some(:requested_none) => `"DS: none" follows "Requested:", so the parent may still hold records`
     none if @listings.all(listing => listing is none) => "it lists no domain's DS records"
     none => none
   }

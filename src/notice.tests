@@ -243,20 +243,22 @@ test "such a label hides neither a record nor the next line's names" {
     == :bad_text(:stray_domain("c.test"))
 }
 
-table Word  | text: Str   | is_refused: Bool {
-  removed   | "removed"   | true
-  deleted   | "DELETED"   | true
-  previous  | "Previous"  | true
-  old       | "oLd"       | true
-  requested | "requested" | true
-  pending   | "Pending"   | true
-  failed    | "failed"    | true
-  current   | "current"   | false
-  longer    | "older"     | false
-  ending    | "hold"      | false
-  joined    | "old-town"  | false
-  numbered  | "old2"      | false
-  accented  | "éold"      | false
+table Word  | text: Str     | refuses_record: Bool | refuses_none: Bool {
+  removed   | "removed"     | true                 | false
+  deleted   | "DELETED"     | true                 | false
+  previous  | "Previous"    | true                 | false
+  old       | "oLd"         | true                 | false
+  requested | "requested"   | true                 | true
+  pending   | "Pending"     | true                 | true
+  failed    | "failed"      | true                 | true
+  both      | "old, failed" | true                 | true
+  current   | "current"     | false                | false
+  longer    | "older"       | false                | false
+  ending    | "hold"        | false                | false
+  joined    | "old-town"    | false                | false
+  numbered  | "old2"        | false                | false
+  accented  | "éold"        | false                | false
+  prefixed  | "depending"   | false                | false
 }
 
 // What comes between a line's start and the word.
@@ -286,9 +288,7 @@ fn Remark.line(self) -> Line {
   Line { text: @opening.text + @word.text + @closing.text, is_retracted: @is_retracted }
 }
 
-fn Remark.is_refused(self) -> Bool {
-  @word.is_refused and @closing.makes_heading and not @is_retracted
-}
+fn Remark.is_heading(self) -> Bool { @closing.makes_heading and not @is_retracted }
 
 // A remark, and then one domain's listing. The remark may come after the Domain line.
 data Section { remark: Remark, is_domain_first: Bool, key: Key?, is_zone_file: Bool }
@@ -302,7 +302,23 @@ fn Section.lines(self, name: Str) -> List<Line> {
 
 type Sections = List<Section> where 1 <= it.size <= 4
 
-test "a notice is read just if no heading above a record says that it may not be held" (
+// The reason that the last of these sections gives to reject its notice.
+fn refusal_at(sections: [Section]) -> Text? {
+  has_record = sections[sections.size - 1].key is not none
+  first = try sections.map(section => section.remark).first_where(remark => {
+    remark.is_heading()
+      and if has_record { remark.word.refuses_record } else { remark.word.refuses_none }
+  })
+
+  heading = unicode.trim(first.line().text)
+  if has_record {
+    return "a record follows \"{heading}\", so the parent may not hold it"
+  }
+
+  "\"DS: none\" follows \"{heading}\", so the parent may still hold records"
+}
+
+test "a notice is read just if no heading above a record or a DS: none casts doubt on it" (
   sections: Sections,
   footer: Remark,
   html: Html?,
@@ -311,24 +327,28 @@ test "a notice is read just if no heading above a record says that it may not be
   for index, section in sections { lines += section.lines("d{index}.test") }
   reading = read_mail(message_of(lines + [footer.line()], html)).reading
 
-  last_record = sections.find_last_where(section => section.key is not none)
-  above = if last_record is some(last) { sections[..last + 1] } else { [] }
-  if above.first_where(section => section.remark.is_refused()) is some(first) {
-    heading = unicode.trim(first.remark.line().text)
-    expect reading is :unreadable(problem)
-      and problem.message() == "a record follows \"{heading}\", so the parent may not hold it"
-  } else {
-    for index, section in sections {
-      keys: List<Key> = if section.key is some(key) { [key] } else { [] }
-      expect reading is :readable(notice)
-        and notice.listings.get("d{index}.test")?.records == records_of(keys)
-    }
+  for last in 0..sections.size {
+    reason = refusal_at(sections[..last + 1]) else continue
+    expect reading is :unreadable(problem) and problem.message() == reason
+    return
+  }
+
+  for index, section in sections {
+    keys: List<Key> = if section.key is some(key) { [key] } else { [] }
+    expect reading is :readable(notice)
+      and notice.listings.get("d{index}.test")?.records == records_of(keys)
   }
 }
 
 test "a record isn't confirmed if a style sheet might leave it under such a heading" {
   heading = each("<p class=x>Removed:</p>", "<p>Removed: <span class=x>nothing</span></p>")
   page = "<style>.x \{ display: none }</style>{heading}<pre>{body()}</pre>"
+  expect problem_in("{date_header}Content-Type: text/html\n\n{page}") is not none
+}
+
+test "nor is DS: none" {
+  heading = each("<p class=x>Pending:</p>", "<p>Pending: <span class=x>nothing</span></p>")
+  page = "<style>.x \{ display: none }</style>{heading}<pre>Domain: a.test\nDS: none</pre>"
   expect problem_in("{date_header}Content-Type: text/html\n\n{page}") is not none
 }
 

@@ -6,7 +6,7 @@
 //     example.org. 86400 IN DS 33333 13 2 CCCC…
 //
 // Other lines are prose, and are passed over unless they seem to hold a record, or are a heading
-// that says the records below may not be held. Nothing is read from "Original Message" on.
+// that casts doubt on the DS lines below. Nothing is read from "Original Message" on.
 import unicode
 import ./domain
 import ./ds
@@ -27,6 +27,7 @@ pub type Problem =
   | stray_record(line: Text)
   | stray_domain(line: Text)
   | doubtful_heading(Text)
+  | request_heading(Text)
   | record_without_domain
   | named_twice(domain.Name)
   | no_records(domain.Name)
@@ -41,6 +42,8 @@ pub fn Problem.message(self) -> Text {
     :stray_record(line) => "unreadable record \"{line}\": it isn't a DS line or a zone file's line"
     :stray_domain(line) => "a DS line follows \"{line}\", which seems to name another domain"
     :doubtful_heading(line) => "a record follows \"{line}\", so the parent may not hold it"
+    :request_heading(line) =>
+      "\"DS: none\" follows \"{line}\", so the parent may still hold records"
     :record_without_domain => "a DS line comes before any Domain line"
     :named_twice(name) => "it has two listings for {name}"
     :no_records(name) => "it names {name}, but lists no DS record for it"
@@ -54,6 +57,7 @@ type Parser {
   current: domain.Name? = none,     // from the latest one
   stray_domain: Text? = none,       // a line since then that seems to name another domain
   doubtful_heading: Text? = none,   // the first in the notice so far
+  request_heading: Text? = none,    // the first of those that says a change hasn't been made
   wrapped_lines: Int = 0,           // how many of the next lines were read with the latest record
   hex_run: HexRun = HexRun {},
 }
@@ -110,20 +114,28 @@ fn Parser.read_line(edit self, line: Str, following: [Str]) {
 
 fn Parser.note_heading(edit self, line: Str) {
   shown = unicode.trim_where(line, char => is_unseen(char))
-  if @doubtful_heading is none and is_doubtful_heading(shown) { @doubtful_heading = shown }
+  if not is_heading(shown) { return }
+
+  for word in unicode.words(shown) {
+    sense = sense_of(word) else continue
+    if @doubtful_heading is none { @doubtful_heading = shown }
+    if sense is :request and @request_heading is none { @request_heading = shown }
+  }
 }
 
 // Struck-out and hidden HTML comes here as quoted lines.
-fn is_doubtful_heading(line: Str) -> Bool {
-  line.ends_with(":")
-    and not line.starts_with(">")
-    and unicode.words(line).any(word => is_doubtful_word(word))
-}
+fn is_heading(line: Str) -> Bool { line.ends_with(":") and not line.starts_with(">") }
 
-fn is_doubtful_word(word: Str) -> Bool {
+// What a word in a heading says of the lines below.
+type Sense = past | request
+
+fn sense_of(word: Str) -> Sense? {
   bare = unicode.trim_where(word, char => not unicode.is_letter(char) and not char.is_digit())
-  bare.lower_ascii() is "removed" | "deleted" | "previous" | "old" | "requested" | "pending"
-    | "failed"
+  match bare.lower_ascii() {
+    "removed" | "deleted" | "previous" | "old" => :past
+    "requested" | "pending" | "failed" => :request
+    else => none
+  }
 }
 
 fn Parser.read_domain(edit self, value: Str) {
@@ -154,6 +166,7 @@ fn Parser.read_ds_line(edit self, line: Str, fields: [Str], following: [Str]) {
   name = @current else fail Problem.record_without_domain
   if @stray_domain is some(stray) { fail Problem.stray_domain(stray) }
   if fields is [word] and word.equals_no_case_ascii("none") {
+    if @request_heading is some(heading) { fail Problem.request_heading(heading) }
     @check_comment(line)
     @listings.get_or_insert(name, Listing {}).says_none = true
   } else {
