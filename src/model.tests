@@ -34,7 +34,7 @@ pub data Mail {
   style: Style,
 }
 
-pub data Step { domain: Domain, hour: Hour, key: Key? }
+pub data Step { domain: Domain, hour: Hour, keys: List<Key> }
 pub data World { mails: List<Mail>, steps: List<Step>, ttls: [TtlHours; 2] }
 
 // The log's order of domains isn't that of their names.
@@ -49,7 +49,8 @@ pub fn World.log_text(self) -> Text {
 
   text.add("domain idle.test ttl 0\n")
   for step in @steps {
-    need = if step.key is some(key) { "{record_of(key)}" } else { "nothing" }
+    needs = step.keys.map(key => "{record_of(key)}")
+    need = if needs.is_empty() { "nothing" } else { needs.join(" and ") }
     text.add("{clock(step.hour)} {step.domain.text} retire needs {need}\n")
   }
 
@@ -155,15 +156,23 @@ fn history_lines(notices: [Notice]) -> List<Text> {
 
 fn step_lines(notices: [Notice], ttl: Int, step: Step, line_number: Int) -> List<Text> {
   title = "{clock(step.hour)} retire (log line {line_number})"
-  key = step.key else return ["  unchecked {title}"]
-  has_passed = is_safe(notices, key, step.hour, ttl)
+  if step.keys.is_empty() { return ["  unchecked {title}"] }
+  has_passed = step.keys.all(key => is_safe(notices, key, step.hour, ttl))
+  first: List<Text> = ["  {if has_passed { "ok" } else { "FLAGGED" }} {title}"]
+  first + step.keys.flat_map(key => record_lines(notices, ttl, key, step.hour))
+}
 
-  var lines: List<Text> = ["  {if has_passed { "ok" } else { "FLAGGED" }} {title}"]
-  lines.push("    needs DS {record_of(key)}")
-  if confirmation_hour(notices, key, step.hour) is some(hour) {
-    source = "{clock(hour)} {messages_at(notices, hour)}"
-    lines.push("    confirmed {source}, TTL over at {clock(hour + ttl)}")
-    if not has_passed { lines.push("    taken {hour + ttl - step.hour}h too early") }
+fn wait_lines(notices: [Notice], ttl: Int, hour: Int, step_hour: Int) -> List<Text> {
+  source = "{clock(hour)} {messages_at(notices, hour)}"
+  var lines: List<Text> = ["    confirmed {source}, TTL over at {clock(hour + ttl)}"]
+  if step_hour < hour + ttl { lines.push("    taken {hour + ttl - step_hour}h too early") }
+  lines
+}
+
+fn record_lines(notices: [Notice], ttl: Int, key: Key, step_hour: Int) -> List<Text> {
+  var lines: List<Text> = ["    needs DS {record_of(key)}"]
+  if confirmation_hour(notices, key, step_hour) is some(hour) {
+    lines += wait_lines(notices, ttl, hour, step_hour)
   } else if withdrawal_hour(notices, key) is some(hour) {
     lines.push("    withdrawn {clock(hour)} {messages_at(notices, hour)}")
   } else {
@@ -200,7 +209,7 @@ pub fn World.outcome(self) -> Outcome {
     if mail.rejection() is some(reason) { lines.push("REJECTED message {index + 1}: {reason}") }
   }
 
-  checked = @steps.count(step => step.key is not none)
+  checked = @steps.count(step => not step.keys.is_empty())
   flagged = lines.count(line => line.starts_with("  FLAGGED"))
   rejected = lines.count(line => line.starts_with("REJECTED"))
   warnings = lines.count(line => line.contains("WARNING"))

@@ -4,7 +4,7 @@ import ./domain
 import ./history { Confirmation, Entry, History }
 import ./inbox { Inbox, Rejection }
 import ./step_log { Step, StepLog, Zone }
-import ./timing { TtlSeconds }
+import ./timing { TtlSeconds, Verdict }
 
 pub type Report {
   pub readonly text: Text = "",
@@ -23,8 +23,9 @@ table Mark  | word: Str {
 // The mark that a step has earned, by a domain's confirmations and its TTL.
 spec fn due_mark(step: Step, confirmations: [Confirmation], ttl: TtlSeconds) -> Mark {
   opaque
-  record = step.needs else return :unchecked
-  if timing.has_waited(confirmations, ttl, record, step.at) { :ok } else { :flagged }
+  if step.needs.is_empty() { return :unchecked }
+  is_ok = every record in step.needs { timing.has_waited(confirmations, ttl, record, step.at) }
+  if is_ok { :ok } else { :flagged }
 }
 
 spec fn count_to_flag(steps: [Step], confirmations: [Confirmation], ttl: TtlSeconds) -> Int {
@@ -53,7 +54,7 @@ pub fn Report.of(log: StepLog, received: Inbox) -> Report uses nothing {
   claim if result.is_clean() {
     received.rejections.is_empty() and every name, zone in log.zones {
       every step in zone.steps {
-        if step.needs is some(record) {
+        every record in step.needs {
           timing.has_waited(received.confirmations_for(name), zone.parent_ttl, record, step.at)
         }
       }
@@ -146,25 +147,37 @@ fn Report.add_step(
   claim shows(@text, step_line(step, mark)) and keeps(@text, old @text)
   claim @flagged_steps == old @flagged_steps + if mark is :flagged { 1 } else { 0 }
 
-  record = step.needs else {
+  if step.needs.is_empty() {
     @add_line(step_line(step, :unchecked))
     return
   }
 
-  verdict = timing.judge(past, ttl, record, step.at)
-  proof timing.passes_exactly_after_waiting(confirmations, past, ttl, record, step.at)
-  is_flagged = verdict is not :in_time(_)
+  verdicts = step.needs.map(record => timing.judge(past, ttl, record, step.at))
+  is_flagged = verdicts.any(verdict => verdict is not :in_time(_))
   @checked_steps += 1
   if is_flagged { @flagged_steps += 1 }
   @add_line(step_line(step, if is_flagged { :flagged } else { :ok }))
-  @add_line("    needs DS {record}")
+  for index, record in step.needs {
+    @add_line("    needs DS {record}")
+    @add_verdict(verdicts[index], past, ttl, step.at)
+  }
+}
+
+fn Report.add_verdict(
+  edit self,
+  verdict: Verdict,
+  past: History,
+  ttl: TtlSeconds,
+  step_at: Moment,
+) {
+  claim keeps(@text, old @text)
 
   match verdict {
     :in_time(index) => @add_wait(past.entries[index], ttl)
     :too_early(index) => {
       entry = past.entries[index]
       @add_wait(entry, ttl)
-      @add_line("    taken {duration_text(timing.safe_from(entry, ttl) - step.at)} too early")
+      @add_line("    taken {duration_text(timing.safe_from(entry, ttl) - step_at)} too early")
     }
     :withdrawn(index) => @add_line("    withdrawn {source_text(past.entries[index])}")
     :unconfirmed => @add_line("    no notice confirms that record")

@@ -8,7 +8,8 @@ import ./domain
 import ./ds
 import ./timing { TtlSeconds }
 
-pub data Step { line_number: Int, at: Moment, action: Text, needs: ds.Record? }
+// `needs` is in the order written, and is empty for a step that needs nothing.
+pub data Step { line_number: Int, at: Moment, action: Text, needs: List<ds.Record> }
 
 // A domain that the operator runs.
 pub data Zone { parent_ttl: TtlSeconds, steps: List<Step> = [] }
@@ -32,7 +33,7 @@ pub fn Problem.message(self) -> Text {
   match self {
     :bad_declaration => "expected `domain NAME ttl SECONDS`"
     :bad_step => "expected `TIME DOMAIN ACTION needs RECORD`, or `needs nothing`"
-    :several_needs => "a step has one need, so put each on a line of its own"
+    :several_needs => "a step has one `needs`, so join its needs with `and`"
     :stray_cr => "a line has to end in LF or CR LF, and not in CR alone"
     :bad_name => "the domain's name isn't valid"
     :bad_ttl => "the TTL isn't a number of seconds from 0 to {timing.max_ttl_seconds}"
@@ -83,7 +84,7 @@ fn StepLog.add_step(edit self, line_number: Int, words: [Str]) {
   if action_size == 0 { fail Problem.bad_step }
   if states_need(rest[..action_size]) { fail Problem.several_needs }
   action = rest[..action_size].join(" ")
-  zone.steps.push(Step { line_number, at, action, needs: parse_need(rest[action_size + 1..]) })
+  zone.steps.push(Step { line_number, at, action, needs: parse_needs(rest[action_size + 1..]) })
 }
 
 // A need that was taken for part of the action would never be checked.
@@ -101,7 +102,11 @@ fn states_need(action: [Str]) -> Bool {
   false
 }
 
-fn parse_need(words: [Str]) -> ds.Record? {
-  if words is ["nothing"] { return none }
+fn parse_needs(words: [Str]) -> List<ds.Record> {
+  if words is ["nothing"] { return [] }
+  words.split_where(word => word == "and").map(need => parse_record(need))
+}
+
+fn parse_record(words: [Str]) -> ds.Record {
   ds.parse(words) catch problem { fail Problem.bad_record(problem) }
 }

@@ -10,8 +10,13 @@ test "a log with every kind of line" {
     2027-01-01T03:00:00+01:00 EXAMPLE.com. retire what needs it needs {record_of(:second)}
     """)
   steps: List<Step> = [
-    Step { line_number: 5, at: hour(5), action: "publish the key", needs: none },
-    Step { line_number: 6, at: hour(2), action: "retire what needs it", needs: record_of(:second) },
+    Step { line_number: 5, at: hour(5), action: "publish the key", needs: [] },
+    Step {
+      line_number: 6,
+      at: hour(2),
+      action: "retire what needs it",
+      needs: [record_of(:second)],
+    },
   ]
   expect log.zones.keys() == ["example.com", "example.org"]
   expect log.zones.values() == [Zone { parent_ttl: 86400, steps }, Zone { parent_ttl: 0 }]
@@ -45,6 +50,21 @@ test "a bad step is refused" {
   expect problem_in("{at} a.test retire needs {each("", "22222")}") == :bad_record(:missing_fields)
 }
 
+test "each `and` has a need on either side, and `nothing` stands alone" {
+  record = record_of(:first)
+  needs = each(
+    "{record} and",
+    "and {record}",
+    "{record} and and {record}",
+    "{record} {record}",
+    "{record} AND {record}",
+    "{record} and nothing",
+    "nothing and {record}",
+    "nothing and nothing",
+  )
+  expect problem_in("{hour(0)} a.test retire needs {needs}") is some(:bad_record(_))
+}
+
 test "a step's need isn't taken for part of its action" {
   step = "2027-01-01T00:00:00Z a.test retire needs {record_of(:first)}"
   line = each(
@@ -66,10 +86,15 @@ table Joint | text: Str {
   cr_note   | "\n# note\r"
 }
 
-test "a log is refused, or has every step that was written" (steps: List<(Key?, Joint)>) {
+test "a log is refused, or has every step that was written" (steps: List<(List<Key>, Joint)>) {
   var text = "domain a.test ttl 60\n"
-  for (key, joint) in steps {
-    need = if key is some(needed) { "{record_of(needed)}" } else { "nothing" }
+  for (keys, joint) in steps {
+    need = if keys.is_empty() {
+      "nothing"
+    } else {
+      keys.map(key => "{record_of(key)}").join(" and ")
+    }
+
     text.add("{hour(0)} a.test retire what needs 2 keys needs {need}{joint.text}")
   }
 
@@ -79,5 +104,5 @@ test "a log is refused, or has every step that was written" (steps: List<(Key?, 
   }
 
   expect log.zones.values()[0].steps.map(step => step.needs)
-    == steps.map(((key, _)) => key.map(needed => record_of(needed)))
+    == steps.map(((keys, _)) => keys.map(key => record_of(key)))
 }
