@@ -50,13 +50,24 @@ fn read_notice(message: mime.Part) -> Notice {
   if holds_next_message(message.body) { fail Problem.damaged("another message has run into it") }
   at = read_date(message.headers)
   body = read_body(message)
-  listings = notice_text.parse(body.text) catch problem { fail Problem.bad_text(problem) }
+  var listings = notice_text.parse(body.text) catch problem { fail Problem.bad_text(problem) }
   if body.certain != body.text {
-    certain = notice_text.parse(body.certain) catch _ { fail Problem.doubtful_style }
+    var certain = notice_text.parse(body.certain) catch _ { fail Problem.doubtful_style }
+    agree_on_partial(edit listings, edit certain)
     if certain != listings { fail Problem.doubtful_style }
   }
 
   Notice { at, listings }
+}
+
+// A listing that's partial in either reading is partial in both. That can only hold back a removal,
+// so it's no reason to reject the notice.
+fn agree_on_partial(edit one: Map<domain.Name, Listing>, edit other: Map<domain.Name, Listing>) {
+  for name, edit listing in one {
+    edit counterpart = other.get(name) else continue
+    listing.is_partial = listing.is_partial or counterpart.is_partial
+    counterpart.is_partial = listing.is_partial
+  }
 }
 
 // Where the mailbox's separator was spoiled, the next notice's records would get this one's date.

@@ -259,6 +259,8 @@ table Word  | text: Str     | refuses_record: Bool | refuses_none: Bool {
   numbered  | "old2"        | false                | false
   accented  | "éold"        | false                | false
   prefixed  | "depending"   | false                | false
+  added     | "Added"       | false                | false
+  readded   | "re-added"    | false                | false
 }
 
 // What comes between a line's start and the word.
@@ -338,6 +340,44 @@ test "a notice is read just if no heading above a record or a DS: none casts dou
     expect reading is :readable(notice)
       and notice.listings.get("d{index}.test")?.records == records_of(keys)
   }
+}
+
+test "a listing is partial just if a heading above one of its records says added" (
+  drawn: Sections,
+  footer: Remark,
+  html: Html?,
+) {
+  // The words that would reject the notice are turned into the one that matters here.
+  var sections = drawn, lines = List<Line>()
+  for index, edit section in sections {
+    if section.remark.word.refuses_record { section.remark.word = :added }
+    lines += section.lines("d{index}.test")
+  }
+
+  reading = read_mail(message_of(lines + [footer.line()], html)).reading
+  for index, section in sections {
+    is_below_added =
+      sections[..index + 1].any(each => each.remark.is_heading() and each.remark.word is :added)
+    expect reading is :readable(notice)
+      and notice.listings.get("d{index}.test")?.is_partial
+        == (is_below_added and section.key is not none)
+  }
+}
+
+test "a heading that a style sheet might hide or show makes a notice partial, and doesn't reject it" {
+  heading = each("<p class=x>Added:</p>", "<p>Added: <span class=x>nothing</span></p>")
+  page = "<style>.x \{ display: none }</style>{heading}<pre>{body()}</pre>"
+  expect read_mail("{date_header}Content-Type: text/html\n\n{page}").reading is :readable(notice)
+    and notice.listings.get("a.test") == Listing { records: records_of([:first]), is_partial: true }
+}
+
+test "a notice is rejected if a style sheet might hide or change a whole listing" {
+  rest = each(
+    "<p class=x>b.test. IN DS {record_of(:second)}</p>",
+    "<p><span class=x>b</span>c.test. IN DS {record_of(:second)}</p>",
+  )
+  page = "<style>.x \{ display: none }</style><p>Added:</p><pre>{body()}</pre>{rest}"
+  expect problem_in("{date_header}Content-Type: text/html\n\n{page}") == :doubtful_style
 }
 
 test "a record isn't confirmed if a style sheet might leave it under such a heading" {

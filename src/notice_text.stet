@@ -16,6 +16,7 @@ import ./timing { TtlSeconds }
 pub data Listing {
   records: Set<ds.Record> = Set(),
   says_none: Bool = false,
+  is_partial: Bool = false,  // a record is below a heading that says "added", so there may be more
   longest_ttl: TtlSeconds? = none,  // if any of its records has one
 }
 
@@ -58,6 +59,7 @@ type Parser {
   stray_domain: Text? = none,       // a line since then that seems to name another domain
   doubtful_heading: Text? = none,   // the first in the notice so far
   request_heading: Text? = none,    // the first of those that says a change hasn't been made
+  says_added: Bool = false,         // in any heading so far
   wrapped_lines: Int = 0,           // how many of the next lines were read with the latest record
   hex_run: HexRun = HexRun {},
 }
@@ -118,7 +120,8 @@ fn Parser.note_heading(edit self, line: Str) {
 
   for word in unicode.words(shown) {
     sense = sense_of(word) else continue
-    if @doubtful_heading is none { @doubtful_heading = shown }
+    if sense is :addition { @says_added = true }
+    if sense is :past | :request and @doubtful_heading is none { @doubtful_heading = shown }
     if sense is :request and @request_heading is none { @request_heading = shown }
   }
 }
@@ -127,11 +130,12 @@ fn Parser.note_heading(edit self, line: Str) {
 fn is_heading(line: Str) -> Bool { line.ends_with(":") and not line.starts_with(">") }
 
 // What a word in a heading says of the lines below.
-type Sense = past | request
+type Sense = addition | past | request
 
 fn sense_of(word: Str) -> Sense? {
   bare = unicode.trim_where(word, char => not unicode.is_letter(char) and not char.is_digit())
   match bare.lower_ascii() {
+    "added" => :addition
     "removed" | "deleted" | "previous" | "old" => :past
     "requested" | "pending" | "failed" => :request
     else => none
@@ -192,7 +196,9 @@ fn Parser.read_record(edit self, name: domain.Name, line: Str, fields: [Str], fo
   (words, wrapped_lines) = unwrap(fields, following)
   record = ds.parse(words) catch problem { fail Problem.bad_record(line, problem) }
   @wrapped_lines = wrapped_lines
-  @listings.get_or_insert(name, Listing {}).records.add(record)
+  edit listing = @listings.get_or_insert(name, Listing {})
+  listing.records.add(record)
+  listing.is_partial = @says_added
 }
 
 fn Parser.read_ttl(edit self, name: domain.Name, line: Str, word: Str) {

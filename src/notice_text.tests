@@ -202,6 +202,14 @@ test "a record's line may be a heading, but only for those below" {
   expect parse("Domain: a.test\n{line}\nDS: {record_of(:second)}") fails :doubtful_heading(line)
 }
 
+test "one record below a heading that says added makes the whole listing partial" {
+  start = "Domain: a.test\nDS: {record_of(:first)}\nAdded:"
+  expect parse(start).get("a.test")?.is_partial == false
+
+  below = "DS: {record_of(each(Key.first, :second))}"
+  expect parse("{start}\n{each("", "Now held:")}\n{below}").get("a.test")?.is_partial == true
+}
+
 test "dates, numbers and links aren't digests" {
   line = each(
     "Dates: 2026-01-04 14:30:00, 2027-01-04 14:30:00, 2028-01-04 14:30:00",
