@@ -1,9 +1,9 @@
 // One domain's history of parent DS records.
 import ./ds
 
-// A notice's word that, from `at`, the parent holds these records and no others.
-// `message` is the notice's number in the mailbox.
-pub data Confirmation { at: Moment, message: Int, records: Set<ds.Record> }
+// A notice's word that, from `at`, the parent holds these records, and no others unless it's
+// partial. `message` is the notice's number in the mailbox.
+pub data Confirmation { at: Moment, message: Int, records: Set<ds.Record>, is_partial: Bool }
 
 // What the parent held from `from` up to, but not including, `until`.
 pub data Entry {
@@ -11,7 +11,9 @@ pub data Entry {
   until: Moment?,  // none for the latest entry
   records: Set<ds.Record>,
   messages: List<Int>,  // the notices that are dated `from`
-  is_disputed: Bool,    // those notices disagree, so `records` has just what they all list
+  is_disputed: Bool,  // those notices disagree, so `records` has just what they all list
+  listed: Set<ds.Record>,  // by any of them
+  is_partial: Bool,  // one of them is, so the parent may also hold all that it may have before
 }
 
 pub fn Entry.covers(self, moment: Moment) -> Bool {
@@ -35,8 +37,8 @@ pub proof fn entries_never_overlap(history: History, i: Size, j: Size, moment: M
   claim not (history.entries[i].covers(moment) and history.entries[j].covers(moment))
 }
 
-// There's an entry for each time of confirmation, and for no other time. Its records, message
-// numbers and dispute come from the confirmations of that time.
+// There's an entry for each time of confirmation, and for no other time. All that's in it
+// comes from the confirmations of that time.
 pub spec fn History.is_built_from(self, confirmations: [Confirmation]) -> Bool {
   (every confirmation in confirmations {
     any entry in @entries { entry.from == confirmation.at }
@@ -73,6 +75,7 @@ pub fn History.of(confirmations: [Confirmation]) -> History {
 
 pub spec fn sums_up(entry: Entry, confirmations: [Confirmation]) -> Bool {
   merges(entry, dated(confirmations, entry.from))
+    and gathers(entry, dated(confirmations, entry.from))
 }
 
 spec fn dated(confirmations: [Confirmation], at: Moment) -> [Confirmation] {
@@ -89,6 +92,14 @@ spec fn merges(entry: Entry, sources: [Confirmation]) -> Bool {
     })
     and is_permutation(entry.messages, sources.map(source => source.message))
     and entry.is_disputed == any source in sources { source.records != entry.records }
+}
+
+// The entry has noted exactly the records that any of these lists, and whether any is partial.
+spec fn gathers(entry: Entry, sources: [Confirmation]) -> Bool {
+  opaque
+  (every record: ds.Record {
+    entry.listed.has(record) == any source in sources { source.records.has(record) }
+  }) and entry.is_partial == any source in sources { source.is_partial }
 }
 
 // `earlier` is the confirmations that have been appended so far.
@@ -111,6 +122,8 @@ fn History.append(edit self, confirmation: Confirmation, earlier: ProofOnly<[Con
       spec before = latest
       if latest.records != confirmation.records { latest.is_disputed = true }
       latest.records.retain_all(confirmation.records)
+      latest.listed.add_all(confirmation.records)
+      if confirmation.is_partial { latest.is_partial = true }
       latest.messages.push(confirmation.message)
       proof merges_one_more(before, latest, dated(earlier, before.from), confirmation)
       prove sums_up(latest, earlier + [confirmation])
@@ -127,6 +140,8 @@ fn History.append(edit self, confirmation: Confirmation, earlier: ProofOnly<[Con
     records: confirmation.records,
     messages: [confirmation.message],
     is_disputed: false,
+    listed: confirmation.records,
+    is_partial: confirmation.is_partial,
   })
 }
 

@@ -1,4 +1,4 @@
-import ./samples { Key, confirmed, hour, records_of }
+import ./samples { Key, added, confirmed, hour, records_of }
 
 expect History.of([]).entries.is_empty()
 
@@ -24,9 +24,19 @@ test "notices of the same time that disagree confirm only what they share" {
   expect entry.records == records_of([:second]) and entry.is_disputed
 }
 
+test "an entry notes what any of its notices lists, and whether any is partial" {
+  notices = [added(1, [:first]), confirmed(1, [:second]), confirmed(2, [:twin])]
+  history = History.of(each(copy notices[..], notices.reversed()))
+  expect history.entries.map(entry => (entry.listed, entry.is_partial))
+    == [(records_of([:first, :second]), true), (records_of([:twin]), false)]
+}
+
 type Hour = Int where 0 <= it <= 3
 
-test "the order of the notices doesn't matter" (notices: List<(Hour, List<Key>)>) {
-  confirmations = notices.map(((hours, keys)) => confirmed(hours, keys))
+test "the order of the notices doesn't matter" (notices: List<(Hour, List<Key>, Bool)>) {
+  confirmations = notices.map(((hours, keys, is_partial)) => {
+    Confirmation { ..confirmed(hours, keys), is_partial }
+  })
+
   expect History.of(confirmations).entries == History.of(confirmations.reversed()).entries
 }

@@ -54,7 +54,8 @@ spec fn is_updated(
   name: domain.Name,
 ) -> Bool {
   listing = found.listings.get(name) else return identical(after, before)
-  identical(after, before + [Confirmation { at: found.at, message, records: listing.records }])
+  (records, is_partial) = (listing.records, listing.is_partial)
+  identical(after, before + [Confirmation { at: found.at, message, records, is_partial }])
 }
 
 spec fn longest_after(
@@ -138,7 +139,13 @@ fn Inbox.accept(edit self, message: Int, found: Notice) {
       }
     }
 
-    confirmation = Confirmation { at: found.at, message, records: listing.records }
+    confirmation = Confirmation {
+      at: found.at,
+      message,
+      records: listing.records,
+      is_partial: listing.is_partial,
+    }
+
     @confirmations.get_or_insert(name, []).push(confirmation)
     if listing.longest_ttl is some(seconds) { @note_ttl(name, StatedTtl { seconds, message }) }
   }

@@ -1,4 +1,4 @@
-import ./samples { confirmed, record_of }
+import ./samples { added, confirmed, record_of }
 
 // Receives notices with these bodies, an hour apart.
 fn inbox_with(bodies: [Str]) -> Inbox {
@@ -17,6 +17,12 @@ test "each domain of a notice gets its own records" {
   expect inbox.history("a.test").entries == History.of([confirmed(0, [:first])]).entries
   expect inbox.history("b.test").entries == History.of([confirmed(0, [])]).entries
   expect inbox.rejections.is_empty()
+}
+
+test "a notice may be partial for one domain and not for another" {
+  inbox = inbox_with(["a.test. DS {record_of(:first)}\nAdded:\nb.test. DS {record_of(:second)}"])
+  expect inbox.history("a.test").entries == History.of([confirmed(0, [:first])]).entries
+  expect inbox.history("b.test").entries == History.of([added(0, [:second])]).entries
 }
 
 test "a rejected notice doesn't change even the domains that it lists properly" {

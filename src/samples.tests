@@ -23,5 +23,9 @@ pub fn records_of(keys: [Key]) -> Set<ds.Record> { Set.of(keys.map(key => record
 pub fn hour(hours: Int) -> Moment { Moment.from_seconds(1_798_761_600) + 1h * hours }
 
 pub fn confirmed(hours: Int, keys: [Key], message: Int = 1) -> Confirmation {
-  Confirmation { at: hour(hours), message, records: records_of(keys) }
+  Confirmation { at: hour(hours), message, records: records_of(keys), is_partial: false }
+}
+
+pub fn added(hours: Int, keys: [Key]) -> Confirmation {
+  Confirmation { ..confirmed(hours, keys), is_partial: true }
 }
