@@ -181,6 +181,9 @@ fn Report.add_verdict(
     }
     :withdrawn(index) => @add_line("    withdrawn {source_text(past.entries[index])}")
     :unconfirmed => @add_line("    no notice confirms that record")
+    :not_removed(index) => @add_line("    not removed as of {source_text(past.entries[index])}")
+    :unlisted_record => @add_line("    no notice lists that record")
+    :unlisted_domain => @add_line("    no notice lists that domain")
   }
 }
 

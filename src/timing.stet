@@ -14,6 +14,10 @@ pub type Verdict =
   | too_early(entry: Size)  // the confirmation that the step should have waited for
   | withdrawn(entry: Size)  // the notice that dropped the record for good, no later than the step
   | unconfirmed
+  // Only a removal gets these.
+  | not_removed(entry: Size)  // the latest
+  | unlisted_record
+  | unlisted_domain
 
 // The entry lists the record, and no later one has dropped it by the time of the step.
 spec fn still_stands(entries: [Entry], index: Int, record: ds.Record, step_at: Moment) -> Bool {
@@ -45,6 +49,7 @@ pub fn judge(history: History, ttl: TtlSeconds, record: ds.Record, step_at: Mome
     :withdrawn(_) | :unconfirmed => every index in 0..entries.size {
       not still_stands(entries, index, record, step_at)
     }
+    :not_removed(_) | :unlisted_record | :unlisted_domain => false
   }
 
   claim (result is :unconfirmed) == every entry in entries { not entry.records.has(record) }
@@ -76,6 +81,11 @@ pub fn judge(history: History, ttl: TtlSeconds, record: ds.Record, step_at: Mome
     return if last_held is some(held) { :withdrawn(held + 1) } else { :unconfirmed }
   }
 
+  judge_wait(history, index, ttl, step_at)
+}
+
+// Judges a step whose matching confirmation is the entry at `index`.
+pub fn judge_wait(history: History, index: Size, ttl: TtlSeconds, step_at: Moment) -> Verdict {
   waited = step_at - history.entries[index].from
   if waited < Duration.from_seconds(ttl) { :too_early(index) } else { :in_time(index) }
 }
