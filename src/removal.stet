@@ -1,6 +1,6 @@
 // Decides whether a rollover step waited long enough for a DS record to leave the parent.
 import ./ds
-import ./history { Entry, History }
+import ./history { Confirmation, Entry, History }
 import ./timing { TtlSeconds, Verdict }
 
 // What has to be gone.
@@ -15,6 +15,44 @@ pub fn judge(past: History, ttl: TtlSeconds, target: Target, step_at: Moment) ->
 
   if entries.any(entry => lists(entry, target)) { return :not_removed(entries.size - 1) }
   if target is :all { :unlisted_domain } else { :unlisted_record }
+}
+
+spec fn includes(records: Set<ds.Record>, target: Target) -> Bool {
+  match target {
+    :record(record) => records.has(record)
+    :all => records.size > 0
+  }
+}
+
+// By the notices alone: one of them lists the target, and every later date up to `moment` has a
+// partial notice.
+pub spec fn may_have_held(confirmations: [Confirmation], target: Target, moment: Moment) -> Bool {
+  any source in confirmations {
+    source.at <= moment and includes(source.records, target) and every later in confirmations {
+      if source.at < later.at <= moment {
+        any each in confirmations { each.at == later.at and each.is_partial }
+      }
+    }
+  }
+}
+
+// The rule in terms of the notices alone: one of them is a whole TTL old at the step, and the
+// parent can't have held the target from its date up to the step. A record was also listed before
+// that.
+pub spec fn has_waited(
+  confirmations: [Confirmation],
+  ttl: TtlSeconds,
+  target: Target,
+  step_at: Moment,
+) -> Bool {
+  any first in confirmations {
+    not timing.comes_before(step_at, first.at, ttl)
+      and (target is :all
+        or any each in confirmations { each.at < first.at and includes(each.records, target) })
+      and every each in confirmations {
+        if first.at <= each.at <= step_at { not may_have_held(confirmations, target, each.at) }
+      }
+  }
 }
 
 fn find_match(past: History, target: Target, step_at: Moment) -> Size? {

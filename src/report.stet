@@ -3,7 +3,8 @@ import printf
 import ./domain
 import ./history { Confirmation, Entry, History }
 import ./inbox { Inbox, Rejection }
-import ./step_log { Step, StepLog, Zone }
+import ./removal
+import ./step_log { Need, Step, StepLog, Zone }
 import ./timing { TtlSeconds, Verdict }
 
 pub type Report {
@@ -20,11 +21,23 @@ table Mark  | word: Str {
   flagged   | "FLAGGED"
 }
 
+spec fn is_met(
+  need: Need,
+  confirmations: [Confirmation],
+  ttl: TtlSeconds,
+  step_at: Moment,
+) -> Bool {
+  match need {
+    :record(record) => timing.has_waited(confirmations, ttl, record, step_at)
+    :removal(target) => removal.has_waited(confirmations, ttl, target, step_at)
+  }
+}
+
 // The mark that a step has earned, by a domain's confirmations and its TTL.
 spec fn due_mark(step: Step, confirmations: [Confirmation], ttl: TtlSeconds) -> Mark {
   opaque
   if step.needs.is_empty() { return :unchecked }
-  is_ok = every record in step.needs { timing.has_waited(confirmations, ttl, record, step.at) }
+  is_ok = every need in step.needs { is_met(need, confirmations, ttl, step.at) }
   if is_ok { :ok } else { :flagged }
 }
 
@@ -54,8 +67,8 @@ pub fn Report.of(log: StepLog, received: Inbox) -> Report uses nothing {
   claim if result.is_clean() {
     received.rejections.is_empty() and every name, zone in log.zones {
       every step in zone.steps {
-        every record in step.needs {
-          timing.has_waited(received.confirmations_for(name), zone.parent_ttl, record, step.at)
+        every need in step.needs {
+          is_met(need, received.confirmations_for(name), zone.parent_ttl, step.at)
         }
       }
     }
@@ -152,14 +165,21 @@ fn Report.add_step(
     return
   }
 
-  verdicts = step.needs.map(record => timing.judge(past, ttl, record, step.at))
+  verdicts = step.needs.map(need => judge(need, past, ttl, step.at))
   is_flagged = verdicts.any(verdict => verdict is not :in_time(_))
   @checked_steps += 1
   if is_flagged { @flagged_steps += 1 }
   @add_line(step_line(step, if is_flagged { :flagged } else { :ok }))
-  for index, record in step.needs {
-    @add_line("    needs DS {record}")
+  for index, need in step.needs {
+    @add_line("    needs {need_text(need)}")
     @add_verdict(verdicts[index], past, ttl, step.at)
+  }
+}
+
+fn judge(need: Need, past: History, ttl: TtlSeconds, step_at: Moment) -> Verdict {
+  match need {
+    :record(record) => timing.judge(past, ttl, record, step_at)
+    :removal(target) => removal.judge(past, ttl, target, step_at)
   }
 }
 
@@ -211,6 +231,14 @@ fn Report.add_summary(edit self) {
 
 fn step_line(step: Step, mark: Mark) -> Text {
   "  {mark.word} {time_text(step.at)} {step.action} (log line {step.line_number})"
+}
+
+fn need_text(need: Need) -> Text {
+  match need {
+    :record(record) => "DS {record}"
+    :removal(:record(record)) => "removal of DS {record}"
+    :removal(:all) => "removal of all DS records"
+  }
 }
 
 fn rejection_line(rejection: Rejection) -> Text {

@@ -50,6 +50,50 @@ test "each kind of verdict is explained, in order of time" {
     """
 }
 
+test "so is each verdict on a removal, in the order written" {
+  (first, second) = (record_of(:first), record_of(:second))
+  log = """
+    domain a.test ttl 3600
+    domain b.test ttl 3600
+    {hour(2)} a.test hasty needs removal of {first}
+    {hour(3)} a.test patient needs {second} and removal of {first}
+    {hour(4)} a.test mixed needs removal of all and removal of {first}
+    {hour(4)} b.test mistaken needs removal of {first} and removal of all
+    """
+  expect report_on(log, [notice_at("01:00", "{first}"), notice_at("02:00", "{second}")]).text == """
+    a.test (parent TTL 3600s)
+      from 2027-01-01T01:00:00Z until 2027-01-01T02:00:00Z (message 1)
+        DS {first}
+      from 2027-01-01T02:00:00Z (message 2)
+        DS {second}
+      FLAGGED 2027-01-01T02:00:00Z hasty (log line 3)
+        needs removal of DS {first}
+        confirmed 2027-01-01T02:00:00Z (message 2), TTL over at 2027-01-01T03:00:00Z
+        taken 1h too early
+      ok 2027-01-01T03:00:00Z patient (log line 4)
+        needs DS {second}
+        confirmed 2027-01-01T02:00:00Z (message 2), TTL over at 2027-01-01T03:00:00Z
+        needs removal of DS {first}
+        confirmed 2027-01-01T02:00:00Z (message 2), TTL over at 2027-01-01T03:00:00Z
+      FLAGGED 2027-01-01T04:00:00Z mixed (log line 5)
+        needs removal of all DS records
+        not removed as of 2027-01-01T02:00:00Z (message 2)
+        needs removal of DS {first}
+        confirmed 2027-01-01T02:00:00Z (message 2), TTL over at 2027-01-01T03:00:00Z
+
+    b.test (parent TTL 3600s)
+      no notices
+      FLAGGED 2027-01-01T04:00:00Z mistaken (log line 6)
+        needs removal of DS {first}
+        no notice lists that record
+        needs removal of all DS records
+        no notice lists that domain
+
+    4 steps checked, 3 flagged, 0 notices rejected, 0 warnings
+
+    """
+}
+
 test "notices that disagree get a warning" {
   messages = [notice_at("01:00", "{record_of(:first)}"), notice_at("01:00", "none")]
   report = report_on("domain a.test ttl 60", messages)

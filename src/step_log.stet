@@ -3,13 +3,18 @@
 //     domain example.com ttl 86400
 //     2027-01-03T09:00:00Z example.com publish the new key needs nothing
 //     2027-01-06T09:00:00Z example.com retire the old key needs 22222 13 2 BBBB…
+//     2027-02-01T09:00:00Z example.com unsign the zone needs removal of all
 import time
+import unicode
 import ./domain
 import ./ds
+import ./removal { Target }
 import ./timing { TtlSeconds }
 
+pub type Need = record(ds.Record) | removal(Target)
+
 // `needs` is in the order written, and is empty for a step that needs nothing.
-pub data Step { line_number: Int, at: Moment, action: Text, needs: List<ds.Record> }
+pub data Step { line_number: Int, at: Moment, action: Text, needs: List<Need> }
 
 // A domain that the operator runs.
 pub data Zone { parent_ttl: TtlSeconds, steps: List<Step> = [] }
@@ -21,6 +26,7 @@ pub type Problem =
   | bad_declaration
   | bad_step
   | several_needs
+  | record_after_removal
   | stray_cr
   | bad_name
   | bad_ttl
@@ -34,6 +40,7 @@ pub fn Problem.message(self) -> Text {
     :bad_declaration => "expected `domain NAME ttl SECONDS`"
     :bad_step => "expected `TIME DOMAIN ACTION needs RECORD`, or `needs nothing`"
     :several_needs => "a step has one `needs`, so join its needs with `and`"
+    :record_after_removal => "plain records come first, and each removal has its own `removal of`"
     :stray_cr => "a line has to end in LF or CR LF, and not in CR alone"
     :bad_name => "the domain's name isn't valid"
     :bad_ttl => "the TTL isn't a number of seconds from 0 to {timing.max_ttl_seconds}"
@@ -92,7 +99,8 @@ fn states_need(action: [Str]) -> Bool {
   for at in 0..action.size {
     is_found = match action[at..] {
       ["needs", word, ..] if word.starts_with("nothing") => true
-      ["needs", tag, algorithm, ..] => tag.to_u64() is not none and algorithm.to_u64() is not none
+      ["needs", "removal", "of", word, ..] => is_all(word) or begins_record(action[at + 3..])
+      ["needs", ..] => begins_record(action[at + 1..])
       else => false
     }
 
@@ -102,9 +110,35 @@ fn states_need(action: [Str]) -> Bool {
   false
 }
 
-fn parse_needs(words: [Str]) -> List<ds.Record> {
+fn begins_record(words: [Str]) -> Bool {
+  words is [tag, algorithm, ..] and tag.to_u64() is not none and algorithm.to_u64() is not none
+}
+
+const joiners = ascii_set("-_.")
+
+// Punctuation or the next line may have run into the word, but "allowed" and "all-day" are others.
+fn is_all(word: Str) -> Bool {
+  rest = word.strip_prefix("all") else return false
+  not (rest.trim_chars(joiners).char_list().first() is some(next) and unicode.is_letter(next))
+}
+
+fn parse_needs(words: [Str]) -> List<Need> {
   if words is ["nothing"] { return [] }
-  words.split_where(word => word == "and").map(need => parse_record(need))
+
+  var needs = List<Need>()
+  for need in words.split_where(word => word == "and") {
+    match need {
+      ["removal", "of", "all"] => needs.push(:removal(:all))
+      ["removal", "of", ..] => needs.push(:removal(:record(parse_record(need[2..]))))
+      else => {
+        record = parse_record(need)
+        if needs.last() is some(:removal(_)) { fail Problem.record_after_removal }
+        needs.push(:record(record))
+      }
+    }
+  }
+
+  needs
 }
 
 fn parse_record(words: [Str]) -> ds.Record {

@@ -15,7 +15,7 @@ test "a log with every kind of line" {
       line_number: 6,
       at: hour(2),
       action: "retire what needs it",
-      needs: [record_of(:second)],
+      needs: [:record(record_of(:second))],
     },
   ]
   expect log.zones.keys() == ["example.com", "example.org"]
@@ -61,8 +61,46 @@ test "each `and` has a need on either side, and `nothing` stands alone" {
     "{record} and nothing",
     "nothing and {record}",
     "nothing and nothing",
+    "removal of all and nothing",
+    "nothing and removal of all",
+    "removal of all removal of all",
   )
   expect problem_in("{hour(0)} a.test retire needs {needs}") is some(:bad_record(_))
+}
+
+test "a removal is of one record or of all" {
+  need = each(
+    "removal",
+    "removal of",
+    "removal all",
+    "removal of nothing",
+    "removal of all DS records",
+    "Removal of all",
+    "removal of ALL",
+    "all",
+    "removal of 1 13 2 AB",
+    "removal of removal of all",
+  )
+  expect problem_in("{hour(0)} a.test retire needs {need}") is some(:bad_record(_))
+}
+
+test "plain records come before removals" {
+  start = "{each("", "{record_of(:twin)} and ")}removal of {each("all", "{record_of(:first)}")}"
+  expect problem_in("{hour(0)} a.test retire needs {start} and {record_of(:second)}")
+    == :record_after_removal
+}
+
+test "a removal isn't taken for part of the action" {
+  target =
+    each("all", "all,", "all.", "all#tidy", "all old keys", "{record_of(:first)}", "11111 13")
+  expect problem_in("{hour(0)} a.test retire needs removal of {target} needs nothing")
+    == :several_needs
+}
+
+test "an action may still speak of a removal" {
+  words = each("", "of", "of keys", "of 2 keys", "of allowances", "of all-day locks", "of allées")
+  expect problem_in("{hour(0)} a.test note and tidy what needs removal {words} needs nothing")
+    is none
 }
 
 test "a step's need isn't taken for part of its action" {
@@ -86,23 +124,31 @@ table Joint | text: Str {
   cr_note   | "\n# note\r"
 }
 
-test "a log is refused, or has every step that was written" (steps: List<(List<Key>, Joint)>) {
-  var text = "domain a.test ttl 60\n"
-  for (keys, joint) in steps {
-    need = if keys.is_empty() {
-      "nothing"
-    } else {
-      keys.map(key => "{record_of(key)}").join(" and ")
-    }
+// A removal with no key is of all.
+data Written { records: List<Key>, removals: List<Key?>, joint: Joint }
 
-    text.add("{hour(0)} a.test retire what needs 2 keys needs {need}{joint.text}")
+fn Written.text(self) -> Text {
+  targets = @removals.map(key => if key is some(gone) { "{record_of(gone)}" } else { "all" })
+  needs = @records.map(key => "{record_of(key)}") + targets.map(target => "removal of {target}")
+  if needs.is_empty() { "nothing" } else { needs.join(" and ") }
+}
+
+fn Written.needs(self) -> List<Need> {
+  targets =
+    @removals.map(key => if key is some(gone) { Target.record(record_of(gone)) } else { :all })
+  @records.map(key => Need.record(record_of(key))) + targets.map(target => Need.removal(target))
+}
+
+test "a log is refused, or has every step that was written" (steps: List<Written>) {
+  var text = "domain a.test ttl 60\n"
+  for step in steps {
+    text.add("{hour(0)} a.test retire what needs 2 keys needs {step.text()}{step.joint.text}")
   }
 
   log = parse(text) catch _ {
-    expect steps.any(((_, joint)) => joint is not :line | :crlf)
+    expect steps.any(step => step.joint is not :line | :crlf)
     return
   }
 
-  expect log.zones.values()[0].steps.map(step => step.needs)
-    == steps.map(((keys, _)) => keys.map(key => record_of(key)))
+  expect log.zones.values()[0].steps.map(step => step.needs) == steps.map(step => step.needs())
 }

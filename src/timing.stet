@@ -34,7 +34,7 @@ spec fn is_match(entries: [Entry], index: Int, record: ds.Record, step_at: Momen
     and every earlier in 0..index { not still_stands(entries, earlier, record, step_at) }
 }
 
-spec fn comes_before(step_at: Moment, confirmed_at: Moment, ttl: Int) -> Bool {
+pub spec fn comes_before(step_at: Moment, confirmed_at: Moment, ttl: Int) -> Bool {
   step_at.micros() < confirmed_at.micros() + ttl * 1_000_000
 }
 
