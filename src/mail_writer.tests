@@ -92,6 +92,7 @@ fn notice_statements(
   var statements = List<Statement>()
   for domain in Domain.all {
     listing = listings[Int(domain)] else continue
+    if listing.has_added_heading { statements.push(["These were added:"]) }
     statements += listing_statements(domain, listing, style)
   }
 

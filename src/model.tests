@@ -19,7 +19,7 @@ pub table Flaw      | domain: Str | heading: Str  | line: Str {
 }
 
 pub type Form = labeled | zone_file(stated_ttl: TtlHours?)
-pub data Listing { keys: List<Key>, form: Form }
+pub data Listing { keys: List<Key>, form: Form, has_added_heading: Bool }
 
 // An earlier notice, at the end of a mail. It never changes the outcome.
 pub data Quotation { marker: Marker, listings: [Listing?; 2], flaw: Flaw? }
@@ -34,7 +34,8 @@ pub data Mail {
   style: Style,
 }
 
-pub data Step { domain: Domain, hour: Hour, keys: List<Key> }
+pub type Removal = of(Key) | all
+pub data Step { domain: Domain, hour: Hour, keys: List<Key>, removals: List<Removal> }
 pub data World { mails: List<Mail>, steps: List<Step>, ttls: [TtlHours; 2] }
 
 // The log's order of domains isn't that of their names.
@@ -49,7 +50,10 @@ pub fn World.log_text(self) -> Text {
 
   text.add("domain idle.test ttl 0\n")
   for step in @steps {
-    needs = step.keys.map(key => "{record_of(key)}")
+    needs = step.keys.map(key => "{record_of(key)}") + step.removals.map(removal => {
+      if removal is :of(key) { "removal of {record_of(key)}" } else { "removal of all" }
+    })
+
     need = if needs.is_empty() { "nothing" } else { needs.join(" and ") }
     text.add("{clock(step.hour)} {step.domain.text} retire needs {need}\n")
   }
@@ -71,13 +75,15 @@ fn Mail.rejection(self) -> Str? {
 }
 
 // What one accepted notice says of one domain.
-data Notice { message: Int, hour: Hour, listing: Listing }
+data Notice { message: Int, hour: Hour, listing: Listing, is_partial: Bool }
 
 fn World.notices_about(self, domain: Domain) -> List<Notice> {
   var notices = List<Notice>()
   for index, mail in @mails {
     if mail.rejection() is none and mail.listings[Int(domain)] is some(listing) {
-      notices.push(Notice { message: index + 1, hour: mail.hour, listing })
+      is_partial = not listing.keys.is_empty()
+        and mail.listings[..Int(domain) + 1].any(above => above?.has_added_heading == true)
+      notices.push(Notice { message: index + 1, hour: mail.hour, listing, is_partial })
     }
   }
 
@@ -112,6 +118,50 @@ fn withdrawal_hour(notices: [Notice], key: Key) -> Int? {
   }
 
   none
+}
+
+// All that the parent may hold in an hour.
+fn possible_keys(notices: [Notice], hour: Int) -> List<Key> {
+  if hour < 0 { return [] }
+  current = notices.filter(notice => notice.hour == hour)
+  listed = current.flat_map(notice => notice.listing.keys)
+  keeps_earlier = current.is_empty() or current.any(notice => notice.is_partial)
+  if keeps_earlier { listed + possible_keys(notices, hour - 1) } else { listed }
+}
+
+fn may_hold(notices: [Notice], removal: Removal, hour: Int) -> Bool {
+  keys = possible_keys(notices, hour)
+  if removal is :of(key) { keys.has(key) } else { not keys.is_empty() }
+}
+
+fn removes(notices: [Notice], removal: Removal, hour: Int) -> Bool {
+  is_first = notices.map(notice => notice.hour).min() == hour
+  not may_hold(notices, removal, hour)
+    and (may_hold(notices, removal, hour - 1) or removal is :all and is_first)
+}
+
+fn removal_hour(notices: [Notice], removal: Removal, step_hour: Int) -> Int? {
+  hours = List.filled_by(10, hour => hour).filter(hour => removes(notices, removal, hour))
+  if hours.last_where(hour => hour <= step_hour) is some(latest)
+      and not may_hold(notices, removal, step_hour) {
+    return latest
+  }
+
+  hours.first_where(hour => hour > step_hour)
+}
+
+// The parent had held the record, or had been heard from for `all`, and served none of it since.
+fn is_safely_gone(notices: [Notice], removal: Removal, step_hour: Int, ttl: Int) -> Bool {
+  for hour in step_hour - ttl..=step_hour {
+    if may_hold(notices, removal, hour) { return false }
+  }
+
+  notices.any(
+    notice => notice.hour <= step_hour - ttl and match removal {
+      :of(key) => notice.listing.keys.has(key)
+      :all => true
+    }
+  )
 }
 
 fn messages_at(notices: [Notice], hour: Int) -> Text {
@@ -156,11 +206,16 @@ fn history_lines(notices: [Notice]) -> List<Text> {
 
 fn step_lines(notices: [Notice], ttl: Int, step: Step, line_number: Int) -> List<Text> {
   title = "{clock(step.hour)} retire (log line {line_number})"
-  if step.keys.is_empty() { return ["  unchecked {title}"] }
+  if not step.is_checked() { return ["  unchecked {title}"] }
   has_passed = step.keys.all(key => is_safe(notices, key, step.hour, ttl))
+    and step.removals.all(removal => is_safely_gone(notices, removal, step.hour, ttl))
   first: List<Text> = ["  {if has_passed { "ok" } else { "FLAGGED" }} {title}"]
-  first + step.keys.flat_map(key => record_lines(notices, ttl, key, step.hour))
+  first
+    + step.keys.flat_map(key => record_lines(notices, ttl, key, step.hour))
+    + step.removals.flat_map(removal => removal_lines(notices, ttl, removal, step.hour))
 }
+
+fn Step.is_checked(self) -> Bool { @keys.size + @removals.size > 0 }
 
 fn wait_lines(notices: [Notice], ttl: Int, hour: Int, step_hour: Int) -> List<Text> {
   source = "{clock(hour)} {messages_at(notices, hour)}"
@@ -177,6 +232,22 @@ fn record_lines(notices: [Notice], ttl: Int, key: Key, step_hour: Int) -> List<T
     lines.push("    withdrawn {clock(hour)} {messages_at(notices, hour)}")
   } else {
     lines.push("    no notice confirms that record")
+  }
+
+  lines
+}
+
+fn removal_lines(notices: [Notice], ttl: Int, removal: Removal, step_hour: Int) -> List<Text> {
+  target = if removal is :of(key) { "DS {record_of(key)}" } else { "all DS records" }
+  var lines: List<Text> = ["    needs removal of {target}"]
+  if removal_hour(notices, removal, step_hour) is some(hour) {
+    lines += wait_lines(notices, ttl, hour, step_hour)
+  } else if removal is :of(key) and not notices.any(notice => notice.listing.keys.has(key)) {
+    lines.push("    no notice lists that record")
+  } else if notices.map(notice => notice.hour).max() is some(hour) {
+    lines.push("    not removed as of {clock(hour)} {messages_at(notices, hour)}")
+  } else {
+    lines.push("    no notice lists that domain")
   }
 
   lines
@@ -209,7 +280,7 @@ pub fn World.outcome(self) -> Outcome {
     if mail.rejection() is some(reason) { lines.push("REJECTED message {index + 1}: {reason}") }
   }
 
-  checked = @steps.count(step => not step.keys.is_empty())
+  checked = @steps.count(step => step.is_checked())
   flagged = lines.count(line => line.starts_with("  FLAGGED"))
   rejected = lines.count(line => line.starts_with("REJECTED"))
   warnings = lines.count(line => line.contains("WARNING"))
