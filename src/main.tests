@@ -265,6 +265,350 @@ test "a notice may name its registrar and its name servers" with scenarios {
   expect_report(mails, log_needing("example.com", :second, day: 4), 0, report)
 }
 
+const old_ds: Text = "11111 8 2 {"A1".repeat(32)}"
+const new_ds: Text = "22222 13 2 {"B2".repeat(32)}"
+const spare_ds: Text = "33333 13 2 {"C3".repeat(32)}"
+const mistyped_ds: Text = "22222 13 2 {"B2".repeat(31)}B3"
+
+test "a rollover and an unsigning that waited for their removals" with scenarios {
+  mails = [
+    mail_of((1, "10:00"), "Domain: example.com\nDS: {old_ds}"),
+    mail_of((4, "10:00"), "Domain: example.com\nDS: {new_ds}"),
+    mail_of((5, "09:00"), "Domain: example.com\nDS: {new_ds}"),
+    mail_of((10, "10:00"), "All DS records were removed:\nDomain: example.com\nDS: none"),
+  ]
+  log = """
+    domain example.com ttl 86400
+    2027-01-02T10:00:00Z example.com publish and sign needs nothing
+    2027-01-05T10:00:00Z example.com drop the old key needs {new_ds} and removal of {old_ds}
+    2027-01-11T10:00:00Z example.com unsign the zone needs removal of all
+    """
+  report = """
+    example.com (parent TTL 86400s)
+      from 2027-01-01T10:00:00Z until 2027-01-04T10:00:00Z (message 1)
+        DS {old_ds}
+      from 2027-01-04T10:00:00Z until 2027-01-05T09:00:00Z (message 2)
+        DS {new_ds}
+      from 2027-01-05T09:00:00Z until 2027-01-10T10:00:00Z (message 3)
+        DS {new_ds}
+      from 2027-01-10T10:00:00Z (message 4)
+        no DS records
+      unchecked 2027-01-02T10:00:00Z publish and sign (log line 2)
+      ok 2027-01-05T10:00:00Z drop the old key (log line 3)
+        needs DS {new_ds}
+        confirmed 2027-01-04T10:00:00Z (message 2), TTL over at 2027-01-05T10:00:00Z
+        needs removal of DS {old_ds}
+        confirmed 2027-01-04T10:00:00Z (message 2), TTL over at 2027-01-05T10:00:00Z
+      ok 2027-01-11T10:00:00Z unsign the zone (log line 4)
+        needs removal of all DS records
+        confirmed 2027-01-10T10:00:00Z (message 4), TTL over at 2027-01-11T10:00:00Z
+
+    2 steps checked, 0 flagged, 0 notices rejected, 0 warnings
+    """
+  expect_report(mails, log, 0, report)
+}
+
+test "a step is flagged once, however many of its needs aren't met" with scenarios {
+  mails = [
+    mail_of((6, "10:00"), "Domain: example.com\nDS: {new_ds}"),
+    mail_of((1, "10:00"), "Domain: example.com\nDS: {old_ds}"),
+    mail_of((3, "10:00"), "Domain: example.com\nDS: {old_ds}\nDS: {new_ds}"),
+  ]
+  log = """
+    domain example.com ttl 86400
+    2027-01-02T10:00:00Z example.com drop the old key needs {new_ds} and removal of {old_ds}
+    2027-01-07T09:59:59Z example.com drop the old key needs {new_ds} and removal of {old_ds}
+    2027-01-08T10:00:00Z example.com drop the old key needs {spare_ds} and {new_ds} and removal of {old_ds}
+    """
+  report = """
+    example.com (parent TTL 86400s)
+      from 2027-01-01T10:00:00Z until 2027-01-03T10:00:00Z (message 2)
+        DS {old_ds}
+      from 2027-01-03T10:00:00Z until 2027-01-06T10:00:00Z (message 3)
+        DS {old_ds}
+        DS {new_ds}
+      from 2027-01-06T10:00:00Z (message 1)
+        DS {new_ds}
+      FLAGGED 2027-01-02T10:00:00Z drop the old key (log line 2)
+        needs DS {new_ds}
+        confirmed 2027-01-03T10:00:00Z (message 3), TTL over at 2027-01-04T10:00:00Z
+        taken 2d too early
+        needs removal of DS {old_ds}
+        confirmed 2027-01-06T10:00:00Z (message 1), TTL over at 2027-01-07T10:00:00Z
+        taken 5d too early
+      FLAGGED 2027-01-07T09:59:59Z drop the old key (log line 3)
+        needs DS {new_ds}
+        confirmed 2027-01-03T10:00:00Z (message 3), TTL over at 2027-01-04T10:00:00Z
+        needs removal of DS {old_ds}
+        confirmed 2027-01-06T10:00:00Z (message 1), TTL over at 2027-01-07T10:00:00Z
+        taken 1s too early
+      FLAGGED 2027-01-08T10:00:00Z drop the old key (log line 4)
+        needs DS {spare_ds}
+        no notice confirms that record
+        needs DS {new_ds}
+        confirmed 2027-01-03T10:00:00Z (message 3), TTL over at 2027-01-04T10:00:00Z
+        needs removal of DS {old_ds}
+        confirmed 2027-01-06T10:00:00Z (message 1), TTL over at 2027-01-07T10:00:00Z
+
+    3 steps checked, 3 flagged, 0 notices rejected, 0 warnings
+    """
+  expect_report(mails, log, 1, report)
+}
+
+test "a removal doesn't count once the record is back" with scenarios {
+  mails = [
+    mail_of((1, "10:00"), "Domain: example.com\nDS: {old_ds}\nDS: {new_ds}"),
+    mail_of((2, "10:00"), "Domain: example.com\nDS: {new_ds}"),
+    mail_of((5, "10:00"), "Domain: example.com\nDS: {old_ds}\nDS: {new_ds}"),
+    mail_of((8, "10:00"), "Domain: example.com\nDS: {new_ds}"),
+    mail_of((12, "10:00"), "Domain: example.com\nDS: {old_ds}\nDS: {new_ds}"),
+    mail_of((13, "10:00"), "Domain: example.com\nDS: {old_ds}"),
+  ]
+  log = """
+    domain example.com ttl 86400
+    2027-01-04T10:00:00Z example.com drop the old key needs removal of {old_ds}
+    2027-01-05T10:00:00Z example.com drop the old key needs removal of {old_ds}
+    2027-01-08T10:00:00Z example.com drop the old key needs removal of {old_ds}
+    2027-01-12T10:00:00Z example.com drop the old key needs removal of {old_ds}
+    """
+  report = """
+    example.com (parent TTL 86400s)
+      from 2027-01-01T10:00:00Z until 2027-01-02T10:00:00Z (message 1)
+        DS {old_ds}
+        DS {new_ds}
+      from 2027-01-02T10:00:00Z until 2027-01-05T10:00:00Z (message 2)
+        DS {new_ds}
+      from 2027-01-05T10:00:00Z until 2027-01-08T10:00:00Z (message 3)
+        DS {old_ds}
+        DS {new_ds}
+      from 2027-01-08T10:00:00Z until 2027-01-12T10:00:00Z (message 4)
+        DS {new_ds}
+      from 2027-01-12T10:00:00Z until 2027-01-13T10:00:00Z (message 5)
+        DS {old_ds}
+        DS {new_ds}
+      from 2027-01-13T10:00:00Z (message 6)
+        DS {old_ds}
+      ok 2027-01-04T10:00:00Z drop the old key (log line 2)
+        needs removal of DS {old_ds}
+        confirmed 2027-01-02T10:00:00Z (message 2), TTL over at 2027-01-03T10:00:00Z
+      FLAGGED 2027-01-05T10:00:00Z drop the old key (log line 3)
+        needs removal of DS {old_ds}
+        confirmed 2027-01-08T10:00:00Z (message 4), TTL over at 2027-01-09T10:00:00Z
+        taken 4d too early
+      FLAGGED 2027-01-08T10:00:00Z drop the old key (log line 4)
+        needs removal of DS {old_ds}
+        confirmed 2027-01-08T10:00:00Z (message 4), TTL over at 2027-01-09T10:00:00Z
+        taken 1d too early
+      FLAGGED 2027-01-12T10:00:00Z drop the old key (log line 5)
+        needs removal of DS {old_ds}
+        not removed as of 2027-01-13T10:00:00Z (message 6)
+
+    4 steps checked, 3 flagged, 0 notices rejected, 0 warnings
+    """
+  expect_report(mails, log, 1, report)
+}
+
+test "a removal with no match says why" with scenarios {
+  mails = [
+    mail_of((1, "10:00"), "Domain: example.com\nDS: {new_ds}"),
+    mail_of((1, "10:00"), "Domain: example.net\nDS: none"),
+    mail_of((2, "10:00"), "Domain: example.net\nDS: none"),
+  ]
+  log = """
+    domain example.com ttl 86400
+    domain example.net ttl 86400
+    domain example.org ttl 86400
+    2027-01-06T10:00:00Z example.com drop the old key needs removal of {mistyped_ds}
+    2027-01-06T10:00:00Z example.com unsign the zone needs removal of all
+    2027-01-02T10:00:00Z example.net unsign the zone needs removal of all
+    2027-01-06T10:00:00Z example.net drop the old key needs removal of {new_ds}
+    2027-01-06T10:00:00Z example.org unsign the zone needs removal of all and removal of {new_ds}
+    """
+  report = """
+    example.com (parent TTL 86400s)
+      from 2027-01-01T10:00:00Z (message 1)
+        DS {new_ds}
+      FLAGGED 2027-01-06T10:00:00Z drop the old key (log line 4)
+        needs removal of DS {mistyped_ds}
+        no notice lists that record
+      FLAGGED 2027-01-06T10:00:00Z unsign the zone (log line 5)
+        needs removal of all DS records
+        not removed as of 2027-01-01T10:00:00Z (message 1)
+
+    example.net (parent TTL 86400s)
+      from 2027-01-01T10:00:00Z until 2027-01-02T10:00:00Z (message 2)
+        no DS records
+      from 2027-01-02T10:00:00Z (message 3)
+        no DS records
+      ok 2027-01-02T10:00:00Z unsign the zone (log line 6)
+        needs removal of all DS records
+        confirmed 2027-01-01T10:00:00Z (message 2), TTL over at 2027-01-02T10:00:00Z
+      FLAGGED 2027-01-06T10:00:00Z drop the old key (log line 7)
+        needs removal of DS {new_ds}
+        no notice lists that record
+
+    example.org (parent TTL 86400s)
+      no notices
+      FLAGGED 2027-01-06T10:00:00Z unsign the zone (log line 8)
+        needs removal of all DS records
+        no notice lists that domain
+        needs removal of DS {new_ds}
+        no notice lists that record
+
+    5 steps checked, 4 flagged, 0 notices rejected, 0 warnings
+    """
+  expect_report(mails, log, 1, report)
+}
+
+test "a record isn't removed while any notice of a date lists it" with scenarios {
+  mails = [
+    mail_of((1, "10:00"), "Domain: example.com\nDS: {old_ds}"),
+    mail_of((2, "10:00"), "Domain: example.com\nDS: {new_ds}"),
+    mail_of((2, "10:00"), "Domain: example.com\nDS: {old_ds}\nDS: {new_ds}"),
+    mail_of((5, "10:00"), "Domain: example.com\nDS: {new_ds}"),
+    mail_of((8, "10:00"), "Domain: example.com\nDS: none"),
+    mail_of((8, "10:00"), "Domain: example.com\nDS: {new_ds}"),
+  ]
+  log = """
+    domain example.com ttl 86400
+    2027-01-04T10:00:00Z example.com drop the old key needs {new_ds} and removal of {old_ds}
+    2027-01-10T10:00:00Z example.com unsign the zone needs removal of all
+    2027-01-10T10:00:00Z example.com drop the old key needs removal of {old_ds}
+    """
+  report = """
+    example.com (parent TTL 86400s)
+      from 2027-01-01T10:00:00Z until 2027-01-02T10:00:00Z (message 1)
+        DS {old_ds}
+      from 2027-01-02T10:00:00Z until 2027-01-05T10:00:00Z (messages 2, 3)
+        DS {new_ds}
+        WARNING: these notices disagree, so only the records in all of them count
+      from 2027-01-05T10:00:00Z until 2027-01-08T10:00:00Z (message 4)
+        DS {new_ds}
+      from 2027-01-08T10:00:00Z (messages 5, 6)
+        no DS records
+        WARNING: these notices disagree, so only the records in all of them count
+      FLAGGED 2027-01-04T10:00:00Z drop the old key (log line 2)
+        needs DS {new_ds}
+        confirmed 2027-01-02T10:00:00Z (messages 2, 3), TTL over at 2027-01-03T10:00:00Z
+        needs removal of DS {old_ds}
+        confirmed 2027-01-05T10:00:00Z (message 4), TTL over at 2027-01-06T10:00:00Z
+        taken 2d too early
+      FLAGGED 2027-01-10T10:00:00Z unsign the zone (log line 3)
+        needs removal of all DS records
+        not removed as of 2027-01-08T10:00:00Z (messages 5, 6)
+      ok 2027-01-10T10:00:00Z drop the old key (log line 4)
+        needs removal of DS {old_ds}
+        confirmed 2027-01-05T10:00:00Z (message 4), TTL over at 2027-01-06T10:00:00Z
+
+    3 steps checked, 2 flagged, 0 notices rejected, 2 warnings
+    """
+  expect_report(mails, log, 1, report)
+}
+
+test "a notice of what was added removes nothing" with scenarios {
+  mails = [
+    mail_of((1, "10:00"), "Domain: example.com\nDS: {old_ds}\nDomain: example.net\nDS: {old_ds}"),
+    mail_of(
+      (2, "10:00"),
+      "Domain: example.net\nDS: {new_ds}\n\nThe following DS record was added:\n"
+        + "Domain: example.com\nDS: {new_ds}",
+    ),
+    mail_of(
+      (3, "10:00"),
+      "<h3>Records (ADDED):</h3><p>example.com. IN DS {new_ds}</p>"
+        + "<p>example.com. IN DS {spare_ds}</p>",
+      "text/html",
+    ),
+    mail_of(
+      (7, "10:00"),
+      "A record was added.\nThe parent now holds:\nDomain: example.com\nDS: {new_ds}\n"
+        + "DS: {spare_ds}",
+    ),
+    mail_of((9, "10:00"), "Added:\nDomain: example.net\nDS: {spare_ds}"),
+  ]
+  log = """
+    domain example.com ttl 86400
+    domain example.net ttl 86400
+    2027-01-05T10:00:00Z example.com drop the old key needs {new_ds} and removal of {old_ds}
+    2027-01-11T10:00:00Z example.net drop the old key needs removal of {old_ds}
+    2027-01-11T10:00:00Z example.net drop the old key needs removal of {new_ds}
+    """
+  report = """
+    example.com (parent TTL 86400s)
+      from 2027-01-01T10:00:00Z until 2027-01-02T10:00:00Z (message 1)
+        DS {old_ds}
+      from 2027-01-02T10:00:00Z until 2027-01-03T10:00:00Z (message 2)
+        DS {new_ds}
+      from 2027-01-03T10:00:00Z until 2027-01-07T10:00:00Z (message 3)
+        DS {new_ds}
+        DS {spare_ds}
+      from 2027-01-07T10:00:00Z (message 4)
+        DS {new_ds}
+        DS {spare_ds}
+      FLAGGED 2027-01-05T10:00:00Z drop the old key (log line 3)
+        needs DS {new_ds}
+        confirmed 2027-01-02T10:00:00Z (message 2), TTL over at 2027-01-03T10:00:00Z
+        needs removal of DS {old_ds}
+        confirmed 2027-01-07T10:00:00Z (message 4), TTL over at 2027-01-08T10:00:00Z
+        taken 3d too early
+
+    example.net (parent TTL 86400s)
+      from 2027-01-01T10:00:00Z until 2027-01-02T10:00:00Z (message 1)
+        DS {old_ds}
+      from 2027-01-02T10:00:00Z until 2027-01-09T10:00:00Z (message 2)
+        DS {new_ds}
+      from 2027-01-09T10:00:00Z (message 5)
+        DS {spare_ds}
+      ok 2027-01-11T10:00:00Z drop the old key (log line 4)
+        needs removal of DS {old_ds}
+        confirmed 2027-01-02T10:00:00Z (message 2), TTL over at 2027-01-03T10:00:00Z
+      FLAGGED 2027-01-11T10:00:00Z drop the old key (log line 5)
+        needs removal of DS {new_ds}
+        not removed as of 2027-01-09T10:00:00Z (message 5)
+
+    3 steps checked, 2 flagged, 0 notices rejected, 0 warnings
+    """
+  expect_report(mails, log, 1, report)
+}
+
+test "a request for DS: none doesn't start the wait" with scenarios {
+  mails = [
+    mail_of((1, "10:00"), "Domain: example.com\nDS: {old_ds}"),
+    mail_of((2, "10:00"), "Old records removed:\n  Requested:  \nDomain: example.com\nDS: none"),
+    mail_of(
+      (3, "10:00"),
+      "<p>Domain: example.com</p><h3>This change is PENDING:</h3><p>DS: none</p>",
+      "text/html",
+    ),
+    mail_of(
+      (6, "10:00"),
+      "The old records were deleted:\nDomain: example.com\nDS: none\n\n"
+        + "If this change failed:\ncall us.",
+    ),
+  ]
+  log = """
+    domain example.com ttl 86400
+    2027-01-05T10:00:00Z example.com unsign the zone needs removal of all
+    """
+  report = """
+    example.com (parent TTL 86400s)
+      from 2027-01-01T10:00:00Z until 2027-01-06T10:00:00Z (message 1)
+        DS {old_ds}
+      from 2027-01-06T10:00:00Z (message 4)
+        no DS records
+      FLAGGED 2027-01-05T10:00:00Z unsign the zone (log line 2)
+        needs removal of all DS records
+        confirmed 2027-01-06T10:00:00Z (message 4), TTL over at 2027-01-07T10:00:00Z
+        taken 2d too early
+
+    REJECTED message 2 "DS update": "DS: none" follows "Requested:", so the parent may still hold records
+    REJECTED message 3 "DS update": "DS: none" follows "This change is PENDING:", so the parent may still hold records
+
+    1 step checked, 1 flagged, 2 notices rejected, 0 warnings
+    """
+  expect_report(mails, log, 1, report)
+}
+
 fn refusal(message: Str) -> CommandResult {
   CommandResult { exit_code: 2, stderr: "dsmail: {message}\n" }
 }
@@ -278,6 +622,14 @@ test "input that can't be used exits with 2, and there's no report" with scenari
 
     write_file("log", "\ndomain a.test\n")
     expect run_command("mbox log") == refusal("log:2: expected `domain NAME ttl SECONDS`")
+  })
+}
+
+test "so does a removal that's hidden among an action's words" with scenarios {
+  step = "2027-01-05T10:00:00Z example.com unsign the zone needs removal of all needs nothing"
+  with_files("", "domain example.com ttl 86400\n{step}\n", () => {
+    expect run_command("mbox log")
+      == refusal("log:2: a step has one `needs`, so join its needs with `and`")
   })
 }
 
