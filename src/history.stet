@@ -12,7 +12,7 @@ pub data Entry {
   records: Set<ds.Record>,
   messages: List<Int>,  // the notices that are dated `from`
   is_disputed: Bool,  // those notices disagree, so `records` has just what they all list
-  listed: Set<ds.Record>,  // by any of them
+  unshared: Set<ds.Record>,  // what only some of them list
   is_partial: Bool,  // one of them is, so the parent may also hold all that it may have before
 }
 
@@ -98,7 +98,8 @@ spec fn merges(entry: Entry, sources: [Confirmation]) -> Bool {
 spec fn gathers(entry: Entry, sources: [Confirmation]) -> Bool {
   opaque
   (every record: ds.Record {
-    entry.listed.has(record) == any source in sources { source.records.has(record) }
+    (entry.records.has(record) or entry.unshared.has(record))
+      == any source in sources { source.records.has(record) }
   }) and entry.is_partial == any source in sources { source.is_partial }
 }
 
@@ -120,9 +121,13 @@ fn History.append(edit self, confirmation: Confirmation, earlier: ProofOnly<[Con
     edit latest = @entries[@entries.size - 1]
     if latest.from == confirmation.at {
       spec before = latest
-      if latest.records != confirmation.records { latest.is_disputed = true }
+      if latest.records != confirmation.records {
+        latest.is_disputed = true
+        latest.unshared.add_all(latest.records.difference(confirmation.records))
+        latest.unshared.add_all(confirmation.records.difference(latest.records))
+      }
+
       latest.records.retain_all(confirmation.records)
-      latest.listed.add_all(confirmation.records)
       if confirmation.is_partial { latest.is_partial = true }
       latest.messages.push(confirmation.message)
       proof merges_one_more(before, latest, dated(earlier, before.from), confirmation)
@@ -140,7 +145,7 @@ fn History.append(edit self, confirmation: Confirmation, earlier: ProofOnly<[Con
     records: confirmation.records,
     messages: [confirmation.message],
     is_disputed: false,
-    listed: confirmation.records,
+    unshared: Set(),
     is_partial: confirmation.is_partial,
   })
 }

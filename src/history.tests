@@ -24,11 +24,11 @@ test "notices of the same time that disagree confirm only what they share" {
   expect entry.records == records_of([:second]) and entry.is_disputed
 }
 
-test "an entry notes what any of its notices lists, and whether any is partial" {
-  notices = [added(1, [:first]), confirmed(1, [:second]), confirmed(2, [:twin])]
+test "an entry notes what only some of its notices list, and whether any is partial" {
+  notices = [added(1, [:first, :twin]), confirmed(1, [:second, :twin]), confirmed(2, [:twin])]
   history = History.of(each(copy notices[..], notices.reversed()))
-  expect history.entries.map(entry => (entry.listed, entry.is_partial))
-    == [(records_of([:first, :second]), true), (records_of([:twin]), false)]
+  expect history.entries.map(entry => (entry.unshared, entry.is_partial))
+    == [(records_of([:first, :second]), true), (records_of([]), false)]
 }
 
 type Hour = Int where 0 <= it <= 3

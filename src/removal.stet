@@ -70,7 +70,7 @@ fn find_match(past: History, target: Target, step_at: Moment) -> Size? {
 
 fn lists(entry: Entry, target: Target) -> Bool {
   match target {
-    :record(record) => entry.listed.has(record)
-    :all => not entry.listed.is_empty()
+    :record(record) => entry.records.has(record) or entry.unshared.has(record)
+    :all => not (entry.records.is_empty() and entry.unshared.is_empty())
   }
 }
