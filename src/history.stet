@@ -131,6 +131,7 @@ fn History.append(edit self, confirmation: Confirmation, earlier: ProofOnly<[Con
       if confirmation.is_partial { latest.is_partial = true }
       latest.messages.push(confirmation.message)
       proof merges_one_more(before, latest, dated(earlier, before.from), confirmation)
+      proof gathers_one_more(before, latest, dated(earlier, before.from), confirmation)
       prove sums_up(latest, earlier + [confirmation])
       return
     }
@@ -155,6 +156,35 @@ pub proof fn holds_what_all_list(entry: Entry, confirmations: [Confirmation], re
   claim entry.records.has(record) == every each in confirmations {
     if each.at == entry.from { each.records.has(record) }
   }
+}
+
+pub proof fn notes_what_any_lists(entry: Entry, confirmations: [Confirmation]) {
+  require sums_up(entry, confirmations)
+  claim every record: ds.Record {
+    (entry.records.has(record) or entry.unshared.has(record))
+      == any each in confirmations { each.at == entry.from and each.records.has(record) }
+  }
+
+  claim entry.is_partial == any each in confirmations { each.at == entry.from and each.is_partial }
+}
+
+proof fn gathers_one_more(
+  before: Entry,
+  after: Entry,
+  sources: [Confirmation],
+  next: Confirmation,
+) {
+  require gathers(before, sources)
+  require every record: ds.Record {
+    (after.records.has(record) or after.unshared.has(record))
+      == (before.records.has(record) or before.unshared.has(record) or next.records.has(record))
+  }
+
+  require after.is_partial == (before.is_partial or next.is_partial)
+  claim gathers(after, sources + [next])
+
+  prove (sources + [next])[sources.size] == next
+  prove every i in 0..sources.size { identical((sources + [next])[i], sources[i]) }
 }
 
 proof fn merges_one_more(before: Entry, after: Entry, sources: [Confirmation], next: Confirmation) {

@@ -27,6 +27,7 @@ spec fn is_met(
   ttl: TtlSeconds,
   step_at: Moment,
 ) -> Bool {
+  opaque
   match need {
     :record(record) => timing.has_waited(confirmations, ttl, record, step_at)
     :removal(target) => removal.has_waited(confirmations, ttl, target, step_at)
@@ -165,21 +166,43 @@ fn Report.add_step(
     return
   }
 
-  verdicts = step.needs.map(need => judge(need, past, ttl, step.at))
+  verdicts = step.needs.map(need => judge(need, past, ttl, step.at, confirmations))
   is_flagged = verdicts.any(verdict => verdict is not :in_time(_))
+  prove every index in 0..step.needs.size {
+    (verdicts[index] is :in_time(_)) == is_met(step.needs[index], confirmations, ttl, step.at)
+  }
+
+  prove mark == if is_flagged { :flagged } else { :ok }
   @checked_steps += 1
   if is_flagged { @flagged_steps += 1 }
   @add_line(step_line(step, if is_flagged { :flagged } else { :ok }))
   for index, need in step.needs {
+    invariant shows(@text, step_line(step, mark)) and keeps(@text, old @text)
+
     @add_line("    needs {need_text(need)}")
     @add_verdict(verdicts[index], past, ttl, step.at)
   }
 }
 
-fn judge(need: Need, past: History, ttl: TtlSeconds, step_at: Moment) -> Verdict {
+fn judge(
+  need: Need,
+  past: History,
+  ttl: TtlSeconds,
+  step_at: Moment,
+  confirmations: ProofOnly<[Confirmation]>,
+) -> Verdict {
+  proved require past.is_built_from(confirmations)
+  claim (result is :in_time(_)) == is_met(need, confirmations, ttl, step_at)
+
   match need {
-    :record(record) => timing.judge(past, ttl, record, step_at)
-    :removal(target) => removal.judge(past, ttl, target, step_at)
+    :record(record) => {
+      proof timing.passes_exactly_after_waiting(confirmations, past, ttl, record, step_at)
+      timing.judge(past, ttl, record, step_at)
+    }
+    :removal(target) => {
+      proof removal.passes_exactly_after_waiting(confirmations, past, ttl, target, step_at)
+      removal.judge(past, ttl, target, step_at)
+    }
   }
 }
 
