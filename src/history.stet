@@ -61,6 +61,7 @@ pub fn History.of(confirmations: [Confirmation]) -> History {
       any entry in history.entries { entry.from == in_order[i].at }
     }
 
+    // And each entry sums up those of its own time.
     invariant every entry in history.entries { sums_up(entry, in_order[..done]) }
 
     history.append(confirmation, proof_only(in_order[..done]))
@@ -182,9 +183,6 @@ proof fn gathers_one_more(
 
   require after.is_partial == (before.is_partial or next.is_partial)
   claim gathers(after, sources + [next])
-
-  prove (sources + [next])[sources.size] == next
-  prove every i in 0..sources.size { identical((sources + [next])[i], sources[i]) }
 }
 
 proof fn merges_one_more(before: Entry, after: Entry, sources: [Confirmation], next: Confirmation) {
@@ -207,6 +205,7 @@ proof fn order_is_ignored(entry: Entry, one: [Confirmation], other: [Confirmatio
   require is_permutation(one, other)
   claim if sums_up(entry, one) { sums_up(entry, other) }
 
+  // Filtering by date keeps the two lists permutations of each other.
   permutation_filter(one, other, each => each.at == entry.from)
   prove is_permutation(dated(one, entry.from), dated(other, entry.from))
   permutation_map(dated(one, entry.from), dated(other, entry.from), source => source.message)

@@ -20,6 +20,14 @@ spec fn may_hold(entries: [Entry], index: Int, target: Target) -> Bool {
   }
 }
 
+// That's the owner's rule, which goes from one entry to the next.
+pub proof fn holds_listed_or_carried(entries: [Entry], index: Size, target: Target) {
+  require index < entries.size
+  claim may_hold(entries, index, target)
+    == (is_listed(entries[index], target)
+      or entries[index].is_partial and may_hold(entries, index - 1, target))
+}
+
 spec fn removes(entries: [Entry], index: Int, target: Target) -> Bool {
   0 <= index < entries.size
     and not may_hold(entries, index, target)

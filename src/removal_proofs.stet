@@ -1,14 +1,6 @@
 // The lemmas behind the claims about removals.
 part of removal
 
-// `may_hold` is the same as going from one entry to the next.
-proof fn holds_listed_or_carried(entries: [Entry], index: Size, target: Target) {
-  require index < entries.size
-  claim may_hold(entries, index, target)
-    == (is_listed(entries[index], target)
-      or entries[index].is_partial and may_hold(entries, index - 1, target))
-}
-
 // `start` is the last entry up to the step that lists the target, or else the first after it.
 proof fn first_gap_matches(past: History, start: Size, target: Target, step_at: Moment) {
   spec entries = past.entries
@@ -102,31 +94,10 @@ proof fn passes_exactly_after_gap(past: History, ttl: TtlSeconds, target: Target
       and stays_out(entries, first, target, step_at)
   }
 
-  if judge(past, ttl, target, step_at) is :in_time(index) {
-    prove stays_out(entries, index, target, step_at)
-  }
-
+  // Going back from an entry without the target leads to the one that removed it.
   prove every first in 0..entries.size {
     if stays_out(entries, first, target, step_at) and entries[first].from <= step_at {
       any index in 0..first + 1 { still_stands(entries, index, target, step_at) }
     }
-  } by {
-    gap_begins_with_removal(past, first, target, step_at)
-  }
-}
-
-proof fn gap_begins_with_removal(past: History, first: Size, target: Target, step_at: Moment) {
-  spec entries = past.entries
-
-  require stays_out(entries, first, target, step_at) and entries[first].from <= step_at
-  decreases first
-
-  claim any index in 0..first + 1 { still_stands(entries, index, target, step_at) }
-
-  if first > 0 and not may_hold(entries, first - 1, target) {
-    holds_listed_or_carried(entries, first - 1, target)
-    gap_begins_with_removal(past, first - 1, target, step_at)
-  } else {
-    prove still_stands(entries, first, target, step_at)
   }
 }

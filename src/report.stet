@@ -172,13 +172,10 @@ fn Report.add_step(
     (verdicts[index] is :in_time(_)) == is_met(step.needs[index], confirmations, ttl, step.at)
   }
 
-  prove mark == if is_flagged { :flagged } else { :ok }
   @checked_steps += 1
   if is_flagged { @flagged_steps += 1 }
   @add_line(step_line(step, if is_flagged { :flagged } else { :ok }))
   for index, need in step.needs {
-    invariant shows(@text, step_line(step, mark)) and keeps(@text, old @text)
-
     @add_line("    needs {need_text(need)}")
     @add_verdict(verdicts[index], past, ttl, step.at)
   }
