@@ -1,5 +1,6 @@
 #!/bin/sh
 # Runs $PROGRAM on 200,000 notices, newest first, with a step for each. Half of the steps are early.
+# After the first day, each step also needs the record of the day before to be removed.
 set -eu
 
 awk -v domains=10000 -v days=20 'BEGIN {
@@ -11,7 +12,9 @@ awk -v domains=10000 -v days=20 'BEGIN {
       printf "Date: %d Jan 2027 00:00 +0000\n\n", day > "mbox"
       printf "Domain: d%d.test\nDS: %s\n\n", domain, record > "mbox"
       clock = domain % 2 ? "00:59:59" : "01:00:00"
-      printf "2027-01-%02dT%sZ d%d.test retire needs %s\n", day, clock, domain, record > "log"
+      previous = sprintf("%d 13 2 %032d%032d", day - 1, domain, day - 1)
+      needs = day > 1 ? record " and removal of " previous : record
+      printf "2027-01-%02dT%sZ d%d.test retire needs %s\n", day, clock, domain, needs > "log"
     }
   }
 }'
@@ -25,3 +28,24 @@ done
 cmp first second
 echo '200,000 steps checked, 100,000 flagged, 0 notices rejected, 0 warnings' > expected
 tail -n 1 first | diff expected -
+
+# 20,000 partial notices for one domain each add a record. The first is only removed after them all.
+awk -v notices=20000 'BEGIN {
+  print "domain a.test ttl 3600" > "log"
+  for (number = 0; number <= notices; number++) {
+    clock = sprintf("%02d:%02d:%02d", number / 3600, number / 60 % 60, number % 60)
+    print "From registrar@example.net Fri Jan  1 00:00:00 2027" > "mbox"
+    heading = number < notices ? "Added:" : "Held:"
+    printf "Date: 1 Jan 2027 %s +0000\n\n%s\n", clock, heading > "mbox"
+    printf "Domain: a.test\nDS: %d 13 2 %064d\n\n", number, number > "mbox"
+  }
+
+  printf "2027-01-01T06:33:19Z a.test drop needs removal of 0 13 2 %064d\n", 0 > "log"
+  printf "2027-01-01T06:33:20Z a.test drop needs removal of 0 13 2 %064d\n", 0 > "log"
+}'
+
+code=0
+"$PROGRAM" mbox log > partial || code=$?
+[ "$code" = 1 ] || { echo "expected exit code 1, but got $code"; exit 1; }
+echo '2 steps checked, 1 flagged, 0 notices rejected, 0 warnings' > expected
+tail -n 1 partial | diff expected -
