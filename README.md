@@ -11,18 +11,23 @@ That prints:
     example.com (parent TTL 86400s)
       from 2026-06-01T09:00:00Z until 2027-01-04T14:30:00Z (message 2)
         DS 11111 13 2 CBA06B5736FAF67E54B07B561EAE94395E774C517A7D910A54369E1263CCFBD4
-      from 2027-01-04T14:30:00Z (message 1)
+      from 2027-01-04T14:30:00Z until 2027-01-06T10:00:00Z (message 1)
         DS 11111 13 2 CBA06B5736FAF67E54B07B561EAE94395E774C517A7D910A54369E1263CCFBD4
+        DS 22222 13 2 11507A0E2F5E69D5DFA40A62A1BD7B6EE57E6BCD85C67C9B8431B36FFF21C437
+      from 2027-01-06T10:00:00Z (message 4)
         DS 22222 13 2 11507A0E2F5E69D5DFA40A62A1BD7B6EE57E6BCD85C67C9B8431B36FFF21C437
       unchecked 2027-01-02T09:00:00Z publish the new key (log line 2)
       FLAGGED 2027-01-05T09:00:00Z retire the old key (log line 3)
         needs DS 22222 13 2 11507A0E2F5E69D5DFA40A62A1BD7B6EE57E6BCD85C67C9B8431B36FFF21C437
         confirmed 2027-01-04T14:30:00Z (message 1), TTL over at 2027-01-05T14:30:00Z
         taken 5h 30m too early
+      ok 2027-01-07T12:00:00Z drop the old key (log line 4)
+        needs removal of DS 11111 13 2 CBA06B5736FAF67E54B07B561EAE94395E774C517A7D910A54369E1263CCFBD4
+        confirmed 2027-01-06T10:00:00Z (message 4), TTL over at 2027-01-07T10:00:00Z
 
     REJECTED message 3 "DS records updated for example.org": unknown domain example.org
 
-    1 step checked, 1 flagged, 1 notice rejected, 0 warnings
+    2 steps checked, 1 flagged, 1 notice rejected, 0 warnings
 
 Times are in UTC, and messages are numbered from 1 in the mailbox's order. The exit code is 0 if all
 is well, 1 for a flagged step, a rejected notice or a warning, 2 if the arguments or a file can't be
@@ -33,17 +38,33 @@ used, and 3 if the report couldn't be written. If a pipe's reader goes away firs
     domain example.com ttl 86400
     2027-01-02T09:00:00Z example.com publish the new key needs nothing
     2027-01-05T09:00:00Z example.com retire the old key needs 22222 13 2 11507A0E2F5E69D5DFA40A62A1BD7B6EE57E6BCD85C67C9B8431B36FFF21C437
+    2027-01-07T12:00:00Z example.com drop the old key needs removal of 11111 13 2 CBA06B5736FAF67E54B07B561EAE94395E774C517A7D910A54369E1263CCFBD4
 
 - `domain NAME ttl SECONDS` makes a domain known, and gives the TTL of its DS records in the parent
   zone. It comes before the domain's steps.
-- `TIME DOMAIN ACTION needs RECORD` is a step. TIME is in RFC 3339 form, with its zone. ACTION is
-  your own words. RECORD is the **new** DS record that the step had to wait for: its key tag,
-  algorithm, digest type and digest. A step that `needs nothing` is listed, but not checked.
+- `TIME DOMAIN ACTION needs NEED` is a step. TIME is in RFC 3339 form, with its zone. ACTION is your
+  own words, and mustn't state a need itself. NEED is one of these:
+  - `RECORD`, the **new** DS record that the step had to wait for: its key tag, algorithm, digest
+    type and digest.
+  - `removal of RECORD`, an old one that had to be gone, as before you drop its key.
+  - `removal of all`, if every record had to be gone, as before you unsign the zone.
+- Join several needs with `and`, plain records first, as in `needs NEW and removal of OLD`. The step
+  is `ok` only if all of them are met. A step that `needs nothing` is listed, but not checked.
 - Blank lines, and lines that begin with `#`, are skipped.
 
-A step's matching confirmation is the earliest notice that lists its record, unless a later notice
-had dropped the record by the time of the step. Then it's the one that put the record back. The step
-is flagged if it came before that confirmation plus the TTL, or if no confirmation matches.
+A step is flagged if it came before a need's matching confirmation plus the TTL, or if a need has no
+match. A plain record's match is the earliest notice that lists it, unless a later notice had
+dropped the record by the time of the step. Then it's the one that put the record back.
+
+A removal goes by what the parent **may hold** at each entry of the history. That's every record
+that any of the entry's notices lists, even if they disagree. If one of them is partial (see below),
+it's also all that the parent may hold at the entry before. An entry removes a record if the parent
+may hold it at the entry before, but not at this one, so a mistyped record is never removed. It
+removes all if the parent may hold nothing at it, and it's the first entry or the parent may hold
+something at the one before. The match is the latest removal at or before the step, unless by then
+the parent may hold the record again (for `all`, any record). Otherwise it's the first after the
+step. With no match, the report says `no notice lists that record`, `no notice lists that domain` or
+`not removed as of` the domain's last entry.
 
 ## The notices
 
@@ -65,8 +86,12 @@ has no date with a known zone, or is damaged. So is one that names another domai
 
 A heading is a line that ends with a colon, and isn't quoted, struck out or hidden. A notice is
 rejected as a whole if a heading anywhere above one of its records has one of the words `removed`,
-`deleted`, `previous`, `old`, `requested`, `pending` or `failed`. `DS: none` isn't a record. Words
-are split at spaces, and match in any case, without the punctuation at their ends, so `(OLD):`
+`deleted`, `previous`, `old`, `requested`, `pending` or `failed`. `DS: none` isn't a record, and
+only `requested`, `pending` or `failed` in a heading above it rejects its notice. A notice is
+**partial** for a domain if a heading anywhere above one of that domain's records has the word
+`added`. That matters only to removals, so the history still shows just what the notice lists.
+
+Words are split at spaces, and match in any case, without the punctuation at their ends, so `(OLD):`
 counts and `old-town.example` doesn't. That's all that is understood of prose, and it errs both
 ways:
 - Other wording, such as "We received your request.", isn't noticed, so **the mailbox must hold only
@@ -103,28 +128,46 @@ shouldn't if:
 - The log's TTL is too short. A notice that states a longer one gets a warning, but the log's
   decides.
 
+A removal can also pass wrongly if:
+- A notice is partial in other words, such as "New record:", or says `added` on a line that isn't a
+  heading above its record. All that it leaves out then counts as removed.
+- A notice is a request in other words, such as "We will remove your records:". Its `DS: none`, or
+  its list without the old record, starts the wait.
+- The notice that put a record back is missing or rejected.
+- `DS: none` means something else, as it might under `Added:` or `Previous:`. It's still taken to
+  say that the parent holds nothing.
+
 ## What's proved, and what's only tested
 
 The proofs begin after the files have been read: with the log's domains and steps, and with each
-message either found unreadable or turned into a date and lists of records. From there, for every
-input:
+message either found unreadable or turned into a date and lists of records, each partial or
+not. From there, for every input:
 - A notice that was found unreadable, or that names an unknown domain, goes on the list of rejected
   notices and changes nothing else, so it gives no confirmation and no TTL. Any other adds one
   confirmation to each domain that it names, and its TTL is kept if that's the domain's longest yet.
 - A domain's history is in order of confirmation time, and no two of its entries overlap. It has an
   entry for each time at which that domain was confirmed. The entry has exactly the records that all
   the notices of that time list, has each of their message numbers, and is disputed exactly when
-  they differ.
-- A step is judged too early exactly when it came before its matching confirmation plus the TTL, and
-  it never passes without one. If it passes, no entry in force during the TTL before it lacks its
-  record. If its record was withdrawn, the verdict names the entry that dropped it for good.
-- The time that's worked out for `TTL over at` is the confirmation plus the TTL. A step that was too
-  early would pass from that moment and no sooner, unless its record is dropped by then. This covers
-  dates before the year 10000, and it's tested that later ones are refused.
-- The report has a line for every step, marked by its own domain's notices and TTL. A step that
-  needs a record is `ok` if one of those notices is a whole TTL old at the step, and every one from
-  that date up to the step lists the record. Otherwise it's `FLAGGED`, and just those are counted as
-  flagged. The report also has a line for every rejected notice.
+  they differ. It also notes every record that any of them lists, and whether any is partial.
+- A need is judged too early exactly when the step came before its matching confirmation plus the
+  TTL, and it's never met without one.
+- If a need for a plain record is met, no entry in force during the TTL before the step lacks that
+  record. If the record was withdrawn, the verdict names the entry that dropped it for good.
+- If a need for a removal is met, then by the accepted notices the parent can't have held that
+  record (for `all`, any record) at the step, or at any moment in the TTL before it. With no match,
+  the verdict says rightly whether the record or the domain is never listed, and otherwise names the
+  last entry.
+- The time that's worked out for `TTL over at` is the confirmation plus the TTL. If a step was too
+  early for a plain record, that need would be met from that moment and no sooner, unless the record
+  is dropped by then. This covers dates before the year 10000, and it's tested that later ones are
+  refused.
+- The report has a line for every step, marked by its own domain's notices and TTL. A step that has
+  needs is `ok` exactly when each would be met alone. Otherwise it's `FLAGGED`, and just those are
+  counted as flagged, once each. The report also has a line for every rejected notice.
+- A need is met exactly when one of those notices is a whole TTL old at the step, and:
+  - for a plain record, every notice from that date up to the step lists it.
+  - for a removal, the parent can't have held the record (for `all`, any record) from that date up
+    to the step. Except for `all`, an earlier notice also has to list it.
 - Unless the arguments are refused or ask for help, a report is made or the exit code is 2. A report
   is printed whole, or the exit code is 3, unless a closed pipe ends the program first. The exit
   code is never 0 if the report has a flagged step or a rejected notice.
@@ -133,8 +176,8 @@ The compiler also checks that the program uses no clock and no random numbers.
 
 Only tested:
 - Reading the log, the mailbox and each notice, including which notices are unreadable, which
-  headings reject one, where a quotation begins and what HTML is passed over, and numbering the
-  messages and handing each to the proved code.
+  headings reject one or make it partial, where a quotation begins and what HTML is passed over, and
+  numbering the messages and handing each to the proved code.
 - The wording and order of the report's lines, and that it has no others. That includes printing a
   step's mark as the right word, and giving a rejected notice the right reason. The proofs stop
   short of the text of the history, the warnings, the summary and the lines below a step, so it's
@@ -143,8 +186,10 @@ Only tested:
   same report.
 
 The whole report and the exit code are compared with a slow model, on generated mailboxes and logs
-with notices and steps for two domains. Those notices come in plain text, HTML and several multipart
-layouts and encodings, with wrapped digests, and with removed, quoted, forwarded, struck-out and
-attached records that mustn't count. The program is also run on 200,000 notices and steps for 10,000
-domains, which take a second or two. A domain's time grows with its notices times its steps, so
-20,000 of each for one domain take about four seconds.
+with notices and steps for two domains. Those steps have any mix of needs. The notices may be
+partial, and come in plain text, HTML and several multipart layouts and encodings, with wrapped
+digests, and with removed, quoted, forwarded, struck-out and attached records that mustn't count.
+The program is also run on 200,000 notices and steps for 10,000 domains, which take a second or two,
+and on 20,000 partial notices for one. A domain's time grows with its notices times its needs, so
+20,000 of each for one domain take up to about four seconds, or ten if all are removals of records
+that no notice lists.

@@ -39,3 +39,11 @@ Content-Type: text/html
 <p>Domain: <b>example.org</b></p>
 <p>DS: 33333 13 2 E87CB45C05AD389D58904EA398345C24B50F46C15D412D0F671E66B766247D39</p>
 
+From notices@registrar.example Wed Jan  6 10:00:00 2027
+From: Registrar <notices@registrar.example>
+Date: Wed, 6 Jan 2027 10:00:00 +0000
+Subject: DS records updated for example.com
+
+Domain: example.com
+DS: 22222 13 2 11507A0E2F5E69D5DFA40A62A1BD7B6EE57E6BCD85C67C9B8431B36FFF21C437
+
