@@ -1,22 +1,24 @@
 # Notes
 
 ## Open questions
-1. **Does `DS: none` under a heading such as `Added:` or `Previous:` say that the parent holds
-   nothing?** It's taken to, since only `requested`, `pending` and `failed` reject it, and only a
-   record makes a notice partial. If a registrar means "none were added", or "there were none
-   before", a removal can pass wrongly.
+1. **Should `--only` leave out a rejected notice that seems to be about another domain?** The ticket
+   doesn't mention rejected notices, and rules 5 and 8 say that they're reported. So every one is
+   still shown and counted, and makes the exit code 1. Whose it is can't always be told: an
+   unreadable notice, or one with a mistyped domain, may be the one that withdrew the chosen
+   domain's record. The cost is that an old rejected notice keeps a rollover script from getting 0,
+   until it's taken out of the mailbox.
 
 ## Rules that must always hold
 1. A step is flagged exactly when, for one of its needs, it came before the matching confirmation
    plus the parent's TTL, or no confirmation matches. So a step with several needs passes exactly
-   when each would pass alone.
+   when each would pass alone. Only `--only` leaves a step out, along with its whole domain.
 2. A step that needs a record never passes unless, by the accepted notices, the parent held that
    record for the whole TTL before it.
 3. A domain's history is in order of confirmation time, and no two of its entries overlap.
 4. A history holds just what the accepted notices confirmed, whatever their order in the mailbox.
 5. A notice that names an unknown domain or an unreadable record is reported, and never changes any
    domain's history. What it only quotes doesn't count as named.
-6. The same mailbox and log always give the same report.
+6. The same mailbox, log and options always give the same report.
 7. No record below a heading that says `removed`, `deleted`, `previous`, `old`, `requested`,
    `pending` or `failed`, or in a quotation that begins with `Original Message` or `Forwarded
    message`, ever enters a history, in plain text or in HTML.
@@ -28,8 +30,13 @@
     history.
 11. Whether a notice is partial matters only to removals. It never rejects the notice, or changes
     the printed history or the judging of a plain record.
+12. A domain's history, steps and warnings read exactly the same with `--only` as without it.
 
 ## Other rules
+- A domain that `--only` leaves out is still known, so naming it doesn't reject a notice.
+- The word after `--only` is its name, even if it begins with a dash, as a name in the log may. The
+  error for a bad name gives the first such name, as it was typed. A bad line in the log is reported
+  ahead of it.
 - The known domains and each one's parent TTL come from the operator's log. A notice that states a
   longer TTL gets a warning, but the log's still decides.
 - A step names the whole DS record that it needs, since key tags can collide. If the parent held
@@ -38,6 +45,7 @@
 - At an entry of the history, the parent may hold every record that any of the entry's notices
   lists. If one of them is partial, it may also hold all that it may at the entry before. A notice
   is partial for a domain if a heading above one of that domain's records says `added`.
+- `DS: none` under a heading such as `Added:` or `Previous:` says that the parent holds nothing.
 - A removal is an entry at which the parent can't hold a record that it may at the entry before. For
   `all`, it's one at which the parent may hold nothing, and that's the first entry or follows one at
   which it may hold something. The match is the latest removal at or before the step, unless that's
