@@ -33,6 +33,21 @@ Times are in UTC, and messages are numbered from 1 in the mailbox's order. The e
 is well, 1 for a flagged step, a rejected notice or a warning, 2 if the arguments or a file can't be
 used, and 3 if the report couldn't be written. If a pipe's reader goes away first, it's 141.
 
+## One domain at a time
+
+    tmp/dsmail --only example.com MAILBOX LOG
+
+That leaves out the log's other domains. The chosen one's history, steps and warnings read just as
+in the full report, with the same message and log line numbers. The summary and the exit code count
+only what's shown, so another domain's flagged step or warning doesn't make it 1.
+
+- `--only` may be given several times. Those domains are shown in the log's order, each once.
+- A name matches in any case, with or without a final dot, and doesn't take in its subdomains. If it
+  isn't valid, or has no `domain` line in the log, there's no report and the exit code is 2.
+- A bad line anywhere in the log still stops the run.
+- **Every rejected notice is still shown, and makes the exit code 1,** whichever domain it seems to
+  be about, since it might be the one that withdrew your record.
+
 ## The log
 
     domain example.com ttl 86400

@@ -1,10 +1,11 @@
-// dsmail MAILBOX LOG
+// dsmail [--only NAME]... MAILBOX LOG
 //
 // Reads the two files, prints the report and chooses the exit code.
 import cli
 import io
 import system
 import extra/mbox
+import ./domain
 import ./inbox { Inbox }
 import ./notice
 import ./report { Report }
@@ -13,11 +14,12 @@ import ./step_log { StepLog }
 // Rebuilds each domain's parent DS history from an mbox file of registrar notices, and flags the
 // rollover steps in LOG that came before the confirmation plus the parent's TTL.
 data Options {
-  mailbox: cli.File,  // the registrar's notices, in mbox format
-  log: cli.File,      // your domains and rollover steps
+  mailbox: cli.File,        // the registrar's notices, in mbox format
+  log: cli.File,            // your domains and rollover steps
+  only: List<cli.AnyText>,  // show just this domain, and every rejected notice
 }
 
-Options is cli.Cli { mailbox as "MAILBOX", log as "LOG" }
+Options is cli.Cli { mailbox as "MAILBOX", log as "LOG", only as "--only NAME" }
 
 table Exit    | code: u8 {
   clean       | 0
@@ -35,6 +37,24 @@ fn read_log(file: cli.File) -> StepLog {
   }
 }
 
+fn chosen_domains(options: Options, log: StepLog) -> Set<domain.Name> {
+  var chosen = Set<domain.Name>()
+  for argument in options.only {
+    typed = argument.text()
+    name = domain.parse(typed)
+      else fail BadInput { message: "--only \"{typed}\": the domain's name isn't valid" }
+    if not log.zones.has(name) {
+      fail BadInput {
+        message: "--only \"{typed}\": {options.log.text()} has no `domain` line for it",
+      }
+    }
+
+    chosen.add(name)
+  }
+
+  chosen
+}
+
 fn read_mailbox(file: cli.File, log: StepLog) -> Inbox {
   var source = io.reader(file.path()), reader = mbox.Reader.new()
   reader.max_message_bytes = system.no_limit
@@ -50,7 +70,8 @@ fn read_mailbox(file: cli.File, log: StepLog) -> Inbox {
 }
 
 fn build_report(options: Options) -> Report {
-  log = read_log(options.log)
+  var log = read_log(options.log)
+  chosen = chosen_domains(options, log)
   received = read_mailbox(options.mailbox, log) catch e {
     message = match e {
       io.Error(failure) => failure.unquoted()
@@ -60,6 +81,8 @@ fn build_report(options: Options) -> Report {
     fail BadInput { message }
   }
 
+  // This comes after the mailbox, or a notice that names another domain would be rejected.
+  if not options.only.is_empty() { log.zones.retain((name, _) => chosen.has(name)) }
   Report.of(log, received)
 }
 
