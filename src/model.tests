@@ -273,14 +273,19 @@ fn World.domain_lines(self, domain: Domain) -> List<Text> {
 
 pub data Outcome { report: Text, exit_code: u8 }
 
-pub fn World.outcome(self) -> Outcome {
-  var lines = declared.flat_map(domain => @domain_lines(domain))
-  lines.extend(["idle.test (parent TTL 0s)", "  no notices", ""])
+// `only` has the domain of each `--only`.
+pub fn World.outcome(self, only: [Domain] = []) -> Outcome {
+  shown = declared.filter(domain => only.is_empty() or only.has(domain))
+  var lines = shown.flat_map(domain => @domain_lines(domain))
+  if only.is_empty() {
+    lines.extend(["idle.test (parent TTL 0s)", "  no notices", ""])
+  }
+
   for index, mail in @mails {
     if mail.rejection() is some(reason) { lines.push("REJECTED message {index + 1}: {reason}") }
   }
 
-  checked = @steps.count(step => step.is_checked())
+  checked = @steps.count(step => step.is_checked() and shown.has(step.domain))
   flagged = lines.count(line => line.starts_with("  FLAGGED"))
   rejected = lines.count(line => line.starts_with("REJECTED"))
   warnings = lines.count(line => line.contains("WARNING"))
