@@ -176,9 +176,13 @@ not. From there, for every input:
   early for a plain record, that need would be met from that moment and no sooner, unless the record
   is dropped by then. This covers dates before the year 10000, and it's tested that later ones are
   refused.
-- The report has a line for every step, marked by its own domain's notices and TTL. A step that has
-  needs is `ok` exactly when each would be met alone. Otherwise it's `FLAGGED`, and just those are
-  counted as flagged, once each. The report also has a line for every rejected notice.
+- The report is made from just the domains that `--only` names, or from all of them without it. Each
+  keeps its TTL and steps. The mailbox is read against the whole log either way, and the report is
+  made from all that was found in it. There's no report if a name isn't in the log.
+- The report has a line for every step of those domains, marked by its own domain's notices and TTL.
+  A step that has needs is `ok` exactly when each would be met alone. Otherwise it's `FLAGGED`, and
+  just those are counted as flagged, once each. The report also has a line for every rejected
+  notice.
 - A need is met exactly when one of those notices is a whole TTL old at the step, and:
   - for a plain record, every notice from that date up to the step lists it.
   - for a removal, the parent can't have held the record (for `all`, any record) from that date up
@@ -197,13 +201,16 @@ Only tested:
   step's mark as the right word, and giving a rejected notice the right reason. The proofs stop
   short of the text of the history, the warnings, the summary and the lines below a step, so it's
   only tested that those show the right entries, message numbers and times.
+- Reading the names after `--only`, the errors for bad ones, and that a domain reads word for word
+  the same with it as without it.
 - The other exit codes, including 0 when all is well and 1 for a warning, and that two runs give the
   same report.
 
 The whole report and the exit code are compared with a slow model, on generated mailboxes and logs
-with notices and steps for two domains. Those steps have any mix of needs. The notices may be
-partial, and come in plain text, HTML and several multipart layouts and encodings, with wrapped
-digests, and with removed, quoted, forwarded, struck-out and attached records that mustn't count.
+with notices and steps for two domains, with and without `--only`. Those steps have any mix of
+needs. The notices may be partial, and come in plain text, HTML and several multipart layouts and
+encodings, with wrapped digests, and with removed, quoted, forwarded, struck-out and attached
+records that mustn't count.
 The program is also run on 200,000 notices and steps for 10,000 domains, which take a second or two,
 and on 20,000 partial notices for one. A domain's time grows with its notices times its needs, so
 20,000 of each for one domain take up to about four seconds, or ten if all are removals of records

@@ -37,7 +37,22 @@ fn read_log(file: cli.File) -> StepLog {
   }
 }
 
+spec fn is_chosen(options: Options, name: domain.Name) -> Bool {
+  any argument in options.only { domain.parse(argument.text()) == name }
+}
+
+spec fn has_every_choice(log: StepLog, options: Options) -> Bool {
+  every argument in options.only {
+    domain.parse(argument.text()) is some(name) and log.zones.has(name)
+  }
+}
+
 fn chosen_domains(options: Options, log: StepLog) -> Set<domain.Name> {
+  claim succeeds == has_every_choice(log, options)
+  claim if succeeds {
+    every name: domain.Name { result.has(name) == is_chosen(options, name) }
+  }
+
   var chosen = Set<domain.Name>()
   for argument in options.only {
     typed = argument.text()
@@ -70,6 +85,22 @@ fn read_mailbox(file: cli.File, log: StepLog) -> Inbox {
 }
 
 fn build_report(options: Options) -> Report {
+  // The report is on the log's chosen domains, or on all if none is chosen, and each is unchanged.
+  claim before Report.of(shown, _) {
+    last read_log returned whole and every name: domain.Name {
+      if options.only.is_empty() or is_chosen(options, name) {
+        identical(shown.zones.get(name), whole.zones.get(name))
+      } else {
+        not shown.zones.has(name)
+      }
+    }
+  }
+
+  // The harms are that choosing a domain loses a notice, or that a mistyped name gets an all-clear.
+  claim before read_mailbox(_, known) { last read_log returned whole and identical(known, whole) }
+  claim before Report.of(_, used) { last read_mailbox returned found and identical(used, found) }
+  claim before Report.of(shown, _) { has_every_choice(shown, options) }
+
   var log = read_log(options.log)
   chosen = chosen_domains(options, log)
   received = read_mailbox(options.mailbox, log) catch e {
