@@ -29,6 +29,19 @@ cmp first second
 echo '200,000 steps checked, 100,000 flagged, 0 notices rejected, 0 warnings' > expected
 tail -n 1 first | diff expected -
 
+# Choosing every domain, last first, changes nothing.
+code=0
+"$PROGRAM" $(awk 'BEGIN { for (n = 10000; n >= 1; n--) print "--only d" n ".test" }') mbox log \
+  > chosen || code=$?
+[ "$code" = 1 ] || { echo "expected exit code 1, but got $code"; exit 1; }
+cmp first chosen
+
+# A domain whose steps all waited exits with 0, and reads as it does in the full report.
+"$PROGRAM" --only d5000.test mbox log > chosen
+sed -n '/^d5000\.test /,/^$/p' first > expected
+echo '20 steps checked, 0 flagged, 0 notices rejected, 0 warnings' >> expected
+diff expected chosen
+
 # 20,000 partial notices for one domain each add a record. The first is only removed after them all.
 awk -v notices=20000 'BEGIN {
   print "domain a.test ttl 3600" > "log"
