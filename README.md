@@ -154,57 +154,59 @@ A removal can also pass wrongly if:
 
 ## What's proved, and what's only tested
 
-The proofs begin after the files have been read: with the log's domains and steps, and with each
-message either found unreadable or turned into a date and lists of records, each partial or
-not. From there, for every input:
-- A notice that was found unreadable, or that names an unknown domain, goes on the list of rejected
-  notices and changes nothing else, so it gives no confirmation and no TTL. Any other adds one
-  confirmation to each domain that it names, and its TTL is kept if that's the domain's longest yet.
-- A domain's history is in order of confirmation time, and no two of its entries overlap. It has an
-  entry for each time at which that domain was confirmed. The entry has exactly the records that all
-  the notices of that time list, has each of their message numbers, and is disputed exactly when
-  they differ. It also notes every record that any of them lists, and whether any is partial.
-- A need is judged too early exactly when the step came before its matching confirmation plus the
-  TTL, and it's never met without one.
-- If a need for a plain record is met, no entry in force during the TTL before the step lacks that
-  record. If the record was withdrawn, the verdict names the entry that dropped it for good.
-- If a need for a removal is met, then by the accepted notices the parent can't have held that
-  record (for `all`, any record) at the step, or at any moment in the TTL before it. With no match,
-  the verdict says rightly whether the record or the domain is never listed, and otherwise names the
+The proofs begin once the files have been read, and take that reading on trust. So a misread notice
+can still pass a step wrongly. From there on, these rules are proved for every input.
+
+**Notices and histories**
+- A notice that was found unreadable, or that lists a domain that isn't in the log, is rejected. It
+  has a line in the report, and changes no history or TTL.
+- Any other notice is accepted, and counts once for each domain that it lists, and for no other. The
+  TTL that's kept for a domain's warning is the longest that was read from its accepted notices.
+- A domain's history has one entry for each date of its notices, in order, and no two overlap.
+- An entry has exactly the records that all the notices of its date list, and has their message
+  numbers. It's marked as disputed exactly when they differ.
+
+**Steps,** going by the accepted notices for the step's domain, and the log's TTL for it
+- A need is met exactly when it has a matching confirmation, and the step came at least a TTL later.
+- So a need for a record is met exactly when some notice is at least a TTL old at the step, and
+  every notice from that date up to the step lists the record. The history then has the record for
+  the whole TTL before the step.
+- A need for a removal is met exactly when some notice is at least a TTL old at the step, and the
+  parent can't have held the record from that date up to the step. An earlier notice also has to
+  list the record. For `all`, the parent can't have held any record, and no earlier notice is
+  needed. So if the need is met, what had to be gone was gone for the whole TTL before the step.
+- A need with no match gets the right reason. A plain record was never confirmed, or was dropped for
+  good at the entry that's named. What had to be gone was never listed, or isn't removed as of the
   last entry.
-- The time that's worked out for `TTL over at` is the confirmation plus the TTL. If a step was too
-  early for a plain record, that need would be met from that moment and no sooner, unless the record
-  is dropped by then. This covers dates before the year 10000, and it's tested that later ones are
-  refused.
-- The report is made from just the domains that `--only` names, or from all of them without it. Each
-  keeps its TTL and steps. The mailbox is read against the whole log either way, and the report is
-  made from all that was found in it. There's no report if a name isn't in the log.
-- The report has a line for every step of those domains, marked by its own domain's notices and TTL.
-  A step that has needs is `ok` exactly when each would be met alone. Otherwise it's `FLAGGED`, and
-  just those are counted as flagged, once each. The report also has a line for every rejected
-  notice.
-- A need is met exactly when one of those notices is a whole TTL old at the step, and:
-  - for a plain record, every notice from that date up to the step lists it.
-  - for a removal, the parent can't have held the record (for `all`, any record) from that date up
-    to the step. Except for `all`, an earlier notice also has to list it.
-- Unless the arguments are refused or ask for help, a report is made or the exit code is 2. A report
-  is printed whole, or the exit code is 3, unless a closed pipe ends the program first. The exit
-  code is never 0 if the report has a flagged step or a rejected notice.
+- `TTL over at` is the confirmation plus the TTL, for a notice from before the year 10000. (It's
+  tested that later ones are refused.) A step that was too early for a plain record would meet that
+  need from then on and no sooner, unless the record had been dropped.
 
-The compiler also checks that the program uses no clock and no random numbers.
+**The report and the exit code**
+- The report covers the domains that `--only` names, or all of the log's without it. `--only`
+  changes none of their steps or TTLs, and drops no notice that was read. If a name isn't in the
+  log, there's no report.
+- Each step of those domains has a line. One that has needs is `ok` exactly when each would be met
+  alone. Otherwise it's `FLAGGED`. Just those steps are counted as flagged, once each.
+- The exit code is never 0 if the report has a flagged step or a rejected notice.
+- A report is printed whole or the exit code is 3, unless a closed pipe ends the program first. If
+  the arguments are accepted but no report can be made, the exit code is 2.
+- The program uses no clock and no random numbers.
 
-Only tested:
-- Reading the log, the mailbox and each notice, including which notices are unreadable, which
-  headings reject one or make it partial, where a quotation begins and what HTML is passed over, and
-  numbering the messages and handing each to the proved code.
-- The wording and order of the report's lines, and that it has no others. That includes printing a
-  step's mark as the right word, and giving a rejected notice the right reason. The proofs stop
-  short of the text of the history, the warnings, the summary and the lines below a step, so it's
-  only tested that those show the right entries, message numbers and times.
-- Reading the names after `--only`, the errors for bad ones, and that a domain reads word for word
-  the same with it as without it.
-- The other exit codes, including 0 when all is well and 1 for a warning, and that two runs give the
+**Only tested**
+- Reading the log and the mailbox. That includes each notice's date, domains, records and TTL,
+  whether it's unreadable or partial, and what's passed over as prose, quoted or hidden. It also
+  includes numbering the messages, and handing each one to the proved code with the whole log, so
+  that `--only` rejects no extra notice.
+- Reading the names after `--only`, and matching names in any case, with or without a final dot.
+- The report's text. The proofs cover what's worked out, and that each step and rejected notice has
+  a line, but not what any line says, or where it is. So it's only tested that a step is under its
+  own domain with the right word, that the histories, times, reasons, warnings and summary are shown
+  rightly, and that there are no other lines.
+- That a domain reads word for word the same with `--only` as without it, and that two runs give the
   same report.
+- That sound files get a report and not an error, what each error says, and the other exit codes,
+  such as 0 when all is well and 1 for a warning.
 
 The whole report and the exit code are compared with a slow model, on generated mailboxes and logs
 with notices and steps for two domains, with and without `--only`. Those steps have any mix of
