@@ -90,3 +90,101 @@ with exit code 0, except the last two. README doesn't warn of the first two.
   log, a step that needs the record shows `ok`. The exit code is 1.
 - With `--only`, another domain's rejected notice makes the exit code 1, so a rollover script can't
   get 0. That's the open question in NOTES.md.
+
+## 2027-01-07, of ab63992
+
+The code is the same as above, so those five bugs stand. This review looked at how the mailbox is
+split, at MIME layouts, and at sound notices that are refused. There was no browser here, so how
+HTML shows is judged by the standard's rules.
+
+Tried on the built program, with no fault found:
+- Signed, related, digest and bounce messages, list footers, attached messages, UTF-16, UTF-7 and
+  other character sets, prose that looks like uuencode, and control characters in a subject.
+- Leap seconds, log lines that ran together or end in a comment, swapped files, a folder, a closed
+  standard output, and the report piped back in.
+- 50,000 domains, records, same-day notices, style rules or nested tags, and 200,000 wrong
+  Content-Length headers, each in about a second or less. 30 notices of 50,000 domains each took 6 s
+  and 480 MB. 200,000 random style sheets caused no panic.
+
+### Bugs, worst first
+
+`A`, `B`, `/`, the dates, the log and the step's time are as in the review above. The step is at
+00:00 UTC and `needs A`. Bugs 1 to 4 give `ok` and exit code 0, with no rejection or warning.
+
+1. **A notice that's appended without a usual separator takes the date of the one before, or is
+   lost.** That happens after `cat new.eml >> notices.mbox`, where there's no separator, and with
+   `From r@r.example Sat Jan  9 2027` or `From Acme Registrar <r@r.example>`.
+   - Input: notice 1 is `Domain: b.test / DS: B`. After a blank line comes notice 2, with its own
+     headers, dated 9 January: `Domain: a.test / DS: A`.
+   - Right: the step is flagged, since it came at the very moment of the confirmation. Either notice
+     2 is read, or notice 1 is rejected as damaged, as it is if the separator is `From root`.
+   - Got: A is held from 1 January, by "message 1".
+   - If notice 1 is multipart and lists A, and notice 2 is `Domain: a.test / DS: none` on 2 January,
+     then notice 2 leaves no trace, and A is still held.
+
+2. **Some attachments are read as the notice's body.**
+   - Input: a `multipart/mixed` notice with the text `a.test. 3600 IN DS B`. Its second part is a
+     `multipart/alternative` with `Content-Disposition: attachment`, holding `a.test. 3600 IN DS A`.
+   - Right: only B is held and the step is flagged, as when that attachment is plain text. README
+     says that attachments are passed over.
+   - Got: A and B are held. It's the same for a file that's marked only by `Content-Type:
+     text/plain; name=old.txt`, if it comes before the text. After the text, it's passed over.
+
+3. **A record is confirmed though a style sheet strikes it out or hides it, by way of `tbody`.**
+   - Input:
+
+         <style>.old tbody{text-decoration:line-through}</style><p>Domain: a.test</p><p>DS: B</p>
+         <table class=old><tr><td>DS: A</td></tr></table>
+
+   - Right: the notice is rejected, as it is with `.old tr`. Every such table has a `tbody`, written
+     or not, and NOTES.md rejects a notice if any rule might strike out or hide what it lists.
+   - Got: A and B are held. It's the same with `display:none`, and with the rule
+     `.old{--d:line-through;text-decoration:var(--d)}`.
+
+4. **A real notice is dropped if it's first in the file and has an `X-IMAP` header.** That's rare.
+   - Input: `Domain: a.test / DS: none` on 2 January, with the header `X-IMAP: 1 2`. After it comes
+     `Domain: a.test / DS: A` on 1 January.
+   - Right: the step is flagged, as it is with the two swapped. By rule 4, their order can't matter.
+   - Got: the withdrawal isn't read, numbered or reported, and A is still held.
+
+5. **Sound HTML notices are rejected for how their source is written.**
+   - Input: any one of these. The first two have an indented line break inside a label, as an editor
+     leaves when it wraps HTML. The third is how Word and Outlook write a table's cells. In the
+     fourth, `A…` and `…A` are the record, cut in the middle of its digest.
+
+         <p>Domain /     name: a.test</p><p>DS: A</p>
+         <p>Domain: a.test</p><p>Name /     servers: ns.x.test</p><p>DS: A</p>
+         <table><tr><td><p>Domain:</p></td><td><p>a.test</p></td></tr></table><p>DS: A</p>
+         <p>Domain: a.test</p><div>DS: A…</div><div>…A</div>
+         <p>Domain: a.test</p><p>Manage it at <a href="https://r.example/dns">r.example/dns</a></p><p>DS: A</p>
+
+   - Right: A is held, the step is `ok` and the exit code is 0. The first three show each label and
+     its value on one line, in a form that README or NOTES.md gives. README lets a digest be
+     wrapped, and NOTES.md says that links don't count as names.
+   - Got: the notice is rejected, the step is flagged and the exit code is 1.
+   - It can be silent too. If a second domain has both `Domain name:` and `DS record: none` broken
+     in that way, its withdrawal is passed over, and its step is `ok` with exit code 0.
+
+One more form of the earlier bug 2 is `<p>Removed <br style="display:none">records:</p>`.
+
+### For the owner to decide
+
+Each was tried, and passed a step wrongly with exit code 0, except the last two. README doesn't
+plainly warn of the first three.
+- **A withdrawal can be passed over while the rest of its notice is accepted.** That happens to
+  `b.test DS: none` on one line, though `* DS: none` would reject the notice. It also happens if a
+  domain's only record is a zone file's line, and is struck out.
+- A record that's shown in an `<input readonly value="…">`, or left in a `;` comment, counts as
+  removed if the notice lists another.
+- `And for b.test<http://b.test>:`, which is how Outlook writes a linked name in plain text, counts
+  as only a link. So the `DS:` lines below it go to the domain before. So do those below `Registrar:
+  Acme  Domain: b.test`.
+- A record counts as held under `**Removed:**`, `Added/Removed:` or `Before:`, with `; removed` at
+  the end of its own line, or with `FAILED` in the subject.
+- So does one in a closed `<dialog>`, at font size 0, or below a hidden `Original Message` line.
+- "We added a record." above the new record removes all the others. A withdrawal that's dated a year
+  ahead by mistake holds nothing back.
+- After `Added:` with only B, a step that needs A is flagged as `withdrawn`, though nothing withdrew
+  it. That follows rule 11, but the word may send an operator to put back a record that's there.
+- An unescaped body line such as `From 10:00 on 2 Jan 2027 it also holds` splits its notice. The
+  second half is rejected, so the exit code is 1, but the first is accepted and can pass a removal.
