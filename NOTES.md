@@ -1,12 +1,7 @@
 # Notes
 
 ## Open questions
-1. **Should `--only` leave out a rejected notice that seems to be about another domain?** The ticket
-   doesn't mention rejected notices, and rules 5 and 8 say that they're reported. So every one is
-   still shown and counted, and makes the exit code 1. Whose it is can't always be told: an
-   unreadable notice, or one with a mistyped domain, may be the one that withdrew the chosen
-   domain's record. The cost is that an old rejected notice keeps a rollover script from getting 0,
-   until it's taken out of the mailbox.
+None.
 
 ## Rules that must always hold
 1. A step is flagged exactly when, for one of its needs, it came before the matching confirmation
@@ -34,6 +29,8 @@
 
 ## Other rules
 - A domain that `--only` leaves out is still known, so naming it doesn't reject a notice.
+- With `--only`, every rejected notice is still shown and counted, since whose it is can't always be
+  told.
 - The word after `--only` is its name, even if it begins with a dash, as a name in the log may. The
   error for a bad name gives the first such name, as it was typed. A bad line in the log is reported
   ahead of it.
