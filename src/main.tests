@@ -749,6 +749,90 @@ test "--only hides no rejected notice, whichever domain it names" with scenarios
   expect_report(mails, three_domain_log, 1, report, "--only example.com")
 }
 
+const run_in_reason = "the message is damaged: another message has run into it"
+
+test "a notice that's appended with no separator, or an odd one, is neither misdated nor lost"
+    with scenarios {
+  joint = each("", "From r@r.example Sat Jan  9 2027\n", "From Acme Registrar <r@r.example>\n")
+  appended = "{joint}Date: Sat, 09 Jan 2027 10:00:00 +0000\nSubject: DS update\n\n"
+  parts = "--b\n\nDomain: example.net\nDS: {spare_ds}\n--b--"
+  mails: List<Text> = [
+    mail_of((1, "10:00"), "example.com. IN DS {old_ds}"),
+    "{appended}example.com. IN DS {new_ds}\n\n",
+    mail_of((1, "10:00"), parts, "multipart/mixed; boundary=b"),
+    "{appended}Domain: example.net\nDS: none\n\n",
+  ]
+  log = """
+    domain example.com ttl 3600
+    domain example.net ttl 3600
+    2027-01-09T10:00:00Z example.com retire the old key needs {new_ds}
+    2027-01-09T10:00:00Z example.net retire the old key needs {spare_ds}
+    """
+  report = """
+    example.com (parent TTL 3600s)
+      no notices
+      FLAGGED 2027-01-09T10:00:00Z retire the old key (log line 3)
+        needs DS {new_ds}
+        no notice confirms that record
+
+    example.net (parent TTL 3600s)
+      no notices
+      FLAGGED 2027-01-09T10:00:00Z retire the old key (log line 4)
+        needs DS {spare_ds}
+        no notice confirms that record
+
+    REJECTED message 1 "DS update": {run_in_reason}
+    REJECTED message 2 "DS update": {run_in_reason}
+
+    2 steps checked, 2 flagged, 2 notices rejected, 0 warnings
+    """
+  expect_report(mails, log, 1, report)
+}
+
+test "nor is one that's appended to a folder's own data" with scenarios {
+  appended = "Date: 1 Jan 2027 09:30 +0000\nSubject: DS\n\nDomain: a.test\nDS: none\n\n"
+  with_files(folder_data + appended + sample_mailbox(), log_with_step_at("10:00:00"), () => {
+    outcome = run_command("mbox log")
+    expect outcome.exit_code == 1 and outcome.stdout.contains(": {run_in_reason}\n")
+  })
+}
+
+test "a sound notice may give a date, quote a message or have one attached" with scenarios {
+  request = "Date: Fri, 01 Jan 2027 10:00:00 +0000\nSubject: DS update\n\nPlease add the record."
+  first = "Date: 1 January 2027\nDomain: example.com\nDS: {old_ds}\n> TTL: 172800\n\n"
+    + "-----Original Message-----\n{request}"
+  second = "--b\n\nDomain: example.com\nDS: {old_ds}\nDS: {new_ds}\n--b\n"
+    + "Content-Type: message/rfc822\nContent-Disposition: attachment\n\n{request}\n--b--"
+  third = "<p><b>Requested by:</b> Ann</p><p>Domain: example.com</p><p>DS: {new_ds}</p>"
+  mails = [
+    mail_of((1, "10:00"), first),
+    mail_of((2, "10:00"), second, "multipart/mixed; boundary=b"),
+    mail_of((3, "10:00"), third, "text/html"),
+  ]
+  log = """
+    domain example.com ttl 3600
+    2027-01-04T10:00:00Z example.com drop the key that needs DS review needs {new_ds} and removal of {old_ds}
+    """
+  report = """
+    example.com (parent TTL 3600s)
+      from 2027-01-01T10:00:00Z until 2027-01-02T10:00:00Z (message 1)
+        DS {old_ds}
+      from 2027-01-02T10:00:00Z until 2027-01-03T10:00:00Z (message 2)
+        DS {old_ds}
+        DS {new_ds}
+      from 2027-01-03T10:00:00Z (message 3)
+        DS {new_ds}
+      ok 2027-01-04T10:00:00Z drop the key that needs DS review (log line 2)
+        needs DS {new_ds}
+        confirmed 2027-01-02T10:00:00Z (message 2), TTL over at 2027-01-02T11:00:00Z
+        needs removal of DS {old_ds}
+        confirmed 2027-01-03T10:00:00Z (message 3), TTL over at 2027-01-03T11:00:00Z
+
+    1 step checked, 0 flagged, 0 notices rejected, 0 warnings
+    """
+  expect_report(mails, log, 0, report)
+}
+
 fn refusal(message: Str) -> CommandResult {
   CommandResult { exit_code: 2, stderr: "dsmail: {message}\n" }
 }
