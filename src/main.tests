@@ -890,7 +890,15 @@ test "a reader that goes away ends the tool with 141" with scenarios {
 }
 
 fn mailbox_of(world: World) -> Text {
-  world.mails.map(mail => "{separator}{mail_writer.message_text(mail)}\n").join("")
+  var mailbox = ""
+  for index, mail in world.mails {
+    mailbox.add("{separator}{mail_writer.message_text(mail)}\n")
+    if world.run_into == index + 1 {
+      mailbox.add("Subject: DS\nDate: 1 Jan 2027 09:00 +0000\n\nDomain: a.test\nDS: none\n\n")
+    }
+  }
+
+  mailbox
 }
 
 test "the whole report matches the model, and is the same each time" (world: World) with scenarios {

@@ -36,7 +36,15 @@ pub data Mail {
 
 pub type Removal = of(Key) | all
 pub data Step { domain: Domain, hour: Hour, keys: List<Key>, removals: List<Removal> }
-pub data World { mails: List<Mail>, steps: List<Step>, ttls: [TtlHours; 2] }
+pub type MessageNumber = Int where 1 <= it <= 4
+
+// `run_into` is the message that has another appended to it, with no separator.
+pub data World {
+  mails: List<Mail>,
+  steps: List<Step>,
+  ttls: [TtlHours; 2],
+  run_into: MessageNumber?,
+}
 
 // The log's order of domains isn't that of their names.
 const declared = [Domain.second, :first]
@@ -74,13 +82,27 @@ fn Mail.rejection(self) -> Str? {
   }
 }
 
+// What's appended to such a mail reads as more of its quotation.
+pub fn Mail.ends_in_quotation(self) -> Bool {
+  @quotation is not none and @style.layout is :plain | :html and @style.encoding is not :base64
+}
+
+fn World.rejection(self, index: Size) -> Str? {
+  mail = @mails[index]
+  if @run_into == index + 1 and not mail.ends_in_quotation() {
+    return "the message is damaged: another message has run into it"
+  }
+
+  mail.rejection()
+}
+
 // What one accepted notice says of one domain.
 data Notice { message: Int, hour: Hour, listing: Listing, is_partial: Bool }
 
 fn World.notices_about(self, domain: Domain) -> List<Notice> {
   var notices = List<Notice>()
   for index, mail in @mails {
-    if mail.rejection() is none and mail.listings[Int(domain)] is some(listing) {
+    if @rejection(index) is none and mail.listings[Int(domain)] is some(listing) {
       is_partial = not listing.keys.is_empty()
         and mail.listings[..Int(domain) + 1].any(above => above?.has_added_heading == true)
       notices.push(Notice { message: index + 1, hour: mail.hour, listing, is_partial })
@@ -281,8 +303,8 @@ pub fn World.outcome(self, only: [Domain] = []) -> Outcome {
     lines.extend(["idle.test (parent TTL 0s)", "  no notices", ""])
   }
 
-  for index, mail in @mails {
-    if mail.rejection() is some(reason) { lines.push("REJECTED message {index + 1}: {reason}") }
+  for index in 0..@mails.size {
+    if @rejection(index) is some(reason) { lines.push("REJECTED message {index + 1}: {reason}") }
   }
 
   checked = @steps.count(step => step.is_checked() and shown.has(step.domain))

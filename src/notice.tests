@@ -523,6 +523,114 @@ test "two notices that ran together are never read as one" (
     is some(:damaged(_))
 }
 
+const run_in = Problem.damaged("another message has run into it")
+
+table OtherField | text: Str {
+  from           | "From: Acme <r@r.example>\n"
+  folded         | "References:\n <a@r.example>\n <b@r.example>\n"
+  crlf           | "To: ann@a.test\r\n"
+}
+
+// The start of a message's header, which its Date field comes before or after.
+data Fields { others: List<OtherField>, subject_at: u8, is_upper: Bool }
+
+fn Fields.text(self) -> Text {
+  var lines = @others.map(field => copy field.text)
+  lines.insert(Int(@subject_at) % (lines.size + 1), "Subject: DS update\n")
+  if @is_upper { lines.join("").upper_ascii() } else { lines.join("") }
+}
+
+test "whatever comes between two notices, the first is rejected unless it ends in a quotation" (
+  first: model.Mail,
+  joint: Text,
+  fields: Fields,
+  is_date_first: Bool,
+  second: model.Mail,
+) {
+  if first.ends_in_quotation() { return }
+  if joint.lines().any(line => notice_text.begins_quotation(line)) { return }
+
+  (date, some(rest)) = mail_writer.message_text(second).cut('\n') else panic("it has a header")
+  header = if is_date_first { "{date}\n{fields.text()}" } else { "{fields.text()}{date}\n" }
+  expect problem_in("{mail_writer.message_text(first)}{joint}\n{header}{rest}") == run_in
+}
+
+table BodyLine   | text: Str {
+  date           | "Date: 9 Jan 2027"
+  lower_date     | "date:today"
+  subject        | "Subject: DS"
+  upper_subject  | "SUBJECT:"
+  blank          | ""
+  spaces         | " \t"
+  prose          | "Its Date: and Subject: are below"
+  longer         | "Dated: today"
+  quoted_date    | "> Date: 9 Jan 2027"
+  quoted_subject | "> Subject: DS"
+  marker         | "-----Original Message-----"
+}
+
+table Place      | is_own: Bool {
+  text           | true
+  base64         | true
+  html           | true
+  html_breaks    | true
+  later_part     | true
+  preamble       | true
+  epilogue       | true
+  inner_epilogue | true
+  blockquote     | false
+  quoted_part    | false
+  attached_file  | false
+  named_file     | false
+  attached_parts | false
+  attached_mail  | false
+}
+
+// A sound notice, with `text` in that place.
+fn Place.notice_with(self, text: Str) -> Text {
+  own: Text = "\n{body()}"
+  page = "{date_header}Content-Type: text/html\n\n<pre>{body()}</pre>"
+  inner = "Content-Type: multipart/mixed; boundary=in\n\n--in\n\n"
+  match self {
+    :text => "{date_header}{own}{text}"
+    :base64 => "{date_header}Content-Transfer-Encoding: base64\n\n{codec.base64(body() + text)}"
+    :html => "{page}<pre>\n{text}</pre>"
+    :html_breaks => "{page}<p>{text.replace("\n", "<br>")}</p>"
+    :later_part => multipart("mixed", [own, "\n{text}"])
+    :preamble => multipart("mixed", [own]).replace("=cut\n\n", "=cut\n\n{text}\n")
+    :epilogue => multipart("mixed", ["{own}{marker}"]) + text
+    :inner_epilogue => multipart("mixed", ["{inner}{own}--in--\n{text}"])
+    :blockquote => "{page}<blockquote><pre>\n{text}</pre></blockquote>"
+    :quoted_part => multipart("mixed", ["{own}{marker}", "\n{text}"])
+    :attached_file => multipart("mixed", [own, "Content-Disposition: attachment\n\n{text}"])
+    :named_file => multipart("mixed", [own, "Content-Type: text/plain; name=a.txt\n\n{text}"])
+    :attached_parts =>
+      multipart("mixed", [own, "Content-Disposition: attachment\n{inner}{text}\n--in--"])
+    :attached_mail => multipart("mixed", [own, "Content-Type: message/rfc822\n\nTo: a\n\n{text}"])
+  }
+}
+
+test "a notice is rejected just if a paragraph of its own has both Date and Subject lines" (
+  lines: List<BodyLine>,
+  has_crlf: Bool,
+) {
+  place = each(Place.all)
+  text = place.notice_with(lines.map(line => line.text).join("\n"))
+  message = if has_crlf { text.replace("\n", "\r\n") } else { text }
+
+  unquoted = lines[..lines.find(:marker) else lines.size]
+  has_both = unquoted.split_where(line => line is :blank | :spaces).any(paragraph => {
+    paragraph.any(line => line is :date | :lower_date)
+      and paragraph.any(line => line is :subject | :upper_subject)
+  })
+
+  if place.is_own and has_both {
+    expect problem_in(message) == run_in
+  } else {
+    expect_sample_notice(message)
+  }
+}
+
 test "prose may begin with From, and give a date" {
   prose = each("From now on it holds:\nDate: 1 Jan 2027", "From Acme\n\nDate: 1 Jan 2027")
   expect_sample_notice("{date_header}\n{prose}\n{body()}")
