@@ -26,6 +26,7 @@ None.
 11. Whether a notice is partial matters only to removals. It never rejects the notice, or changes
     the printed history or the judging of a plain record.
 12. A domain's history, steps and warnings read exactly the same with `--only` as without it.
+13. A message that's rejected as damaged is reported, and changes no history.
 
 ## Other rules
 - A domain that `--only` leaves out is still known, so naming it doesn't reject a notice.
@@ -92,9 +93,13 @@ None.
   struck out or hidden, so that a notice below a `<blockquote>` is still read.
 - A notice is rejected if a style sheet might hide its `Original Message` or `Forwarded message`
   line, and it would then list something else.
-- A notice is rejected as damaged if its body has an mbox separator and a Date header, as when two
-  files were joined with no line break. The message that ran into it isn't read or numbered. That
-  holds in a quotation too, where a line that ends like `From root` is taken for a separator.
+- A notice is also rejected as damaged if its body has an mbox separator and a Date header, even
+  with no Subject. That holds in a quotation too, where a line that ends like `From root` is taken
+  for a separator. A message that ran into another isn't read or numbered.
+- `Date:` and `Subject:` lines count in every version of the body, and before its first part. In
+  HTML, they count as lines of the source, or as lines that `<br>` parts. A part that has a file
+  name is an attachment, and what follows the last part is never in that part's quotation.
 - Domains are reported in the log's order, and each one's steps in order of time.
-- The message in which a mail program keeps a folder's own data is skipped, and has no number.
+- The message in which a mail program keeps a folder's own data is skipped, and has no number,
+  unless another message has run into it.
 - Control characters in the report are replaced, so that a mail can't forge a line.

@@ -99,6 +99,11 @@ has no date with a known zone, or is damaged. So is one that names another domai
 `Domain:` line and its records, except on a line labelled `Name server:`, `Name servers:`,
 `Nameserver:`, `Nameservers:`, `NS:` or `Registrar:`, in any case.
 
+A message is damaged, among other ways, if **another message has run into it**, as after `cat
+new.eml >> notices.mbox`. It's taken to have if its body has lines beginning `Date:` and `Subject:`,
+in either order and any case, with no blank line between. That includes what follows its last part,
+but not quotations or attachments.
+
 A heading is a line that ends with a colon, and isn't quoted, struck out or hidden. A notice is
 rejected as a whole if a heading anywhere above one of its records has one of the words `removed`,
 `deleted`, `previous`, `old`, `requested`, `pending` or `failed`. `DS: none` isn't a record, and

@@ -12,8 +12,10 @@ fn is_metadata(tag: html.Tag) -> Bool { tag.name is "script" | "style" | "title"
 
 // The text in these elements is quoted, struck out or hidden, so it confirms nothing.
 fn is_retracted(tag: html.Tag, style: Style) -> Bool {
-  tag.name is "blockquote" | "q" | "del" | "s" | "strike" or css_doubts.retracts(style)
+  is_quotation(tag) or tag.name is "del" | "s" | "strike" or css_doubts.retracts(style)
 }
+
+fn is_quotation(tag: html.Tag) -> Bool { tag.name is "blockquote" | "q" }
 
 fn style_of(tag: html.Tag, sheet: StyleSheet) -> Style {
   from_sheet = sheet.style_for(tag.name, tag.get("class") else "")
@@ -168,4 +170,29 @@ pub fn convert(source: Str) -> Converted {
   doubts = Doubts.of(css, tokens[..trusting.own_tokens])
   certain = if doubts.is_empty() { text } else { Converter.run(tokens, sheet, doubts).writer.text }
   Converted { text, certain }
+}
+
+// In both, the lines of a quoted element begin with ">". `source` stops at a quotation that runs to
+// the end, and `shown` has the line that begins it.
+pub data Unquoted { source: Text, shown: Text }
+
+pub fn without_quotations(source: Str) -> Unquoted {
+  tokens = html.tokens(source)
+  var sheet = StyleSheet.new()
+  sheet.add(read_css(tokens))
+  converter = Converter.run(tokens, sheet, Doubts.none())
+
+  var page = html.tokenizer(source), quoted = Region {}, own = "", start = 0
+  for token in tokens[..converter.own_tokens] {
+    _ = page.next()
+    piece = source[start..page.position]
+    own.add(if quoted.is_open() { piece.replace("\n", "\n>") } else { piece })
+    start = page.position
+    if token is :start(tag) { quoted.enter(tag, is_quotation(tag)) }
+    if token is :end(name) { quoted.leave(name) }
+  }
+
+  // A tag that's cut short is no token.
+  if converter.own_tokens == tokens.size { own.add(source[start..]) }
+  Unquoted { source: own, shown: converter.writer.text }
 }

@@ -76,9 +76,11 @@ fn read_mailbox(file: cli.File, log: StepLog) -> Inbox {
 
   var received = Inbox.new(), number = 0
   while reader.next(() => source.next()) is some(message) {
-    if number == 0 and message.is_folder_data() { continue }
+    mail = notice.read_mail(message.bytes)
+    is_run_into = mail.reading == :unreadable(notice.run_into)
+    if number == 0 and message.is_folder_data() and not is_run_into { continue }
     number += 1
-    received.receive(log, number, notice.read_mail(message.bytes))
+    received.receive(log, number, mail)
   }
 
   received

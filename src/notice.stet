@@ -5,6 +5,7 @@ import extra/mime
 import ./domain
 import ./html_text { Converted }
 import ./notice_text { Listing }
+import ./run_in
 
 pub data Notice { at: Moment, listings: Map<domain.Name, Listing> }
 
@@ -27,6 +28,8 @@ pub fn Problem.message(self) -> Text {
   }
 }
 
+pub const run_into = Problem.damaged("another message has run into it")
+
 pub type Reading = readable(Notice) | unreadable(Problem)
 pub data Mail { subject: Text?, reading: Reading }
 
@@ -35,6 +38,7 @@ pub fn read_mail(bytes: [u8]) -> Mail {
   subject = message.headers.get_text("subject")
 
   // A damaged message may have lost some of its records, so what's left isn't used.
+  if run_in.has_second_header(message) { return Mail { subject, reading: :unreadable(run_into) } }
   if damage.first() is some(reason) {
     return Mail { subject, reading: :unreadable(:damaged("{reason}")) }
   }
@@ -47,7 +51,7 @@ pub fn read_mail(bytes: [u8]) -> Mail {
 }
 
 fn read_notice(message: mime.Part) -> Notice {
-  if holds_next_message(message.body) { fail Problem.damaged("another message has run into it") }
+  if holds_next_message(message.body) { fail run_into }
   at = read_date(message.headers)
   body = read_body(message)
   var listings = notice_text.parse(body.text) catch problem { fail Problem.bad_text(problem) }

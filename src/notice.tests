@@ -523,8 +523,6 @@ test "two notices that ran together are never read as one" (
     is some(:damaged(_))
 }
 
-const run_in = Problem.damaged("another message has run into it")
-
 table OtherField | text: Str {
   from           | "From: Acme <r@r.example>\n"
   folded         | "References:\n <a@r.example>\n <b@r.example>\n"
@@ -552,7 +550,7 @@ test "whatever comes between two notices, the first is rejected unless it ends i
 
   (date, some(rest)) = mail_writer.message_text(second).cut('\n') else panic("it has a header")
   header = if is_date_first { "{date}\n{fields.text()}" } else { "{fields.text()}{date}\n" }
-  expect problem_in("{mail_writer.message_text(first)}{joint}\n{header}{rest}") == run_in
+  expect problem_in("{mail_writer.message_text(first)}{joint}\n{header}{rest}") == run_into
 }
 
 table BodyLine   | text: Str {
@@ -625,10 +623,21 @@ test "a notice is rejected just if a paragraph of its own has both Date and Subj
   })
 
   if place.is_own and has_both {
-    expect problem_in(message) == run_in
+    expect problem_in(message) == run_into
   } else {
     expect_sample_notice(message)
   }
+}
+
+test "an appended message is found in whatever state it finds the one before" {
+  page = "Content-Type: text/html\n\n<pre>{body()}</pre>"
+  start = each(
+    "{page}<p sty",
+    "{page}<!--",
+    "{page}<blockquote><p>{marker}</p></blockquote>",
+    "Content-Type: text/plain; charset=utf-16le\n\nD\u{0}",
+  )
+  expect problem_in("{date_header}{start}\n{date_header}Subject: DS\n\n{body()}") == run_into
 }
 
 test "prose may begin with From, and give a date" {

@@ -67,8 +67,7 @@ type Parser {
 // Fails if any part can't be read, since the rest would misstate what the parent holds.
 pub fn parse(text: Str) -> Map<domain.Name, Listing> {
   var parser = Parser {}
-  body = text.lines()
-  lines = body[..body.find_where(line => begins_quotation(line)) else body.size]
+  lines = own_lines(text)
   for index, line in lines {
     parser.read_line(line.trim(), lines[index + 1..])
     parser.note_heading(line)
@@ -81,6 +80,13 @@ pub fn parse(text: Str) -> Map<domain.Name, Listing> {
   }
 
   parser.listings
+}
+
+// The lines above any quotation that runs to the end.
+pub fn own_lines(text: Str) -> List<Str> {
+  var lines = text.lines()
+  if lines.find_where(line => begins_quotation(line)) is some(at) { lines.truncate(at) }
+  lines
 }
 
 // The rest of the body is then an earlier message, which this one's date doesn't apply to.

@@ -1,0 +1,83 @@
+// Finds a message that has run into the one before it, as after `cat new.eml >> notices.mbox`. Its
+// records would otherwise take that one's date, or be lost after its last part.
+import extra/mime
+import ./html_text
+import ./notice_text
+
+// Whether the body has a header's Date and Subject lines, outside its quotations and attachments.
+pub fn has_second_header(message: mime.Part) -> Bool {
+  if message.headers.content_type().starts_with("message/") { return false }
+
+  var texts = List<PartText>()
+  search_undecoded(message, edit texts) or search_decoded(texts)
+}
+
+data PartText { text: Text, is_html: Bool }
+
+// Searches what's around the parts, and what decoding would garble. The rest goes into `texts`.
+fn search_undecoded(part: mime.Part, edit texts: List<PartText>) -> Bool {
+  if not part.is_multipart {
+    text = part.text_lossy()
+    is_garbled = has_header(part.body)
+      and (part.headers.transfer_encoding() is :base64 or not has_header(text))
+    texts.push(PartText { text, is_html: part.headers.content_type() == "text/html" })
+    return is_garbled
+  }
+
+  var rest_start = 0
+  for inner in part.parts {
+    if has_own_header(part.body[rest_start..inner.start - part.body_start].utf8_lossy()) {
+      return true
+    }
+
+    if not is_attachment(inner) and search_undecoded(inner, edit texts) { return true }
+    rest_start = inner.end - part.body_start
+  }
+
+  has_own_header(part.body[rest_start..].utf8_lossy())
+}
+
+fn is_attachment(part: mime.Part) -> Bool {
+  disposition = part.headers.get("content-disposition") else []
+  disposition.cut(';').0.trim().equals_no_case_ascii("attachment")
+    or part.headers.file_name() is not none
+    or not part.is_multipart and part.headers.content_type() is not "text/plain" | "text/html"
+}
+
+fn search_decoded(texts: [PartText]) -> Bool {
+  // This saves converting most HTML twice.
+  if not texts.any(part => part.text.lower_ascii().contains("subject")) { return false }
+
+  for part in texts {
+    shown = if part.is_html {
+      page = html_text.without_quotations(part.text)
+      if has_header(page.source) { return true }
+      page.shown.lines().map(line => line.trim()).join("\n")
+    } else {
+      part.text
+    }
+
+    if has_own_header(shown) { return true }
+    if shown.lines().any(line => notice_text.begins_quotation(line)) { break }
+  }
+
+  false
+}
+
+fn has_own_header(text: Str) -> Bool { has_header(notice_text.own_lines(text).join("\n")) }
+
+fn has_header(text: [u8]) -> Bool {
+  var has_date = false, has_subject = false
+  for line in text.split('\n') {
+    is_blank = line.trim().is_empty()
+    has_date = has_date and not is_blank or begins_with(line, "date:")
+    has_subject = has_subject and not is_blank or begins_with(line, "subject:")
+    if has_date and has_subject { return true }
+  }
+
+  false
+}
+
+fn begins_with(line: [u8], label: Str) -> Bool {
+  line.first_items(label.size).equals_no_case_ascii(label)
+}
