@@ -857,6 +857,21 @@ test "so does a removal that's hidden among an action's words" with scenarios {
   })
 }
 
+test "so does a need that's copied from the report, or is in capitals" with scenarios {
+  need = each(
+    "needs DS {new_ds}",
+    "Needs {new_ds}",
+    "needs removal of DS {new_ds}",
+    "needs removal of ALL",
+  )
+  step = "2027-01-09T10:00:00Z example.com retire the old key {need} and needs {old_ds}"
+  mail = mail_of((1, "10:00"), "Domain: example.com\nDS: {old_ds}")
+  with_files(mail, "domain example.com ttl 3600\n{step}\n", () => {
+    expect run_command("mbox log")
+      == refusal("log:2: a step has one `needs`, so join its needs with `and`")
+  })
+}
+
 test "so does a chosen name that isn't in the log" with scenarios {
   name = each("exmaple.net", "Shop.Example.COM.", "com", "-x")
   with_files(three_domain_mails().join(""), three_domain_log, () => {
