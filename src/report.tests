@@ -1,5 +1,5 @@
 import ./notice
-import ./samples { hour, record_of }
+import ./samples { Key, hour, record_of }
 
 fn report_on(log_text: Str, messages: [Str]) -> Report {
   log = step_log.parse(log_text)
@@ -141,3 +141,38 @@ expect duration_text(24h + 61s) == "1d 1m 1s"
 expect duration_text(500ms) == "500ms"
 expect time_text(hour(0) + 1us) == "2027-01-01T00:00:00.000001Z"
 expect time_text(Moment.from_seconds(253_402_300_800)) == "+010000-01-01T00:00:00Z"
+
+type Capitals = as_written | upper | first_letters
+
+fn Capitals.applied_to(self, text: Str) -> Text {
+  match self {
+    :as_written => text
+    :upper => text.upper_ascii()
+    :first_letters => text.words().map(word => word[..1].upper_ascii() + word[1..]).join(" ")
+  }
+}
+
+// The wording is the report's own, so that a new one is tried too.
+test "every need that a line states, in the log's words or the report's, is checked or refused" (
+  key: Key,
+  capitals: Capitals,
+  is_in_log_form: Bool,
+  has_wide_spaces: Bool,
+) {
+  record = record_of(key)
+  need = each(Need.record(record), :removal(:record(record)), :removal(:all))
+  printed = "needs {need_text(need)}"
+  form = if is_in_log_form {
+    printed.replace(" DS records", "").replace(" DS", "")
+  } else {
+    printed
+  }
+
+  words = capitals.applied_to(form).replace(" ", if has_wide_spaces { "\u{A0}" } else { " " })
+  before = each("", "retire ", "retire (", "retire,", "retire needs nothing, ")
+  after = each("", " and needs {record_of(:first)}", ") needs nothing", " needs removal of all")
+
+  line = "2027-01-01T00:00:00Z a.test {before}{words}{after}"
+  log = step_log.parse("domain a.test ttl 60\n{line}") catch _ { return }
+  expect log.zones.values()[0].steps[0].needs.has(need)
+}
