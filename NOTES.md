@@ -27,6 +27,8 @@ None.
     the printed history or the judging of a plain record.
 12. A domain's history, steps and warnings read exactly the same with `--only` as without it.
 13. A message that's rejected as damaged is reported, and changes no history.
+14. Every need that a step's line states, in the log's form or the report's, is checked, or the run
+    stops.
 
 ## Other rules
 - A domain that `--only` leaves out is still known, so naming it doesn't reject a notice.
@@ -63,8 +65,9 @@ None.
   over.
 - One bad line in the log stops the run with no report, so that no step goes unchecked. That
   includes a CR inside a line, and a step with a second need among its action's words: `needs` and
-  then `nothing`, two numbers, or `removal of` and either two numbers or the word `all`. Other uses,
-  such as "needs removal of allowances", are just words.
+  then `nothing`, two numbers, or `removal of` and either two numbers or the word `all`. The words may be
+  in any case, the numbers may follow `DS`, and punctuation may come just before `needs`. Other
+  uses, such as "needs removal of allowances", are just words.
 - A step may state the same need twice, and it's then shown twice.
 - Domain names match in any case, with or without a final dot. An international name has to be in
   its `xn--` form.

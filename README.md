@@ -58,7 +58,8 @@ only what's shown, so another domain's flagged step or warning doesn't make it 1
 - `domain NAME ttl SECONDS` makes a domain known, and gives the TTL of its DS records in the parent
   zone. It comes before the domain's steps.
 - `TIME DOMAIN ACTION needs NEED` is a step. TIME is in RFC 3339 form, with its zone. ACTION is your
-  own words, and mustn't state a need itself. NEED is one of these:
+  own words. If it states a need itself, in any case, with or without `DS` before the record, the
+  line is bad and the run stops. `needs DS review` is just words. NEED is one of these:
   - `RECORD`, the **new** DS record that the step had to wait for: its key tag, algorithm, digest
     type and digest.
   - `removal of RECORD`, an old one that had to be gone, as before you drop its key.

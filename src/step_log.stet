@@ -89,29 +89,39 @@ fn StepLog.add_step(edit self, line_number: Int, words: [Str]) {
   rest = words[2..]
   action_size = rest.find_last_where(word => word == "needs") else fail Problem.bad_step
   if action_size == 0 { fail Problem.bad_step }
-  if states_need(rest[..action_size]) { fail Problem.several_needs }
   action = rest[..action_size].join(" ")
+  if states_need(action) { fail Problem.several_needs }
   zone.steps.push(Step { line_number, at, action, needs: parse_needs(rest[action_size + 1..]) })
 }
 
 // A need that was taken for part of the action would never be checked.
-fn states_need(action: [Str]) -> Bool {
-  for at in 0..action.size {
-    is_found = match action[at..] {
-      ["needs", word, ..] if word.starts_with("nothing") => true
-      ["needs", "removal", "of", word, ..] => is_all(word) or begins_record(action[at + 3..])
-      ["needs", ..] => begins_record(action[at + 1..])
-      else => false
-    }
-
-    if is_found { return true }
+fn states_need(action: Str) -> Bool {
+  lowered = action.lower_ascii()
+  words = unicode.words(lowered)
+  for at, word in words {
+    if is_needs(word) and begins_need(words[at + 1..]) { return true }
   }
 
   false
 }
 
+// Punctuation may have run into the word, as in "retire,needs".
+fn is_needs(word: Str) -> Bool {
+  unicode.split_suffix_where(word, char => unicode.is_letter(char)).1 == "needs"
+}
+
+fn begins_need(words: [Str]) -> Bool {
+  match words {
+    [word, ..] if word.starts_with("nothing") => true
+    ["removal", "of", word, ..] => is_all(word) or begins_record(words[2..])
+    else => begins_record(words)
+  }
+}
+
+// The report puts "DS" before a record.
 fn begins_record(words: [Str]) -> Bool {
-  words is [tag, algorithm, ..] and tag.to_u64() is not none and algorithm.to_u64() is not none
+  fields = if words is ["ds", ..] { words[1..] } else { words }
+  fields is [tag, algorithm, ..] and tag.to_u64() is not none and algorithm.to_u64() is not none
 }
 
 const joiners = ascii_set("-_.")

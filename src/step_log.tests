@@ -103,6 +103,11 @@ test "an action may still speak of a removal" {
     is none
 }
 
+test "and of what needs DS work" {
+  words = each("needs DS review", "Needs DS", "NEEDS DS 22222", "needs removal of DS records")
+  expect problem_in("{hour(0)} a.test drop the key that {words} needs nothing") is none
+}
+
 test "a step's need isn't taken for part of its action" {
   step = "2027-01-01T00:00:00Z a.test retire needs {record_of(:first)}"
   line = each(
