@@ -833,6 +833,41 @@ test "a sound notice may give a date, quote a message or have one attached" with
   expect_report(mails, log, 0, report)
 }
 
+const cut_reason = "the message is damaged: the file ends in the middle of it"
+
+test "a mailbox that's cut short passes no removal" with scenarios {
+  (field, rest) = each(("", "example.com. 3600 IN D"), ("Content-Length: 199\n", ""))
+  mails: List<Text> = [
+    mail_of((1, "10:00"), "Domain: example.com\nDS: {old_ds}"),
+    "{separator}Date: 2 Jan 2027 10:00 +0000\nSubject: DS update\n{field}\n",
+    "example.com. 3600 IN DS {new_ds}\n{rest}",
+  ]
+  log = """
+    domain example.com ttl 3600
+    2027-01-09T10:00:00Z example.com drop the old key needs removal of {old_ds}
+    """
+  report = """
+    example.com (parent TTL 3600s)
+      from 2027-01-01T10:00:00Z (message 1)
+        DS {old_ds}
+      FLAGGED 2027-01-09T10:00:00Z drop the old key (log line 2)
+        needs removal of DS {old_ds}
+        not removed as of 2027-01-01T10:00:00Z (message 1)
+
+    REJECTED message 2 "DS update": {cut_reason}
+
+    1 step checked, 1 flagged, 1 notice rejected, 0 warnings
+    """
+  expect_report(mails, log, 1, report)
+}
+
+test "a folder's own data isn't skipped if the file ends in it" with scenarios {
+  with_files(folder_data.trim_end(), "", () => {
+    outcome = run_command("mbox log")
+    expect outcome.exit_code == 1 and outcome.stdout.contains(": {cut_reason}\n")
+  })
+}
+
 fn refusal(message: Str) -> CommandResult {
   CommandResult { exit_code: 2, stderr: "dsmail: {message}\n" }
 }
