@@ -1,4 +1,5 @@
 // These tests run the real main on a simulated machine.
+import extra/mime
 import server/scenarios { CommandResult, run_command, start_command, write_file }
 import ./mail_writer
 import ./model { Domain, World }
@@ -939,10 +940,22 @@ test "a reader that goes away ends the tool with 141" with scenarios {
   })
 }
 
+fn cut_short(message: Str, cut: model.Cut) -> Text {
+  kept = message.first_bytes(1 + Int(cut.at) % (message.size - 1))
+  if not cut.has_length { return kept.trim_end() }
+  body_size = message.size - mime.Headers.parse(message).raw.size
+  "Content-Length: {body_size}\n{kept}"
+}
+
 fn mailbox_of(world: World) -> Text {
   var mailbox = ""
   for index, mail in world.mails {
-    mailbox.add("{separator}{mail_writer.message_text(mail)}\n")
+    message = mail_writer.message_text(mail)
+    if index == world.mails.size - 1 and world.cut is some(cut) {
+      return mailbox + separator + cut_short(message, cut)
+    }
+
+    mailbox.add("{separator}{message}\n")
     if world.run_into == index + 1 {
       mailbox.add("Subject: DS\nDate: 1 Jan 2027 09:00 +0000\n\nDomain: a.test\nDS: none\n\n")
     }

@@ -38,12 +38,17 @@ pub type Removal = of(Key) | all
 pub data Step { domain: Domain, hour: Hour, keys: List<Key>, removals: List<Removal> }
 pub type MessageNumber = Int where 1 <= it <= 4
 
+// The file's end is lost. If the last message has no Content-Length, that's in the middle of a
+// line.
+pub data Cut { has_length: Bool, at: u16 }
+
 // `run_into` is the message that has another appended to it, with no separator.
 pub data World {
   mails: List<Mail>,
   steps: List<Step>,
   ttls: [TtlHours; 2],
   run_into: MessageNumber?,
+  cut: Cut?,
 }
 
 // The log's order of domains isn't that of their names.
@@ -89,6 +94,10 @@ pub fn Mail.ends_in_quotation(self) -> Bool {
 
 fn World.rejection(self, index: Size) -> Str? {
   mail = @mails[index]
+  if @cut is not none and index == @mails.size - 1 {
+    return "the message is damaged: the file ends in the middle of it"
+  }
+
   if @run_into == index + 1 and not mail.ends_in_quotation() {
     return "the message is damaged: another message has run into it"
   }
