@@ -102,7 +102,10 @@ None.
 - `Date:` and `Subject:` lines count in every version of the body, and before its first part. In
   HTML, they count as lines of the source, or as lines that `<br>` parts. A part that has a file
   name is an attachment, and what follows the last part is never in that part's quotation.
+- A file that ends in CR alone doesn't end with a line break. A Content-Length that isn't just
+  digits is passed over. If a message is damaged in several ways, the reason is that the file ends
+  in it, or else that it has `Date:` and `Subject:` lines.
 - Domains are reported in the log's order, and each one's steps in order of time.
 - The message in which a mail program keeps a folder's own data is skipped, and has no number,
-  unless another message has run into it.
+  unless another message has run into it, or the file ends in the middle of it.
 - Control characters in the report are replaced, so that a mail can't forge a line.

@@ -103,7 +103,8 @@ has no date with a known zone, or is damaged. So is one that names another domai
 A message is damaged, among other ways, if **another message has run into it**, as after `cat
 new.eml >> notices.mbox`. It's taken to have if its body has lines beginning `Date:` and `Subject:`,
 in either order and any case, with no blank line between. That includes what follows its last part,
-but not quotations or attachments.
+but not quotations or attachments. The last message is damaged if **the file ends in the middle of
+it**: the file doesn't end with a line break, or that message's Content-Length runs past its end.
 
 A heading is a line that ends with a colon, and isn't quoted, struck out or hidden. A notice is
 rejected as a whole if a heading anywhere above one of its records has one of the words `removed`,

@@ -4,10 +4,9 @@
 import cli
 import io
 import system
-import extra/mbox
 import ./domain
 import ./inbox { Inbox }
-import ./notice
+import ./mailbox { Mailbox }
 import ./report { Report }
 import ./step_log { StepLog }
 
@@ -71,14 +70,9 @@ fn chosen_domains(options: Options, log: StepLog) -> Set<domain.Name> {
 }
 
 fn read_mailbox(file: cli.File, log: StepLog) -> Inbox {
-  var source = io.reader(file.path()), reader = mbox.Reader.new()
-  reader.max_message_bytes = system.no_limit
-
+  var source = io.reader(file.path()), mails = Mailbox.new()
   var received = Inbox.new(), number = 0
-  while reader.next(() => source.next()) is some(message) {
-    mail = notice.read_mail(message.bytes)
-    is_run_into = mail.reading == :unreadable(notice.run_into)
-    if number == 0 and message.is_folder_data() and not is_run_into { continue }
+  while mails.next(() => source.next()) is some(mail) {
     number += 1
     received.receive(log, number, mail)
   }

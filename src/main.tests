@@ -1,4 +1,5 @@
 // These tests run the real main on a simulated machine.
+import extra/mbox
 import extra/mime
 import server/scenarios { CommandResult, run_command, start_command, write_file }
 import ./mail_writer

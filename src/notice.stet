@@ -29,15 +29,18 @@ pub fn Problem.message(self) -> Text {
 }
 
 pub const run_into = Problem.damaged("another message has run into it")
+pub const cut_short = Problem.damaged("the file ends in the middle of it")
 
 pub type Reading = readable(Notice) | unreadable(Problem)
 pub data Mail { subject: Text?, reading: Reading }
 
-pub fn read_mail(bytes: [u8]) -> Mail {
+// `is_cut` says that the mailbox ends in the middle of this message.
+pub fn read_mail(bytes: [u8], is_cut: Bool = false) -> Mail {
   (message, damage) = mime.parse(bytes, mime.Limits {})
   subject = message.headers.get_text("subject")
 
   // A damaged message may have lost some of its records, so what's left isn't used.
+  if is_cut { return Mail { subject, reading: :unreadable(cut_short) } }
   if run_in.has_second_header(message) { return Mail { subject, reading: :unreadable(run_into) } }
   if damage.first() is some(reason) {
     return Mail { subject, reading: :unreadable(:damaged("{reason}")) }
