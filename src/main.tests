@@ -870,6 +870,63 @@ test "a folder's own data isn't skipped if the file ends in it" with scenarios {
   })
 }
 
+test "a record isn't held below a heading that only a style makes" with scenarios {
+  listing = "<p>Domain: example.com</p><p>DS: {old_ds}</p>"
+  cells = `<td style="display:block">Pending:</td><td style="display:block">Ref 5</td>`
+  pages: List<Text> = [
+    `<p><span style="margin-right:6px">Removed</span>DS records:</p>`,
+    "<table><tr>{cells}</tr></table>",
+    `<div>This was <div style="display:inline">removed</div> today:</div>`,
+  ]
+  log = "domain example.com ttl 3600\n2027-01-09T10:00:00Z example.com retire needs {old_ds}\n"
+  report = """
+    example.com (parent TTL 3600s)
+      no notices
+      FLAGGED 2027-01-09T10:00:00Z retire (log line 2)
+        needs DS {old_ds}
+        no notice confirms that record
+
+    REJECTED message 1 "DS update": a record follows "Removed DS records:", so the parent may not hold it
+    REJECTED message 2 "DS update": a record follows "Pending:", so the parent may not hold it
+    REJECTED message 3 "DS update": a record follows "This was removed today:", so the parent may not hold it
+
+    1 step checked, 1 flagged, 3 notices rejected, 0 warnings
+    """
+  expect_report(
+    pages.map(page => mail_of((1, "10:00"), page + listing, "text/html")),
+    log,
+    1,
+    report,
+  )
+}
+
+test "nor is one removed by a notice that says added in such a heading" with scenarios {
+  heading = `<div style="display:flex;gap:6px"><span>Added</span><span>records:</span></div>`
+  mails = [
+    mail_of((1, "10:00"), "Domain: example.com\nDS: {old_ds}"),
+    mail_of((2, "10:00"), "{heading}<p>Domain: example.com</p><p>DS: {new_ds}</p>", "text/html"),
+  ]
+  log = """
+    domain example.com ttl 3600
+    2027-01-09T10:00:00Z example.com drop the old key needs {new_ds} and removal of {old_ds}
+    """
+  report = """
+    example.com (parent TTL 3600s)
+      from 2027-01-01T10:00:00Z until 2027-01-02T10:00:00Z (message 1)
+        DS {old_ds}
+      from 2027-01-02T10:00:00Z (message 2)
+        DS {new_ds}
+      FLAGGED 2027-01-09T10:00:00Z drop the old key (log line 2)
+        needs DS {new_ds}
+        confirmed 2027-01-02T10:00:00Z (message 2), TTL over at 2027-01-02T11:00:00Z
+        needs removal of DS {old_ds}
+        not removed as of 2027-01-02T10:00:00Z (message 2)
+
+    1 step checked, 1 flagged, 0 notices rejected, 0 warnings
+    """
+  expect_report(mails, log, 1, report)
+}
+
 fn refusal(message: Str) -> CommandResult {
   CommandResult { exit_code: 2, stderr: "dsmail: {message}\n" }
 }

@@ -392,6 +392,45 @@ test "nor is DS: none" {
   expect problem_in("{date_header}Content-Type: text/html\n\n{page}") is not none
 }
 
+fn html_notice(page: Str, entry: Str = "{record_of(:first)}") -> Text {
+  "{date_header}Content-Type: text/html\n\n{page}<p>Domain: a.test</p><p>DS: {entry}</p>"
+}
+
+// HTML that shows a heading, and the heading as it shows. Each has WORD for the heading's word.
+const shown_headings: List<(Text, Text)> = [
+  (`<p><span style="margin-right:6px">WORD</span>DS records:</p>`, "WORD DS records:"),
+  (
+    `<div style="display:flex;gap:6px"><span>WORD</span><span>records:</span></div>`,
+    "WORD records:",
+  ),
+  (
+    `<table><tr><td style="display:block">WORD:</td><td style="display:block">Ref 5</td></tr></table>`,
+    "WORD:",
+  ),
+  ("<dl><dd>WORD:</dd><dd>Ref 5</dd></dl>", "WORD:"),
+  ("<style>div\{white-space:pre-line}</style><div>WORD:\nRef 5</div>", "WORD:"),
+  (`<div>This was <div style="display:inline">WORD</div> today:</div>`, "This was WORD today:"),
+  (`<p>WORD <br style="display:none">records:</p>`, "WORD records:"),
+  ("<p>WORD:</p>", "WORD:"),
+]
+
+test "what shows as a heading is one, and is quoted as it shows" {
+  (markup, shown) = each(shown_headings)
+  word = each(Word.all.filter(word => word.refuses_record or word is :added))
+  page = markup.replace("WORD", each(copy word.text, "{word.text[..2]}&shy;{word.text[2..]}"))
+  heading = shown.replace("WORD", word.text)
+  if word is :added {
+    expect read_mail(html_notice(page)).reading is :readable(notice)
+      and notice.listings.get("a.test")
+        == Listing { records: records_of([:first]), is_partial: true }
+  } else {
+    expect problem_in(html_notice(page)) == :bad_text(:doubtful_heading(heading))
+  }
+
+  refusal: Problem? = if word.refuses_none { :bad_text(:request_heading(heading)) } else { none }
+  expect problem_in(html_notice(page, "none")) == refusal
+}
+
 table Phrase | text: Str                   | is_marker: Bool {
   original   | "Original Message"          | true
   forwarded  | "Forwarded message"         | true

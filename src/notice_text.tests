@@ -196,6 +196,11 @@ test "a heading is one even beside characters that can't be seen" {
   expect parse(text) fails :doubtful_heading("Removed:")
 }
 
+test "or with one inside its word" {
+  text = "Re{each("\u{AD}", "\u{200B}", "\u{34F}")}moved:\nDomain: a.test\nDS: {record_of(:first)}"
+  expect parse(text) fails :doubtful_heading("Removed:")
+}
+
 test "a record's line may be a heading, but only for those below" {
   line = "DS: {record_of(:first)} ; and pending:"
   expect_records("Domain: a.test\n{line}", [("a.test", [:first])])
