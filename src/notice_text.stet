@@ -10,6 +10,7 @@
 import unicode
 import ./domain
 import ./ds
+import ./heading { Sense, as_shown, sense_of }
 import ./timing { TtlSeconds }
 
 // All that a notice says the parent holds for one domain.
@@ -121,31 +122,22 @@ fn Parser.read_line(edit self, line: Str, following: [Str]) {
 }
 
 fn Parser.note_heading(edit self, line: Str) {
-  shown = unicode.trim_where(line, char => is_unseen(char))
-  if not is_heading(shown) { return }
+  trimmed = unicode.trim_where(line, char => is_unseen(char))
+  if not is_heading(trimmed) { return }
 
+  shown = as_shown(trimmed)
   for word in unicode.words(shown) {
-    sense = sense_of(word) else continue
-    if sense is :addition { @says_added = true }
-    if sense is :past | :request and @doubtful_heading is none { @doubtful_heading = shown }
-    if sense is :request and @request_heading is none { @request_heading = shown }
+    if sense_of(word) is some(sense) { @note_sense(sense, shown) }
   }
 }
 
 // Struck-out and hidden HTML comes here as quoted lines.
 fn is_heading(line: Str) -> Bool { line.ends_with(":") and not line.starts_with(">") }
 
-// What a word in a heading says of the lines below.
-type Sense = addition | past | request
-
-fn sense_of(word: Str) -> Sense? {
-  bare = unicode.trim_where(word, char => not unicode.is_letter(char) and not char.is_digit())
-  match bare.lower_ascii() {
-    "added" => :addition
-    "removed" | "deleted" | "previous" | "old" => :past
-    "requested" | "pending" | "failed" => :request
-    else => none
-  }
+fn Parser.note_sense(edit self, sense: Sense, heading: Str) {
+  if sense is :addition { @says_added = true }
+  if sense is :past | :request and @doubtful_heading is none { @doubtful_heading = heading }
+  if sense is :request and @request_heading is none { @request_heading = heading }
 }
 
 fn Parser.read_domain(edit self, value: Str) {
