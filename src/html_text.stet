@@ -194,5 +194,7 @@ pub fn without_quotations(source: Str) -> Unquoted {
 
   // A tag that's cut short is no token.
   if converter.own_tokens == tokens.size { own.add(source[start..]) }
-  Unquoted { source: own, shown: converter.writer.text }
+
+  // With no end tag, there's no telling what's quoted.
+  Unquoted { source: if quoted.is_open() { source } else { own }, shown: converter.writer.text }
 }

@@ -585,7 +585,7 @@ test "whatever comes between two notices, the first is rejected unless it ends i
   second: model.Mail,
 ) {
   if first.ends_in_quotation() { return }
-  if joint.lines().any(line => notice_text.begins_quotation(line)) { return }
+  if ["original", "forwarded"].any(word => joint.lower_ascii().contains(word)) { return }
 
   (date, some(rest)) = mail_writer.message_text(second).cut('\n') else panic("it has a header")
   header = if is_date_first { "{date}\n{fields.text()}" } else { "{fields.text()}{date}\n" }
@@ -673,6 +673,7 @@ test "an appended message is found in whatever state it finds the one before" {
   start = each(
     "{page}<p sty",
     "{page}<!--",
+    "{page}<blockquote>",
     "{page}<blockquote><p>{marker}</p></blockquote>",
     "Content-Type: text/plain; charset=utf-16le\n\nD\u{0}",
   )
