@@ -89,7 +89,11 @@ None.
   something that it lists. Text that's hidden by other means is read as if it were shown.
 - A notice that's rejected for a heading is reported with the first such heading, trimmed. A `;`
   comment can be a heading, and so can a line that a style sheet only might hide. Around a heading's
-  words, all but letters and digits counts as punctuation.
+  words, all but letters and digits counts as punctuation, and characters that can't be seen are
+  left out.
+- In HTML, a heading counts if any mix of the styles that may apply shows it, with or without the
+  style sheet, or if the tags alone would. Cells, floats and a flex box's items may share a line
+  even if they hold paragraphs. Records and labels are still read from the lines that the tags make.
 - A notice is partial if it would be so either with or without the text that a style sheet might
   hide.
 - An `Original Message` or `Forwarded message` line begins no quotation if it's itself quoted,

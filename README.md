@@ -106,7 +106,9 @@ in either order and any case, with no blank line between. That includes what fol
 but not quotations or attachments. The last message is damaged if **the file ends in the middle of
 it**: the file doesn't end with a line break, or that message's Content-Length runs past its end.
 
-A heading is a line that ends with a colon, and isn't quoted, struck out or hidden. A notice is
+A heading is a line that ends with a colon, and isn't quoted, struck out or hidden. In HTML, that's a
+line as it shows, and where a style leaves it unclear whether words or lines are parted, a heading
+in either reading counts. `<p><b>Requested by:</b> Ann</p>` isn't one. A notice is
 rejected as a whole if a heading anywhere above one of its records has one of the words `removed`,
 `deleted`, `previous`, `old`, `requested`, `pending` or `failed`. `DS: none` isn't a record, and
 only `requested`, `pending` or `failed` in a heading above it rejects its notice. A notice is

@@ -2,7 +2,7 @@
 import ./notice
 import ./samples { record_of }
 
-type Parting = nothing | space | line
+type Between = nothing | space | line
 
 const sheet = """
   <style>
@@ -14,7 +14,7 @@ const sheet = """
 
 // What's on either side of an element. `other` is a second reading: one that's just as likely if
 // `is_unclear`, or else how the tags look without their styles.
-table Wrapper   | start: Str                          | end: Str | shown: Parting | other: Parting | is_unclear: Bool {
+table Wrapper   | start: Str                          | end: Str | shown: Between | other: Between | is_unclear: Bool {
   bare          | ""                                  | ""       | :nothing       | :nothing       | false
   bold          | "<b style='color: red'>"            | "</b>"   | :nothing       | :nothing       | false
   padded        | "<b style='padding-inline: 4px'>"   | "</b>"   | :space         | :nothing       | true
@@ -33,7 +33,7 @@ table Wrapper   | start: Str                          | end: Str | shown: Partin
   variable      | "<b style='display: var(--d)'>"     | "</b>"   | :nothing       | :line          | true
 }
 
-table Joint    | markup: Str                           | shown: Parting | other: Parting | is_unclear: Bool {
+table Joint    | markup: Str                           | shown: Between | other: Between | is_unclear: Bool {
   nothing      | ""                                    | :nothing       | :nothing       | false
   space        | " "                                   | :space         | :space         | false
   source_line  | "\n"                                  | :space         | :space         | false
@@ -63,7 +63,7 @@ data Piece { joint: Joint, wrapper: Wrapper, words: Words }
 type Pieces = List<Piece> where 1 <= it.size <= 4
 
 // With `is_lenient`, it's also all from the least that any reading has to the most.
-fn readings(shown: Parting, other: Parting, is_unclear: Bool, is_lenient: Bool) -> List<Int> {
+fn readings(shown: Between, other: Between, is_unclear: Bool, is_lenient: Bool) -> List<Int> {
   (one, two) = (Int(shown), Int(other))
   if is_lenient { return [min(one, two), (one + two) / 2, max(one, two)] }
   if is_unclear { [one, two] } else { [one] }
@@ -81,6 +81,8 @@ fn layouts(pieces: [Piece], is_lenient: Bool) -> List<Text> {
       }
     }
 
+    // What follows a float may go beside it.
+    if is_lenient and before is :floating { partings.add(Int(Between.space)) }
     texts = texts.flat_map(text => partings.map(at => text + ["", " ", "\n"][at] + words.text))
     before = wrapper
   }
@@ -132,6 +134,7 @@ table Pair        | markup: Str                                         | may_sh
   cells           | "<table><tr><td>ONE<td>TWO</table>"                 | true                                     | false
   paragraph_cells | "<table><tr><td><p>ONE</p></td><td><p>TWO</p></td></tr></table>" | true                        | true
   narrow_cells    | "{sheet}<table><tr><td class=narrow>ONE<td>TWO</table>" | true                                 | true
+  spacer_cell     | "{sheet}<table><tr><td>ONE<td class=gone></td><td>TWO</table>" | true                          | false
   rows            | "<table><tr><td>ONE<tr><td>TWO</table>"             | false                                    | true
   inner_rows      | "<table><td><table><tr><th>ONE<tr><th>TWO</table></table>" | false                             | true
   items           | "<ul><li>ONE<li>TWO</ul>"                           | false                                    | true
@@ -161,4 +164,48 @@ test "two items make a heading if they may share a line, and the first if it may
   } else {
     expect reading_of(labeled) is :readable(_)
   }
+}
+
+test "a heading is quoted from the start of the line that it most likely shows in" {
+  (page, quoted) = each(
+    ("<style>p \{ white-space: pre }</style><p>Hello\nOld keys:\nRef 5</p>", "Old keys:"),
+    ("{sheet}<div>These are <div class=inline>old keys:</div></div>", "These are old keys:"),
+    ("{sheet}<p>&gt; Hello <b class=narrow>Old keys:</b></p>", "Old keys:"),
+    ("{sheet}<p>Keys\n  (<b class=spaced>old</b>)<br hidden>:</p>", "Keys (old):"),
+    ("<dl><dd>Old <br hidden>keys:</dd><dd>Ref 5</dd></dl><p>Pending:</p>", "Old keys:"),
+  )
+  expect reading_of(page) == :unreadable(:bad_text(:doubtful_heading(quoted)))
+}
+
+test "a heading counts even if its quotation doesn't show where its word ends" {
+  expect reading_of("<p><b style='float: left'>Removed</b>:now :</p>") is :unreadable(_)
+}
+
+test "a heading that's quoted, struck out or hidden still isn't one" {
+  heading = "<b style='margin: 4px'>Removed</b>records:"
+  page = each(
+    "<p>&gt; {heading}</p>",
+    "<blockquote>{heading}</blockquote>",
+    "<p><s>{heading}</s></p>",
+    "<p hidden>{heading}</p>",
+  )
+  expect reading_of(page) is :readable(_)
+}
+
+test "a heading is above just the records below it, in any part of the body" {
+  (heading, entry) = ("<dl><dd>Added:<dd>Ref 5</dl>", "IN DS {record_of(:first)}")
+  parts: List<Text> = [
+    "\nHello\n\na.test. {entry}",
+    "Content-Type: text/html\n\n<p><s>x</s>b.test. {entry}</p>{heading}c.test. {entry}",
+    "\nd.test. {entry}",
+  ]
+  header = "Date: 1 Jan 2027 00:00 +0000\nContent-Type: multipart/mixed; boundary=b\n\n"
+  expect notice.read_mail("{header}--b\n{parts.join("\n--b\n")}\n--b--").reading is :readable(found)
+    and found.listings.values().map(listing => listing.is_partial) == [false, false, true, true]
+}
+
+test "a style that may part a label from its value doesn't stop them from being read" {
+  cell = "<td style='display: block'>"
+  page = "<table><tr>{cell}Domain:{cell}b.test</table><dl><dd>DS:<dd>none</dl>"
+  expect reading_of(page) is :readable(found) and found.listings.has("b.test")
 }

@@ -2,7 +2,10 @@
 import html
 import html/appearance { Style, StyleSheet }
 import ./css_doubts { Doubts }
-import ./notice_text
+import ./css_layout
+import ./heading { Gap }
+import ./html_layout { Layout }
+import ./notice_text { Body }
 
 // An element that's left out has no end tag, so there's no telling which text is inside it.
 pub data Unclosed { tag: Text }
@@ -63,16 +66,14 @@ fn Region.check_closed(self) {
 // the next records are for.
 type Writer {
   text: Text = "",
+  line_count: Size = 0,
   line: Text = "",
   retracted: Text = "",
   is_in_quotation: Bool = false,
 }
 
 fn Writer.add(edit self, words: Str, is_retracted: Bool) {
-  for index, piece in words.split('\n').list() {
-    if index > 0 { @end_line() }
-    if is_retracted { @retracted.add(piece) } else { @line.add(piece) }
-  }
+  if is_retracted { @retracted.add(words) } else { @line.add(words) }
 }
 
 fn Writer.separate(edit self, gap: Gap) {
@@ -87,14 +88,17 @@ fn Writer.separate(edit self, gap: Gap) {
 }
 
 fn Writer.end_line(edit self) {
-  if not @retracted.is_blank() { @text.add("> {@retracted}\n") }
-  @text.add("{@line}\n")
+  if not @retracted.is_blank() { @add_line("> {@retracted}") }
+  @add_line(@line)
   if notice_text.begins_quotation(@line) { @is_in_quotation = true }
   @retracted.clear()
   @line.clear()
 }
 
-type Gap = joined | space | new_line
+fn Writer.add_line(edit self, line: Str) {
+  @text.add("{line}\n")
+  @line_count += 1
+}
 
 // What stands for an element's start or end. A table's row becomes one line.
 fn gap_at(tag: Str) -> Gap {
@@ -102,7 +106,10 @@ fn gap_at(tag: Str) -> Gap {
   if appearance.separates_words(tag) { :new_line } else { :joined }
 }
 
+// Records are read from the writer's lines, which go mostly by tags. A heading may also be a line
+// of the layout, which goes by every style that may apply.
 type Converter {
+  layout: Layout,
   writer: Writer = Writer {},
   metadata: Region = Region {},
   retracted: Region = Region {},
@@ -112,6 +119,7 @@ type Converter {
 }
 
 fn Converter.start(edit self, tag: html.Tag, style: Style, is_doubted: Bool) {
+  @layout.start(tag, is_doubted)
   gap = gap_at(tag.name)
   is_styled_block = gap is :joined and style.is_block and not html.is_void(tag.name)
   @writer.separate(if is_styled_block { :new_line } else { gap })
@@ -122,6 +130,7 @@ fn Converter.start(edit self, tag: html.Tag, style: Style, is_doubted: Bool) {
 }
 
 fn Converter.end(edit self, name: Str) {
+  @layout.end(name)
   @writer.separate(if @styled_blocks.ends_at(name) { :new_line } else { gap_at(name) })
   @styled_blocks.leave(name)
   @metadata.leave(name)
@@ -131,15 +140,42 @@ fn Converter.end(edit self, name: Str) {
 
 fn Converter.add_text(edit self, words: Str) {
   if @metadata.is_open() { return }
-  shown = if @preformatted.is_open() { words } else { words.replace("\n", " ") }
-  @writer.add(shown, @retracted.is_open())
+  is_retracted = @retracted.is_open()
+  for index, piece in words.split('\n').list() {
+    if index > 0 {
+      if @preformatted.is_open() { @writer.end_line() } else { @writer.add(" ", is_retracted) }
+      @layout.add_line_break()
+    }
+
+    @writer.add(piece, is_retracted)
+    if is_retracted { @layout.add_retracted() } else { @layout.add_text(piece, @writer.line_count) }
+  }
 }
 
-fn Converter.run(tokens: [html.Token], sheet: StyleSheet, doubts: Doubts) -> Converter {
-  var converter = Converter {}
-  for token in tokens {
+fn Converter.body(edit self) -> Body { Body { text: @writer.text, headings: @layout.headings() } }
+
+data Page { tokens: List<html.Token>, css: Text, sheet: StyleSheet, layout_sheet: css_layout.Sheet }
+
+fn Page.parse(source: Str) -> Page {
+  tokens = html.tokens(source)
+  css = read_css(tokens)
+  var sheet = StyleSheet.new()
+  sheet.add(css)
+  has_media = tokens.any(token => {
+    token is :start(tag)
+      and tag.name == "style"
+      and (tag.get("media") else "all") is not "all" | "screen"
+  })
+
+  layout_sheet = css_layout.Sheet.parse(css, has_media)
+  Page { tokens, css, sheet, layout_sheet }
+}
+
+fn Converter.run(page: Page, doubts: Doubts) -> Converter {
+  var converter = Converter { layout: Layout.new(page.layout_sheet) }
+  for token in page.tokens {
     match token {
-      :start(tag) => converter.start(tag, style_of(tag, sheet), doubts.covers(tag))
+      :start(tag) => converter.start(tag, style_of(tag, page.sheet), doubts.covers(tag))
       :end(name) => converter.end(name)
       :text(words) => converter.add_text(words)
       :comment(_) => {}
@@ -152,24 +188,21 @@ fn Converter.run(tokens: [html.Token], sheet: StyleSheet, doubts: Doubts) -> Con
   converter
 }
 
-// `certain` is `text`, but treats all that a style sheet might retract as retracted.
-pub data Converted { text: Text, certain: Text }
+// `certain` is `whole`, but treats all that a style sheet might retract as retracted.
+pub data Converted { whole: Body, certain: Body }
 
 pub fn convert(source: Str) -> Converted {
-  tokens = html.tokens(source)
-  css = read_css(tokens)
-  var sheet = StyleSheet.new()
-  sheet.add(css)
-
-  trusting = Converter.run(tokens, sheet, Doubts.none())
+  page = Page.parse(source)
+  var trusting = Converter.run(page, Doubts.none())
   trusting.metadata.check_closed()
   trusting.retracted.check_closed()
-  text = trusting.writer.text
+  whole = trusting.body()
 
   // An element in the quotation is neither around nor before one above it, so it casts no doubt.
-  doubts = Doubts.of(css, tokens[..trusting.own_tokens])
-  certain = if doubts.is_empty() { text } else { Converter.run(tokens, sheet, doubts).writer.text }
-  Converted { text, certain }
+  doubts = Doubts.of(page.css, page.tokens[..trusting.own_tokens])
+  if doubts.is_empty() { return Converted { whole, certain: whole } }
+  var doubting = Converter.run(page, doubts)
+  Converted { whole, certain: doubting.body() }
 }
 
 // In both, the lines of a quoted element begin with ">". `source` stops at a quotation that runs to
@@ -177,23 +210,21 @@ pub fn convert(source: Str) -> Converted {
 pub data Unquoted { source: Text, shown: Text }
 
 pub fn without_quotations(source: Str) -> Unquoted {
-  tokens = html.tokens(source)
-  var sheet = StyleSheet.new()
-  sheet.add(read_css(tokens))
-  converter = Converter.run(tokens, sheet, Doubts.none())
+  page = Page.parse(source)
+  converter = Converter.run(page, Doubts.none())
 
-  var page = html.tokenizer(source), quoted = Region {}, own = "", start = 0
-  for token in tokens[..converter.own_tokens] {
-    _ = page.next()
-    piece = source[start..page.position]
+  var tokenizer = html.tokenizer(source), quoted = Region {}, own = "", start = 0
+  for token in page.tokens[..converter.own_tokens] {
+    _ = tokenizer.next()
+    piece = source[start..tokenizer.position]
     own.add(if quoted.is_open() { piece.replace("\n", "\n>") } else { piece })
-    start = page.position
+    start = tokenizer.position
     if token is :start(tag) { quoted.enter(tag, is_quotation(tag)) }
     if token is :end(name) { quoted.leave(name) }
   }
 
   // A tag that's cut short is no token.
-  if converter.own_tokens == tokens.size { own.add(source[start..]) }
+  if converter.own_tokens == page.tokens.size { own.add(source[start..]) }
 
   // With no end tag, there's no telling what's quoted.
   Unquoted { source: if quoted.is_open() { source } else { own }, shown: converter.writer.text }

@@ -1,6 +1,6 @@
 // Returns the lines that aren't blank or quoted.
 fn lines_of(source: Str) -> List<Text> {
-  lines = convert(source).text.lines().map(line => line.words().list().join(" "))
+  lines = convert(source).whole.text.lines().map(line => line.words().list().join(" "))
   lines.filter(line => line != "" and not line.starts_with(">"))
 }
 
@@ -9,8 +9,8 @@ expect lines_of("<tr><th>DS:</th><td>1</td></tr><tr><td>2<td>3") == ["DS: 1", "2
 expect lines_of("<pre>a\nb</pre>c\nd") == ["a", "b", "c d"]
 expect lines_of("<style>a</style></s><blockquote>b<del>c</del>d</blockquote><!--e-->f") == ["f"]
 
-expect convert("<script>a</script>b<s>c\nd</s>e<br>f").text == "> c d\nbe\nf\n"
-expect convert("<pre>a<s>\nb</s>\nc").text == "\na\n> b\n\nc\n"
+expect convert("<script>a</script>b<s>c\nd</s>e<br>f").whole.text == "> c d\nbe\nf\n"
+expect convert("<pre>a<s>\nb</s>\nc").whole.text == "\na\n> b\n\nc\n"
 
 test "a block is on lines of its own" {
   tag = each(
@@ -74,5 +74,5 @@ test "where a left-out element ends is never guessed" {
 test "a rule leaves text certain if it can't apply to it" {
   rule = each(".absent p", "img.absent + p", "p::before", "p::-webkit-scrollbar", ".note br")
   converted = convert("<style>{rule} \{ display: none }</style><p class=note><img>a<br>b</p>")
-  expect converted.certain == converted.text
+  expect converted.certain == converted.whole
 }

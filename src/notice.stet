@@ -3,8 +3,9 @@ import zone
 import extra/mbox
 import extra/mime
 import ./domain
+import ./heading { Heading }
 import ./html_text { Converted }
-import ./notice_text { Listing }
+import ./notice_text { Body, Listing }
 import ./run_in
 
 pub data Notice { at: Moment, listings: Map<domain.Name, Listing> }
@@ -57,15 +58,17 @@ fn read_notice(message: mime.Part) -> Notice {
   if holds_next_message(message.body) { fail run_into }
   at = read_date(message.headers)
   body = read_body(message)
-  var listings = notice_text.parse(body.text) catch problem { fail Problem.bad_text(problem) }
-  if body.certain != body.text {
-    var certain = notice_text.parse(body.certain) catch _ { fail Problem.doubtful_style }
+  var listings = parse(body.whole) catch problem { fail Problem.bad_text(problem) }
+  if body.certain != body.whole {
+    var certain = parse(body.certain) catch _ { fail Problem.doubtful_style }
     agree_on_partial(edit listings, edit certain)
     if certain != listings { fail Problem.doubtful_style }
   }
 
   Notice { at, listings }
 }
+
+fn parse(body: Body) -> Map<domain.Name, Listing> { notice_text.parse(body.text, body.headings) }
 
 // A listing that's partial in either reading is partial in both. That can only hold back a removal,
 // so it's no reason to reject the notice.
@@ -112,21 +115,33 @@ fn read_date(headers: mime.Headers) -> Moment {
 const no_break_space = "\u{A0}"
 
 fn read_body(message: mime.Part) -> Converted {
-  var body = Converted { text: "", certain: "" }
+  var body = Converted { whole: Body {}, certain: Body {} }
+  var whole_lines: Size = 0
+  var certain_lines: Size = 0
   for part in message.body_parts("text/plain") {
     text = part.text_strict() catch reason { fail Problem.damaged("{reason}") }
     is_html = part.headers.content_type() == "text/html"
-    converted = if is_html { read_html(text) } else { Converted { text, certain: text } }
-    add_part(edit body.text, converted.text)
-    add_part(edit body.certain, converted.certain)
+    converted = if is_html {
+      read_html(text)
+    } else {
+      Converted { whole: Body { text }, certain: Body { text } }
+    }
+
+    add_part(edit body.whole, edit whole_lines, converted.whole)
+    add_part(edit body.certain, edit certain_lines, converted.certain)
   }
 
   body
 }
 
-fn add_part(edit body: Text, part: Str) {
-  body.add(part.replace(no_break_space, " "))
-  body.push('\n')
+fn add_part(edit body: Body, edit line_count: Size, part: Body) {
+  for shown in part.headings {
+    body.headings.push(Heading { ..shown, line: line_count + shown.line })
+  }
+
+  body.text.add(part.text.replace(no_break_space, " "))
+  body.text.push('\n')
+  line_count += part.text.count("\n") + 1
 }
 
 fn read_html(source: Str) -> Converted {

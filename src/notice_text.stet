@@ -10,8 +10,11 @@
 import unicode
 import ./domain
 import ./ds
-import ./heading { Sense, as_shown, sense_of }
+import ./heading { Heading, Sense, as_shown, sense_of }
 import ./timing { TtlSeconds }
+
+// `headings` are those that HTML may show, in order, whether or not they're lines of the text.
+pub data Body { text: Text = "", headings: List<Heading> = [] }
 
 // All that a notice says the parent holds for one domain.
 pub data Listing {
@@ -66,10 +69,15 @@ type Parser {
 }
 
 // Fails if any part can't be read, since the rest would misstate what the parent holds.
-pub fn parse(text: Str) -> Map<domain.Name, Listing> {
-  var parser = Parser {}
+pub fn parse(text: Str, headings: [Heading] = []) -> Map<domain.Name, Listing> {
+  var parser = Parser {}, later = headings
   lines = own_lines(text)
   for index, line in lines {
+    while not line.starts_with(">") and later.first() is some(shown) and shown.line <= index {
+      if not is_just(shown, line) { parser.note_sense(shown.sense, shown.text) }
+      later = later[1..]
+    }
+
     parser.read_line(line.trim(), lines[index + 1..])
     parser.note_heading(line)
   }
@@ -81,6 +89,13 @@ pub fn parse(text: Str) -> Map<domain.Name, Listing> {
   }
 
   parser.listings
+}
+
+// Such a heading is left to `note_heading`, since it isn't above the line's own record.
+fn is_just(shown: Heading, line: Str) -> Bool {
+  text = as_shown(line)
+  words = unicode.words(text)
+  words == unicode.words(shown.text) and words.any(word => sense_of(word) == shown.sense)
 }
 
 // The lines above any quotation that runs to the end.
