@@ -927,6 +927,41 @@ test "nor is one removed by a notice that says added in such a heading" with sce
   expect_report(mails, log, 1, report)
 }
 
+test "a longer TTL on a line of its own gets a warning" with scenarios {
+  labeled = "Domain: example.com\nDS: {old_ds}\nTTL: 172800 seconds\n\n"
+    + "Domain: example.net\nTTL: 3600\nDS: {spare_ds}"
+  zone_file = "$TTL 86400\nexample.net. 3600 IN DS {spare_ds}\nexample.org. IN DS {new_ds}"
+  log = """
+    domain example.com ttl 3600
+    domain example.net ttl 3600
+    domain example.org ttl 3600
+    2027-01-01T12:00:00Z example.com retire the old key needs {old_ds}
+    """
+  report = """
+    example.com (parent TTL 3600s)
+      WARNING: message 1 gives a longer TTL, of 172800s
+      from 2027-01-01T10:00:00Z (message 1)
+        DS {old_ds}
+      ok 2027-01-01T12:00:00Z retire the old key (log line 4)
+        needs DS {old_ds}
+        confirmed 2027-01-01T10:00:00Z (message 1), TTL over at 2027-01-01T11:00:00Z
+
+    example.net (parent TTL 3600s)
+      from 2027-01-01T10:00:00Z until 2027-01-02T10:00:00Z (message 1)
+        DS {spare_ds}
+      from 2027-01-02T10:00:00Z (message 2)
+        DS {spare_ds}
+
+    example.org (parent TTL 3600s)
+      WARNING: message 2 gives a longer TTL, of 86400s
+      from 2027-01-02T10:00:00Z (message 2)
+        DS {new_ds}
+
+    1 step checked, 0 flagged, 0 notices rejected, 2 warnings
+    """
+  expect_report([mail_of((1, "10:00"), labeled), mail_of((2, "10:00"), zone_file)], log, 1, report)
+}
+
 fn refusal(message: Str) -> CommandResult {
   CommandResult { exit_code: 2, stderr: "dsmail: {message}\n" }
 }
