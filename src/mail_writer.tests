@@ -80,7 +80,7 @@ fn listing_statements(domain: Domain, listing: Listing, style: Style) -> List<St
   }
 
   records = listing.keys.map(key => record_statement(start, key, style))
-  if listing.form is :zone_file(some(_)) { records } else { heading + records }
+  if listing.has_domain_line() { heading + records } else { records }
 }
 
 fn notice_statements(
@@ -93,7 +93,9 @@ fn notice_statements(
   for domain in Domain.all {
     listing = listings[Int(domain)] else continue
     if listing.has_added_heading { statements.push(["These were added:"]) }
+    if listing.directive is some(hours) { statements.push(["$TTL {hours * 3600}"]) }
     statements += listing_statements(domain, listing, style)
+    if listing.ttl_line is some(hours) { statements.push(["TTL: {hours * 3600}"]) }
   }
 
   fault = flaw else return statements

@@ -19,7 +19,19 @@ pub table Flaw      | domain: Str | heading: Str  | line: Str {
 }
 
 pub type Form = labeled | zone_file(stated_ttl: TtlHours?)
-pub data Listing { keys: List<Key>, form: Form, has_added_heading: Bool }
+
+// A `$TTL` line may come before the listing, and a `TTL:` line after it.
+pub data Listing {
+  keys: List<Key>,
+  form: Form,
+  has_added_heading: Bool,
+  directive: TtlHours?,
+  ttl_line: TtlHours?,
+}
+
+pub fn Listing.has_domain_line(self) -> Bool {
+  @keys.is_empty() or @form is not :zone_file(some(_))
+}
 
 // An earlier notice, at the end of a mail. It never changes the outcome.
 pub data Quotation { marker: Marker, listings: [Listing?; 2], flaw: Flaw? }
@@ -106,7 +118,7 @@ fn World.rejection(self, index: Size) -> Str? {
 }
 
 // What one accepted notice says of one domain.
-data Notice { message: Int, hour: Hour, listing: Listing, is_partial: Bool }
+data Notice { message: Int, hour: Hour, listing: Listing, is_partial: Bool, stated_ttl: Int }
 
 fn World.notices_about(self, domain: Domain) -> List<Notice> {
   var notices = List<Notice>()
@@ -114,7 +126,8 @@ fn World.notices_about(self, domain: Domain) -> List<Notice> {
     if @rejection(index) is none and mail.listings[Int(domain)] is some(listing) {
       is_partial = not listing.keys.is_empty()
         and mail.listings[..Int(domain) + 1].any(above => above?.has_added_heading == true)
-      notices.push(Notice { message: index + 1, hour: mail.hour, listing, is_partial })
+      stated_ttl = mail.stated_ttl(Int(domain), listing)
+      notices.push(Notice { message: index + 1, hour: mail.hour, listing, is_partial, stated_ttl })
     }
   }
 
@@ -200,15 +213,27 @@ fn messages_at(notices: [Notice], hour: Int) -> Text {
   "({if numbers.size > 1 { "messages" } else { "message" }} {numbers.join(", ")})"
 }
 
-fn stated_ttl(notice: Notice) -> Int {
-  if notice.listing.keys.is_empty() { return 0 }
-  if notice.listing.form is :zone_file(some(hours)) { hours } else { 0 }
+// The longest TTL that the mail gives for the listing at `place`, or else 0.
+pub fn Mail.stated_ttl(self, place: Size, listing: Listing) -> Int {
+  var stated = List<Int>()
+  if not listing.keys.is_empty() and listing.form is :zone_file(own) {
+    directives = @listings[..place + 1].filter_map(above => above?.directive)
+    stated.push(own else directives.last() else 0)
+  }
+
+  for index, other in @listings {
+    hours = other?.ttl_line else continue
+    owner = @listings[..index + 1].find_last_where(above => above?.has_domain_line() == true)
+    if owner is none or owner == place { stated.push(hours) }
+  }
+
+  stated.max() else 0
 }
 
 fn ttl_warning(notices: [Notice], ttl: Int) -> Text? {
-  longest = try notices.map(notice => stated_ttl(notice)).max()
+  longest = try notices.map(notice => notice.stated_ttl).max()
   if longest <= ttl { return none }
-  source = try notices.first_where(notice => stated_ttl(notice) == longest)
+  source = try notices.first_where(notice => notice.stated_ttl == longest)
   "  WARNING: message {source.message} gives a longer TTL, of {longest * 3600}s"
 }
 

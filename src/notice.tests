@@ -431,6 +431,65 @@ test "what shows as a heading is one, and is quoted as it shows" {
   expect problem_in(html_notice(page, "none")) == refusal
 }
 
+table TtlForm | text: Str          | is_read: Bool {
+  bare        | "#"                | true
+  seconds     | "# seconds"        | true
+  upper       | "0#\tSECONDS"      | true
+  comment     | "# ; as agreed"    | true
+  nothing     | ""                 | false
+  unit        | "#s"               | false
+  hours       | "# hours"          | false
+  remark      | "# seconds, or so" | false
+  signed      | "+#"               | false
+  grouped     | "#,000"            | false
+}
+
+table TtlLabel    | text: Str {
+  line            | "TTL: "
+  lower_line      | "ttl :"
+  directive       | "$TTL "
+  lower_directive | "$ttl\t"
+}
+
+fn ttl_in(message: Str) -> Int? {
+  :readable(notice) = read_mail(message).reading else panic("the notice is sound")
+  notice.listings.get("a.test")?.longest_ttl
+}
+
+test "a TTL line counts just if it's in one of the two forms, and isn't retracted" (
+  label: TtlLabel,
+  form: TtlForm,
+  is_retracted: Bool,
+  html: Html?,
+) {
+  seconds = each("0", "2147483647", "2147483648", "9".repeat(25))
+  text = label.text + form.text.replace("#", seconds)
+  record = Line { text: "a.test. IN DS {record_of(:first)}" }
+  message = message_of([Line { text, is_retracted }, record], html)
+  if is_retracted or not form.is_read {
+    expect ttl_in(message) is none
+  } else if seconds is "0" | "2147483647" {
+    expect ttl_in(message) == seconds.to_int()
+  } else {
+    expect problem_in(message) is some(:bad_text(:bad_ttl(_)))
+  }
+}
+
+test "one that a style sheet may hide counts unless it surely does, and never rejects the notice" {
+  (rules, counts) = each(
+    (".x \{ display: none }", false),
+    ("#gone \{ text-decoration: line-through }", false),
+    ("div.x p \{ visibility: hidden }", false),
+    ("@media (max-width: 600px) \{ .x \{ display: none } }", true),
+    (".x \{ display: none } @media (max-width: 600px) \{ .x \{ display: block } }", true),
+    ("pre .x \{ display: none }", true),
+    ("</style><style media=print>.x \{ display: none }", true),
+  )
+  line = "<div class=x id=gone><p>{each(TtlLabel.all).text}60</p></div>"
+  page = "<style>{rules}</style>{line}<pre>a.test. IN DS {record_of(:first)}</pre>"
+  expect ttl_in("{date_header}Content-Type: text/html\n\n{page}") == if counts { 60 } else { none }
+}
+
 table Phrase | text: Str                   | is_marker: Bool {
   original   | "Original Message"          | true
   forwarded  | "Forwarded message"         | true
@@ -541,6 +600,8 @@ test "a notice reads the same in every style" (
     and notice.listings.size == 2
     and notice.listings.get("a.test")?.records == records_of(first.keys)
     and notice.listings.get("b.test")?.records == records_of(second.keys)
+    and (notice.listings.get("a.test")?.longest_ttl else 0) == mail.stated_ttl(0, first) * 3600
+    and (notice.listings.get("b.test")?.longest_ttl else 0) == mail.stated_ttl(1, second) * 3600
 }
 
 table Separator | text: Str {
