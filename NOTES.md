@@ -39,6 +39,10 @@ None.
   ahead of it.
 - The known domains and each one's parent TTL come from the operator's log. A notice that states a
   longer TTL gets a warning, but the log's still decides.
+- A `TTL:` or `$TTL` line may end in a `;` comment. A `$TTL` in another form, such as `$TTL 1d`, is
+  prose, so it doesn't end the one before. A line that a style sheet only might strike out or hide
+  still counts. It doesn't if a rule of just tags, classes and ids does so on every screen, and no
+  other style may undo that.
 - A step names the whole DS record that it needs, since key tags can collide. If the parent held
   that record at the step, the match is the notice since which it had held it without a break.
   Otherwise it's the next notice that lists the record.

@@ -106,6 +106,15 @@ in either order and any case, with no blank line between. That includes what fol
 but not quotations or attachments. The last message is damaged if **the file ends in the middle of
 it**: the file doesn't end with a line break, or that message's Content-Length runs past its end.
 
+A notice that gives a longer TTL than the log's gets a warning, though the log's still decides. It
+can give one on a zone file's record line, or on a line of its own, in any case:
+- `TTL: N` is for the domain of the `Domain:` line above it, or if there's none, for every domain
+  that the notice lists.
+- `$TTL N` is for the zone-file records below it that give no TTL, until the next `$TTL`.
+
+N is digits, alone or followed by `seconds`, and one over 2,147,483,647 rejects the notice. A line
+doesn't count if it's quoted, struck out or hidden.
+
 A heading is a line that ends with a colon, and isn't quoted, struck out or hidden. In HTML, that's a
 line as it shows, and where a style leaves it unclear whether words or lines are parted, a heading
 in either reading counts. `<p><b>Requested by:</b> Ann</p>` isn't one. A notice is

@@ -3,6 +3,7 @@ import html
 import html/appearance
 import html/css_syntax
 import html/specificity
+import ./css_doubts
 import ./css_rules { Feature, features_in }
 
 pub type Display = hidden | inline | inline_box | cell | block | unknown
@@ -17,6 +18,7 @@ pub data Declared {
   direction: Flow? = none,  // in case it's a flex box
   keeps_line_breaks: Bool? = none,
   floats: Bool? = none,
+  retracts: Bool? = none,    // It strikes out or hides the element, or else may undo that.
   is_spaced: Bool = false,   // at its left or right
   fills_line: Bool = false,  // in case it's a box
 }
@@ -46,10 +48,15 @@ pub fn Declared.parse(declarations: Str, hidden: Str? = none) -> Declared {
   }
 
   if style.is_displayed == false { declared.display = :hidden }
+  if css_doubts.retracts(style) { declared.retracts = true }
   declared
 }
 
 fn Declared.set(edit self, property: Str, value: Str) {
+  if property is "display" | "visibility" | "text-decoration" | "text-decoration-line" {
+    @retracts = false
+  }
+
   match property {
     "display" => {
       @display = display_of(value)
@@ -100,6 +107,7 @@ pub fn Declared.over(self, weaker: Declared) -> Declared {
     direction: @direction else weaker.direction,
     keeps_line_breaks: @keeps_line_breaks else weaker.keeps_line_breaks,
     floats: @floats else weaker.floats,
+    retracts: @retracts else weaker.retracts,
     is_spaced: @is_spaced or weaker.is_spaced,
     fills_line: @fills_line or weaker.fills_line,
   }

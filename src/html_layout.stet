@@ -20,6 +20,7 @@ data Element {
   floats: Bool = false,
   is_hidden: Bool = false,
   may_be_hidden: Bool = false,
+  is_surely_retracted: Bool = false,
 }
 
 // `styles` has the ways that it may be styled, the likeliest first.
@@ -37,6 +38,7 @@ fn Element.child(self, name: Str, styles: [Declared], is_doubted: Bool) -> Eleme
     or @flows.any(flow => flow is :row | :mixed)
     or styles.any(style => style.display is some(:inline_box | :cell))
 
+  is_retracted = styles[0].retracts == true and not styles.any(style => style.retracts == false)
   Element {
     name,
     edge: any_of(edges),
@@ -46,6 +48,7 @@ fn Element.child(self, name: Str, styles: [Declared], is_doubted: Bool) -> Eleme
     floats,
     is_hidden: @is_hidden or styles.all(style => style.display is some(:hidden)),
     may_be_hidden: @may_be_hidden or is_doubted,
+    is_surely_retracted: @is_surely_retracted or is_retracted,
   }
 }
 
@@ -172,6 +175,9 @@ fn Layout.part(edit self, parting: Parting) {
   is_in_box = @current().boxes > @fewest_boxes
   @pending = @pending.followed_by(if is_in_box { parting.softened() } else { parting })
 }
+
+// Whether a style strikes out or hides the text here on any screen, and no other may undo that.
+pub fn Layout.is_surely_retracted(self) -> Bool { @current().is_surely_retracted }
 
 pub fn Layout.add_line_break(edit self) { @part(@current().shown(@current().line_break)) }
 

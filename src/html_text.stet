@@ -70,6 +70,8 @@ type Writer {
   line: Text = "",
   retracted: Text = "",
   is_in_quotation: Bool = false,
+  has_hidden_text: Bool = false,  // in this line, by a style sheet's rule that surely applies
+  hidden_lines: Set<Size> = Set(),
 }
 
 fn Writer.add(edit self, words: Str, is_retracted: Bool) {
@@ -89,6 +91,7 @@ fn Writer.separate(edit self, gap: Gap) {
 
 fn Writer.end_line(edit self) {
   if not @retracted.is_blank() { @add_line("> {@retracted}") }
+  if replace(edit @has_hidden_text, false) { @hidden_lines.add(@line_count) }
   @add_line(@line)
   if notice_text.begins_quotation(@line) { @is_in_quotation = true }
   @retracted.clear()
@@ -148,11 +151,18 @@ fn Converter.add_text(edit self, words: Str) {
     }
 
     @writer.add(piece, is_retracted)
-    if is_retracted { @layout.add_retracted() } else { @layout.add_text(piece, @writer.line_count) }
+    if is_retracted {
+      @layout.add_retracted()
+    } else {
+      @layout.add_text(piece, @writer.line_count)
+      if @layout.is_surely_retracted() and not piece.is_blank() { @writer.has_hidden_text = true }
+    }
   }
 }
 
-fn Converter.body(edit self) -> Body { Body { text: @writer.text, headings: @layout.headings() } }
+fn Converter.body(edit self) -> Body {
+  Body { text: @writer.text, headings: @layout.headings(), hidden_lines: @writer.hidden_lines }
+}
 
 data Page { tokens: List<html.Token>, css: Text, sheet: StyleSheet, layout_sheet: css_layout.Sheet }
 

@@ -61,22 +61,26 @@ fn read_notice(message: mime.Part) -> Notice {
   var listings = parse(body.whole) catch problem { fail Problem.bad_text(problem) }
   if body.certain != body.whole {
     var certain = parse(body.certain) catch _ { fail Problem.doubtful_style }
-    agree_on_partial(edit listings, edit certain)
+    agree_on_cautions(edit listings, edit certain)
     if certain != listings { fail Problem.doubtful_style }
   }
 
   Notice { at, listings }
 }
 
-fn parse(body: Body) -> Map<domain.Name, Listing> { notice_text.parse(body.text, body.headings) }
+fn parse(body: Body) -> Map<domain.Name, Listing> {
+  notice_text.parse(body.text, body.headings, body.hidden_lines)
+}
 
-// A listing that's partial in either reading is partial in both. That can only hold back a removal,
-// so it's no reason to reject the notice.
-fn agree_on_partial(edit one: Map<domain.Name, Listing>, edit other: Map<domain.Name, Listing>) {
+// A listing that's partial in either reading is partial in both, and has the longer TTL. That can
+// only hold back a removal or give a warning, so it's no reason to reject the notice.
+fn agree_on_cautions(edit one: Map<domain.Name, Listing>, edit other: Map<domain.Name, Listing>) {
   for name, edit listing in one {
     edit counterpart = other.get(name) else continue
     listing.is_partial = listing.is_partial or counterpart.is_partial
     counterpart.is_partial = listing.is_partial
+    listing.note_ttl(counterpart.longest_ttl)
+    counterpart.longest_ttl = listing.longest_ttl
   }
 }
 
@@ -139,6 +143,7 @@ fn add_part(edit body: Body, edit line_count: Size, part: Body) {
     body.headings.push(Heading { ..shown, line: line_count + shown.line })
   }
 
+  for line in part.hidden_lines { body.hidden_lines.add(line_count + line) }
   body.text.add(part.text.replace(no_break_space, " "))
   body.text.push('\n')
   line_count += part.text.count("\n") + 1

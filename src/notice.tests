@@ -490,6 +490,11 @@ test "one that a style sheet may hide counts unless it surely does, and never re
   expect ttl_in("{date_header}Content-Type: text/html\n\n{page}") == if counts { 60 } else { none }
 }
 
+test "but a notice is still rejected if a style sheet might hide a record's own TTL" {
+  page = "<style>.x \{ display: none }</style>a.test. <b class=x>60</b> IN DS {record_of(:first)}"
+  expect problem_in("{date_header}Content-Type: text/html\n\n{page}") == :doubtful_style
+}
+
 table Phrase | text: Str                   | is_marker: Bool {
   original   | "Original Message"          | true
   forwarded  | "Forwarded message"         | true

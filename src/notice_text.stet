@@ -3,6 +3,7 @@
 //     Domain: example.com
 //     DS: 11111 13 2 AAAA…
 //     DS: 22222 13 2 BBBB…
+//     TTL: 3600
 //     example.org. 86400 IN DS 33333 13 2 CCCC…
 //
 // Other lines are prose, and are passed over unless they seem to hold a record, or are a heading
@@ -13,15 +14,28 @@ import ./ds
 import ./heading { Heading, Sense, as_shown, sense_of }
 import ./timing { TtlSeconds }
 
-// `headings` are those that HTML may show, in order, whether or not they're lines of the text.
-pub data Body { text: Text = "", headings: List<Heading> = [] }
+// A notice's text, and what its HTML says beside that. Lines count from 0.
+pub data Body {
+  text: Text = "",
+  // all that may show, in order, even if they aren't lines of the text
+  headings: List<Heading> = [],
+  hidden_lines: Set<Size> = Set(),  // where a style sheet surely strikes out or hides something
+}
 
 // All that a notice says the parent holds for one domain.
 pub data Listing {
   records: Set<ds.Record> = Set(),
   says_none: Bool = false,
   is_partial: Bool = false,  // a record is below a heading that says "added", so there may be more
-  longest_ttl: TtlSeconds? = none,  // if any of its records has one
+  longest_ttl: TtlSeconds? = none,  // of all that are given for it
+  longest_record_ttl: TtlSeconds? = none,  // of those on its records' own lines
+}
+
+pub fn Listing.note_ttl(edit self, ttl: TtlSeconds?) { @longest_ttl = longer(@longest_ttl, ttl) }
+
+fn longer(one: TtlSeconds?, other: TtlSeconds?) -> TtlSeconds? {
+  seconds = one else return other
+  max(seconds, other else seconds)
 }
 
 pub type Problem =
@@ -66,10 +80,16 @@ type Parser {
   says_added: Bool = false,         // in any heading so far
   wrapped_lines: Int = 0,           // how many of the next lines were read with the latest record
   hex_run: HexRun = HexRun {},
+  general_ttl: TtlSeconds? = none,  // the longest on a TTL line above every Domain line
+  default_ttl: TtlSeconds? = none,  // from the latest $TTL line
 }
 
 // Fails if any part can't be read, since the rest would misstate what the parent holds.
-pub fn parse(text: Str, headings: [Heading] = []) -> Map<domain.Name, Listing> {
+pub fn parse(
+  text: Str,
+  headings: [Heading] = [],
+  hidden_lines: Set<Size> = Set(),
+) -> Map<domain.Name, Listing> {
   var parser = Parser {}, later = headings
   lines = own_lines(text)
   for index, line in lines {
@@ -79,11 +99,13 @@ pub fn parse(text: Str, headings: [Heading] = []) -> Map<domain.Name, Listing> {
     }
 
     parser.read_line(line.trim(), lines[index + 1..])
+    if not hidden_lines.has(index) { parser.read_ttl_line(line.trim()) }
     parser.note_heading(line)
   }
 
   if parser.listings.is_empty() { fail Problem.no_domain }
-  for name, listing in parser.listings {
+  for name, edit listing in parser.listings {
+    listing.note_ttl(parser.general_ttl)
     if listing.records.is_empty() and not listing.says_none { fail Problem.no_records(name) }
     if listing.says_none and not listing.records.is_empty() { fail Problem.none_and_records(name) }
   }
@@ -196,7 +218,7 @@ fn Parser.read_unlabeled(edit self, line: Str, following: [Str]) {
   if find_ds_type(words) is some(at) {
     name = domain.parse(words[0]) else fail Problem.bad_name(words[0])
     @read_record(name, line, words[at + 1..], following)
-    if words[1..at].first_where(word => is_number(word)) is some(ttl) { @read_ttl(name, line, ttl) }
+    @read_record_ttl(name, line, words[1..at].first_where(word => is_number(word)))
   } else {
     @check_prose(line, line)
   }
@@ -214,10 +236,41 @@ fn Parser.read_record(edit self, name: domain.Name, line: Str, fields: [Str], fo
   listing.is_partial = @says_added
 }
 
-fn Parser.read_ttl(edit self, name: domain.Name, line: Str, word: Str) {
-  ttl = timing.parse_ttl(word) else fail Problem.bad_ttl(line)
+fn Parser.read_record_ttl(edit self, name: domain.Name, line: Str, word: Str?) {
+  own = if word is some(digits) { parse_ttl(line, digits) } else { none }
   edit listing = @listings.get_or_insert(name, Listing {})
-  listing.longest_ttl = max(ttl, listing.longest_ttl else ttl)
+  listing.longest_record_ttl = longer(listing.longest_record_ttl, own)
+  listing.note_ttl(own else @default_ttl)
+}
+
+// Reads `TTL: N` or `$TTL N`, if the line is one of those.
+fn Parser.read_ttl_line(edit self, line: Str) {
+  (label, rest) = split_ttl_label(line.cut(';').0) else return
+  value = rest.trim().lower_ascii()
+  digits = value.trim_suffix("seconds").trim_end()
+  if not is_number(digits) { return }
+
+  ttl = parse_ttl(line, digits)
+  match (label, @current) {
+    (:directive, _) => @default_ttl = ttl
+    (:field, some(name)) => @listings.get_or_insert(name, Listing {}).note_ttl(ttl)
+    (:field, none) => @general_ttl = longer(@general_ttl, ttl)
+  }
+}
+
+type TtlLabel = field | directive
+
+fn split_ttl_label(line: Str) -> (TtlLabel, Str)? {
+  if line.cut(':') is (label, some(value)) and label.trim().equals_no_case_ascii("ttl") {
+    return (:field, value)
+  }
+
+  (word, value) = unicode.split_prefix_where(line, char => not char.is_space())
+  if word.equals_no_case_ascii("$ttl") { (:directive, value) } else { none }
+}
+
+fn parse_ttl(line: Str, digits: Str) -> TtlSeconds {
+  timing.parse_ttl(digits) else fail Problem.bad_ttl(line)
 }
 
 fn Parser.check_comment(edit self, line: Str) {

@@ -61,6 +61,36 @@ test "a listing's TTL is the longest that any of its records states" {
   expect parse(text).get("a.test")?.longest_ttl == 60
 }
 
+test "a $TTL line is for the zone file's records that give no TTL, until the next one" {
+  record = record_of(:first)
+  text = """
+    a.test. IN DS {record}
+    $TTL 900
+    b.test. IN DS {record}
+    c.test. 5 IN DS {record}
+    Domain: d.test
+    DS: {record}
+    $TTL 60
+    $TTL 1d
+    e.test. IN DS {record}
+    """
+  expect parse(text).values().map(listing => listing.longest_ttl) == [none, 900, 5, none, 60]
+}
+
+test "a TTL line is for the Domain line above it, or else for every domain" {
+  record = record_of(:first)
+  text = """
+    a.test. IN DS {record}
+    TTL: 60
+    TTL: 5
+    Domain: b.test
+    DS: none
+    c.test. IN DS {record}
+    TTL: 900
+    """
+  expect parse(text).values().map(listing => listing.longest_ttl) == [60, 900, 60]
+}
+
 test "a zone file's line may be unreadable too" {
   expect parse("a.test. IN DS pending") fails :bad_record("a.test. IN DS pending", :missing_fields)
   expect parse("a..test. IN DS {record_of(:first)}") fails :bad_name("a..test.")
