@@ -1033,7 +1033,8 @@ test "a reader that goes away ends the tool with 141" with scenarios {
   })
 }
 
-fn cut_short(message: Str, cut: model.Cut) -> Text {
+fn cut_short(cut: model.Cut) -> Text {
+  message = mail_writer.message_text(cut.mail)
   kept = message.first_bytes(1 + Int(cut.at) % (message.size - 1))
   if not cut.has_length { return kept.trim_end() }
   body_size = message.size - mime.Headers.parse(message).raw.size
@@ -1041,19 +1042,13 @@ fn cut_short(message: Str, cut: model.Cut) -> Text {
 }
 
 fn mailbox_of(world: World) -> Text {
-  var mailbox = ""
-  for index, mail in world.mails {
-    message = mail_writer.message_text(mail)
-    if index == world.mails.size - 1 and world.cut is some(cut) {
-      return mailbox + separator + cut_short(message, cut)
-    }
-
-    mailbox.add("{separator}{message}\n")
-    if world.run_into == index + 1 {
-      mailbox.add("Subject: DS\nDate: 1 Jan 2027 09:00 +0000\n\nDomain: a.test\nDS: none\n\n")
-    }
+  var mailbox = world.mails.map(mail => "{separator}{mail_writer.message_text(mail)}\n").join("")
+  if world.run_into is some(mail) {
+    mailbox.add("{separator}{mail_writer.message_text(mail)}\n")
+    mailbox.add("Subject: DS\nDate: 1 Jan 2027 09:00 +0000\n\nDomain: a.test\nDS: none\n\n")
   }
 
+  if world.cut is some(cut) { mailbox.add(separator + cut_short(cut)) }
   mailbox
 }
 

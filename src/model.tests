@@ -48,19 +48,24 @@ pub data Mail {
 
 pub type Removal = of(Key) | all
 pub data Step { domain: Domain, hour: Hour, keys: List<Key>, removals: List<Removal> }
-pub type MessageNumber = Int where 1 <= it <= 4
 
-// The file's end is lost. If the last message has no Content-Length, that's in the middle of a
-// line.
-pub data Cut { has_length: Bool, at: u16 }
+// The file ends in this mail. If it has no Content-Length, that's in the middle of a line.
+pub data Cut { mail: Mail, has_length: Bool, at: u16 }
 
-// `run_into` is the message that has another appended to it, with no separator.
+// After `mails` comes `run_into`, which has another message appended to it, and then `cut`.
 pub data World {
   mails: List<Mail>,
   steps: List<Step>,
   ttls: [TtlHours; 2],
-  run_into: MessageNumber?,
+  run_into: Mail?,
   cut: Cut?,
+}
+
+fn World.messages(self) -> List<Mail> {
+  var messages = copy @mails
+  if @run_into is some(mail) { messages.push(mail) }
+  if @cut is some(cut) { messages.push(cut.mail) }
+  messages
 }
 
 // The log's order of domains isn't that of their names.
@@ -105,12 +110,13 @@ pub fn Mail.ends_in_quotation(self) -> Bool {
 }
 
 fn World.rejection(self, index: Size) -> Str? {
-  mail = @mails[index]
-  if @cut is not none and index == @mails.size - 1 {
+  messages = @messages()
+  mail = messages[index]
+  if @cut is not none and index == messages.size - 1 {
     return "the message is damaged: the file ends in the middle of it"
   }
 
-  if @run_into == index + 1 and not mail.ends_in_quotation() {
+  if index == @mails.size and not mail.ends_in_quotation() {
     return "the message is damaged: another message has run into it"
   }
 
@@ -122,7 +128,7 @@ data Notice { message: Int, hour: Hour, listing: Listing, is_partial: Bool, stat
 
 fn World.notices_about(self, domain: Domain) -> List<Notice> {
   var notices = List<Notice>()
-  for index, mail in @mails {
+  for index, mail in @messages() {
     if @rejection(index) is none and mail.listings[Int(domain)] is some(listing) {
       is_partial = not listing.keys.is_empty()
         and mail.listings[..Int(domain) + 1].any(above => above?.has_added_heading == true)
@@ -337,7 +343,7 @@ pub fn World.outcome(self, only: [Domain] = []) -> Outcome {
     lines.extend(["idle.test (parent TTL 0s)", "  no notices", ""])
   }
 
-  for index in 0..@mails.size {
+  for index in 0..@messages().size {
     if @rejection(index) is some(reason) { lines.push("REJECTED message {index + 1}: {reason}") }
   }
 
