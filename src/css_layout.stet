@@ -115,17 +115,21 @@ pub fn Declared.over(self, weaker: Declared) -> Declared {
 
 // One selector of a rule. It may apply to an element that has all of `own`, inside others that have
 // all of `around`. If it's plain, no screen's size, position or state comes into it.
-pub data Rule {
+data Rule {
   own: List<Feature>,
   around: List<Feature>,
-  rank: (Int, Int),
+  specificity: Int,
   is_plain: Bool,
   is_important: Bool,
   declared: Declared,
 }
 
-// Each rule is kept under the last feature that it asks of its element.
-pub type Sheet { rules: Map<Feature, List<Rule>> = Map() }
+// Each rule, with the last place that it has in the sheet.
+type Rules = Map<Rule, Int>
+
+// A rule is kept under the last of its `own`, and then the last of its `around`, so that a page
+// with many rules and many elements doesn't try each on each.
+pub type Sheet { rules: Map<Feature, Map<Feature, Rules>> = Map() }
 
 const combinators = ascii_set(" \t\r\n>+~")
 const sibling_marks = ascii_set("+~")
@@ -144,20 +148,47 @@ pub fn Sheet.parse(css: Str, has_media: Bool) -> Sheet {
       own = features_in(subject)
       var around = if context.find_in(sibling_marks) is none { features_in(context) } else { [] }
       around.retain(feature => not css_rules.implied_tags.has(feature))
-      sheet.rules.get_or_insert(own.last() else "*", []).push(Rule {
-        own,
-        around,
-        rank: (specificity.of(selector), index),
-        is_plain: not has_media
-          and not rule.is_nested
-          and selector.find_in(condition_marks) is none,
-        is_important: rule.declarations.contains("important"),
-        declared,
-      })
+      edit for_subject = sheet.rules.get_or_insert(own.last() else "*", Map())
+      edit rules = for_subject.get_or_insert(around.last() else "*", Map())
+      rules.put(
+        Rule {
+          own,
+          around,
+          specificity: specificity.of(selector),
+          is_plain: not has_media
+            and not rule.is_nested
+            and selector.find_in(condition_marks) is none,
+          is_important: rule.declarations.contains("important"),
+          declared,
+        },
+        index,
+      )
     }
   }
 
   sheet
+}
+
+// Has each feature of the elements that are open, with their positions.
+pub type OpenFeatures = Map<Feature, List<Size>>
+
+// Returns the rules that may apply to an element, the weakest first.
+fn Sheet.rules_for(self, features: [Feature], open: OpenFeatures) -> List<Rule> {
+  var found = List<(Rule, Int)>()
+  for feature in features {
+    for_subject = @rules.get(feature) else continue
+    for key in if for_subject.size < open.size { for_subject.keys() } else { open.keys() } {
+      rules = for_subject.get(key) else continue
+      for rule, place in rules {
+        if rule.own.all(each => features.has(each)) and rule.around.all(each => open.has(each)) {
+          found.push((rule, place))
+        }
+      }
+    }
+  }
+
+  found.sort_by(((rule, place)) => (rule.specificity, place))
+  found.map(((rule, _)) => rule)
 }
 
 // Returns the ways that an element may be styled, the likeliest first. A mail program may ignore
@@ -166,22 +197,12 @@ pub fn Sheet.styles_of(
   self,
   tag: html.Tag,
   features: [Feature],
-  is_around: fn(Str) -> Bool,
+  open: OpenFeatures,
 ) -> List<Declared> {
-  var rules = List<read Rule>()
-  for feature in features {
-    listed = @rules.get(feature) else continue
-    for rule in listed {
-      if rule.own.all(each => features.has(each)) and rule.around.all(each => is_around(each)) {
-        rules.push(rule)
-      }
-    }
-  }
-
+  rules = @rules_for(features, open)
   own = Declared.parse(tag.get("style") else "", tag.get("hidden"))
   usual = Declared.of_tag(tag.name)
   var from_sheet = usual
-  rules.sort_by(rule => rule.rank)
   for rule in rules {
     if rule.is_plain { from_sheet = rule.declared.over(from_sheet) }
   }

@@ -1,7 +1,7 @@
 // Works out how far apart a page's words may show, to find the headings that its styles make.
 import html
 import unicode
-import ./css_layout { Declared, Flow, Sheet }
+import ./css_layout { Declared, Flow, OpenFeatures, Sheet }
 import ./css_rules { Feature }
 import ./heading { Finder, Heading, Parting }
 
@@ -97,9 +97,9 @@ fn edge_of(name: Str, style: Declared, flow: Flow) -> Parting {
 pub type Layout {
   sheet: Sheet,
   open: List<Element> = [Element {}],
-  positions: Map<Feature, List<Size>> = Map(),  // of the open elements that have each feature
-  pending: Parting = new_line,                  // since the last word
-  fewest_boxes: Int = 0,                        // that have been open since then
+  positions: OpenFeatures = Map.of_pairs([("*", [0])]),
+  pending: Parting = new_line,  // since the last word
+  fewest_boxes: Int = 0,        // that have been open since then
   finder: Finder = Finder.new(),
 }
 
@@ -115,7 +115,7 @@ fn Layout.current(self) -> read Element { @open[@open.size - 1] }
 pub fn Layout.start(edit self, tag: html.Tag, is_doubted: Bool) {
   @end_implied_by(tag.name)
   features = css_rules.features_of(tag)
-  styles = @sheet.styles_of(tag, features, feature => @innermost(feature) is not none)
+  styles = @sheet.styles_of(tag, features, @positions)
   element = Element { ..@current().child(tag.name, styles, is_doubted), features }
   @part(element.shown(element.edge))
   if html.is_void(tag.name) or tag.foreign and tag.is_self_closing { return }
@@ -156,7 +156,12 @@ fn Layout.innermost(self, feature: Str) -> Size? { copy try (try @positions.get(
 
 fn Layout.close_from(edit self, position: Size) {
   while @open.size > position and @open.pop() is some(element) {
-    for feature in element.features { _ = @positions.get_or_insert(feature, []).pop() }
+    for feature in element.features {
+      edit positions = @positions.get(feature) else panic("an open element's features are listed")
+      _ = positions.pop()
+      if positions.is_empty() { _ = @positions.swap_remove(feature) }
+    }
+
     if @current().boxes < @fewest_boxes {
       // A block that follows a float goes beside it, as if it were one more box.
       @fewest_boxes = @current().boxes - if element.floats { 1 } else { 0 }

@@ -62,3 +62,32 @@ code=0
 [ "$code" = 1 ] || { echo "expected exit code 1, but got $code"; exit 1; }
 echo '2 steps checked, 1 flagged, 0 notices rejected, 0 warnings' > expected
 tail -n 1 partial | diff expected -
+
+# One HTML notice has 100,000 style rules and 100,000 elements, and then a heading that a rule makes.
+awk -v count=50000 'BEGIN {
+  print "From registrar@example.net Fri Jan  1 00:00:00 2027"
+  print "Date: 1 Jan 2027 00:00 +0000\nContent-Type: text/html\n\n<style>"
+  for (n = 0; n < count; n++) print ".c" n " b { margin: 1px } b { padding: 0 " n "px }"
+  print "</style>"
+  for (n = 0; n < count; n++) print "<p class=c" n "><b>Held</b>records:</p>"
+  printf "<p><b>Old</b>records:</p><p>a.test. IN DS 0 13 2 %064d</p>\n", 0
+}' > mbox
+
+code=0
+"$PROGRAM" mbox log > styled || code=$?
+[ "$code" = 1 ] || { echo "expected exit code 1, but got $code"; exit 1; }
+grep -qF 'REJECTED message 1: a record follows "Old records:"' styled
+
+# The last of 200,000 notices is rejected for its Content-Length, and no other is.
+awk 'BEGIN {
+  for (n = 0; n < 200000; n++) {
+    print "From registrar@example.net Fri Jan  1 00:00:00 2027"
+    print "Date: 1 Jan 2027 00:00 +0000\nContent-Length: 9999999\n\nDomain: a.test\nDS: none\n"
+  }
+}' > mbox
+
+code=0
+"$PROGRAM" mbox log > cut || code=$?
+[ "$code" = 1 ] || { echo "expected exit code 1, but got $code"; exit 1; }
+echo 'REJECTED message 200000: the message is damaged: the file ends in the middle of it' > expected
+grep '^REJECTED' cut | diff expected -
