@@ -31,14 +31,15 @@ None.
     stops.
 
 ## Other rules
+README.md's Limits list the known cases in which the program falls short of a rule here or above.
 - A domain that `--only` leaves out is still known, so naming it doesn't reject a notice.
 - With `--only`, every rejected notice is still shown and counted, since whose it is can't always be
   told.
 - The word after `--only` is its name, even if it begins with a dash, as a name in the log may. The
   error for a bad name gives the first such name, as it was typed. A bad line in the log is reported
   ahead of it.
-- The known domains and each one's parent TTL come from the operator's log. A notice that states a
-  longer TTL gets a warning, but the log's still decides.
+- The known domains and each one's parent TTL come from the operator's log. A longer TTL, in one
+  of the forms that README.md gives, gets a warning, but the log's still decides.
 - A `TTL:` or `$TTL` line may end in a `;` comment. A `$TTL` in another form, such as `$TTL 1d`, is
   prose, so it doesn't end the one before. A line that a style sheet only might strike out or hide
   still counts. It doesn't if a rule of just tags, classes and ids does so on every screen, and no
@@ -69,9 +70,9 @@ None.
   over.
 - One bad line in the log stops the run with no report, so that no step goes unchecked. That
   includes a CR inside a line, and a step with a second need among its action's words: `needs` and
-  then `nothing`, two numbers, or `removal of` and either two numbers or the word `all`. The words may be
-  in any case, the numbers may follow `DS`, and punctuation may come just before `needs`. Other
-  uses, such as "needs removal of allowances", are just words.
+  then `nothing`, two numbers, or `removal of` and either two numbers or the word `all`. The words
+  may be in any case, the numbers may follow `DS`, and punctuation may come just before `needs`.
+  Other uses, such as "needs removal of allowances", are just words.
 - A step may state the same need twice, and it's then shown twice.
 - Domain names match in any case, with or without a final dot. An international name has to be in
   its `xn--` form.
@@ -95,9 +96,11 @@ None.
   comment can be a heading, and so can a line that a style sheet only might hide. Around a heading's
   words, all but letters and digits counts as punctuation, and characters that can't be seen are
   left out.
-- In HTML, a heading counts if any mix of the styles that may apply shows it, with or without the
+- In HTML, a heading counts if the styles that may apply can show it, with or without the
   style sheet, or if the tags alone would. Cells, floats and a flex box's items may share a line
   even if they hold paragraphs. Records and labels are still read from the lines that the tags make.
+- A notice is rejected for its style sheet, with no heading quoted, if the heading only shows once
+  that has hidden some text.
 - A notice is partial if it would be so either with or without the text that a style sheet might
   hide.
 - An `Original Message` or `Forwarded message` line begins no quotation if it's itself quoted,

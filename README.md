@@ -98,7 +98,8 @@ or struck-out lines and attachments are passed over. A notice is rejected as a w
 domain that isn't in the log, has a record that can't be read or is in another form, lists nothing,
 has no date with a known zone, or is damaged. So is one that names another domain between a
 `Domain:` line and its records, except on a line labelled `Name server:`, `Name servers:`,
-`Nameserver:`, `Nameservers:`, `NS:` or `Registrar:`, in any case.
+`Nameserver:`, `Nameservers:`, `NS:` or `Registrar:`, in any case. **The rules in this section have
+known exceptions,** which are under [Limits](#limits).
 
 A message is damaged, among other ways, if **another message has run into it**, as after `cat
 new.eml >> notices.mbox`. It's taken to have if its body has lines beginning `Date:` and `Subject:`,
@@ -115,14 +116,14 @@ can give one on a zone file's record line, or on a line of its own, in any case:
 N is digits, alone or followed by `seconds`, and one over 2,147,483,647 rejects the notice. A line
 doesn't count if it's quoted, struck out or hidden.
 
-A heading is a line that ends with a colon, and isn't quoted, struck out or hidden. In HTML, that's a
-line as it shows, and where a style leaves it unclear whether words or lines are parted, a heading
-in either reading counts. `<p><b>Requested by:</b> Ann</p>` isn't one. A notice is
-rejected as a whole if a heading anywhere above one of its records has one of the words `removed`,
-`deleted`, `previous`, `old`, `requested`, `pending` or `failed`. `DS: none` isn't a record, and
-only `requested`, `pending` or `failed` in a heading above it rejects its notice. A notice is
-**partial** for a domain if a heading anywhere above one of that domain's records has the word
-`added`. That matters only to removals, so the history still shows just what the notice lists.
+A heading is a line that ends with a colon, and isn't quoted, struck out or hidden. In HTML, that's
+a line as it shows, and where a style leaves it unclear whether words or lines are parted, a heading
+in either reading counts. `<p><b>Requested by:</b> Ann</p>` isn't one. A notice is rejected as a
+whole if a heading anywhere above one of its records has one of the words `removed`, `deleted`,
+`previous`, `old`, `requested`, `pending` or `failed`. `DS: none` isn't a record, and only
+`requested`, `pending` or `failed` in a heading above it rejects its notice. A notice is **partial**
+for a domain if a heading anywhere above one of that domain's records has the word `added`. That
+matters only to removals, so the history still shows just what the notice lists.
 
 Words are split at spaces, and match in any case, without the punctuation at their ends, so `(OLD):`
 counts and `old-town.example` doesn't. That's all that is understood of prose, and it errs both
@@ -133,42 +134,104 @@ ways:
 
 A line that has only `Original Message` or `Forwarded message`, in any case, with any dashes and
 spaces around it, begins a quotation that runs to the end of the body. Nothing that it says confirms
-a record or rejects the notice, though a damaged message is rejected wherever the damage is. So a
-reply with no listing above that line is rejected for listing nothing. Apart from `>` and HTML's
-quotation tags, **other ways of marking a reply aren't recognized**, such as "On Monday, you
-wrote:".
+a record or rejects the notice, though broken MIME or an mbox separator there still counts as
+damage. So a reply with no listing above that line is rejected for listing nothing. Apart from `>`
+and HTML's quotation tags, **other ways of marking a reply aren't recognized**, such as "On Monday,
+you wrote:".
 
-## When a step can pass wrongly
+## Limits
 
-A step is only checked against what the accepted notices seem to say. It can show `ok` when it
-shouldn't if:
-- A notice lists a record that the parent doesn't hold, and says so in other words, or on a line
-  that isn't a heading above the record. That includes one with no colon at its end, and the first
-  line of a heading that's wrapped.
-- A reply or a forwarded notice is marked in a way that isn't recognized, so its records count at
-  the later date. That includes an `Original Message` line that's quoted, struck out or hidden when
-  the text below it isn't.
+A step is only checked against what the accepted notices seem to say.
+
+### When a step can pass wrongly
+
+Each of these can give `ok`, and most give exit code 0 too.
+
+**The mailbox**
+- An appended message isn't noticed if it lacks a `Date:` or a `Subject:` line, or if one of those
+  is joined to the end of a line that had no line break. Its records then take the date of the
+  notice before, or are lost. It's also lost if that notice has one part, and ends in an `Original
+  Message` or `Forwarded message` quotation.
+- A file that's cut at the end of a line isn't noticed, unless its last message has a Content-Length
+  or loses a closing MIME boundary. Nor is a cut that more mail was added after, or one between two
+  messages. The records that were lost count as removed.
+- An unescaped body line such as `From 10:00 on 2 Jan 2027 it also holds` splits its notice. The
+  second half is rejected, but the first is accepted.
+- A real notice is dropped, with no number or report, if it's first in the file and has an `X-IMAP`
+  header. So the order of the mailbox can matter.
+- The mailbox has a message that it shouldn't. Senders aren't checked, so export only the
+  registrar's mail. A Date header is believed even if it's in 1970, or a year ahead, when a
+  withdrawal holds nothing back. A message that's marked as deleted, but is still in the file,
+  counts too.
 - The notice that withdrew a record is missing, is rejected, or withdraws it only in prose or in a
   quotation. A rejected notice makes the exit code 1, but holds back no step, so read each one.
-- `DS:` lines are for a domain that's named only in a link, an e-mail address, a name server's or
-  registrar's line, or the subject, or not at all. They go to the `Domain:` line before them.
-- HTML hides or strikes out a record by other means, such as `opacity: 0`, a font size of 0, a
-  closed `<dialog>` or a linked style sheet. It's read as if it were shown.
-- A notice's plain and HTML versions differ. Only the plain one is read.
-- The mailbox has a message that it shouldn't. Senders aren't checked, so export only the
-  registrar's mail. A Date header is believed even if it's in the future or in 1970, and a message
-  that's marked as deleted, but is still in the file, counts too.
-- The log's TTL is too short. A notice that states a longer one gets a warning, but the log's
-  decides.
 
-A removal can also pass wrongly if:
-- A notice is partial in other words, such as "New record:", or says `added` on a line that isn't a
-  heading above its record. All that it leaves out then counts as removed.
+**What's taken for a notice's text**
+- Some attachments are read as the body: a multipart one, and a text file that's marked only by a
+  name and comes before the text.
+- A notice's plain and HTML versions differ. Only the plain one is read.
+- A reply or a forwarded notice is marked in a way that isn't recognized, so its records count at
+  the later date. That includes `Begin forwarded message:`, a line of underscores above `From:` and
+  `Sent:`, and an `Original Message` line that only a style makes, or that's quoted, struck out or
+  hidden when the text below it isn't.
+- HTML hides or strikes out a record by other means, such as `opacity: 0`, a font size of 0, a
+  closed `<dialog>`, a linked style sheet, a CSS variable, a rule that has another nested in it, or
+  a rule for a `tbody` that isn't written. It's read as if it were shown.
+
+**Wording and headings**
+- A notice lists a record that the parent doesn't hold, and says so in other words, as in `Before:`,
+  `Added/Removed:` or "We received your request.", or on a line that isn't a heading above the
+  record. That includes `<h3>Removed</h3>`, `**Removed:**`, a `; removed` on the record's own line,
+  the subject, and the first line of a heading that's wrapped, even with `format=flowed`.
+- A heading shows only by means that aren't worked out, such as a line that wraps in a narrow box,
+  text that CSS adds with `::after`, a linked style sheet, or a rule that has another nested in it.
+  Text with `display: none` in its own style is no heading, even if a rule shows it again.
+- `DS:` lines are for a domain that's named only in a link, an e-mail address, a name server's or
+  registrar's line, or the subject, or not at all. They go to the `Domain:` line before them. That
+  includes `b.test<http://b.test>`, as Outlook writes a linked name, `Registrar: Acme  Domain:
+  b.test` on one line, and a name with an invisible character in it, such as `b&#8203;.test`.
+- A withdrawal is passed over while the rest of its notice is accepted. That happens to `b.test DS:
+  none` on one line, to a domain whose only record is a zone file's line that's struck out, and in
+  HTML if both `Domain name:` and `DS record:` are wrapped in the source.
+
+**The log and TTLs**
+- A need among an action's words is in neither the log's form nor the report's, as in `needs: B`,
+  `needs DS record B` or `needs review and B`. It's just words, and isn't checked.
+- The log's TTL is too short. The log's decides, even if there's a warning. There's none for a TTL
+  in another form, such as `TTL: 2 days`, `TTL: 172800s`, `Parent TTL: 172800` or `$TTL 2d`, or with
+  its label and number on separate lines. Nor is there one for `DS:` lines below a `$TTL`, or for a
+  domain whose `TTL:` line is above its own `Domain:` line, but below another's.
+
+**Removals**
+- A notice is partial in other words, such as "New record:" or "We added a record.", or says `added`
+  on a line that isn't a heading above its record. All that it leaves out then counts as removed.
+- A record that's passed over counts as removed if the notice lists another, even if a reader sees
+  it as current. It may be indented with `<blockquote>`, be in an `<input>` or a `;` comment, be
+  struck out only for print, or have a `display: none` that an `@media` rule undoes.
 - A notice is a request in other words, such as "We will remove your records:". Its `DS: none`, or
   its list without the old record, starts the wait.
 - The notice that put a record back is missing or rejected.
 - `DS: none` means something else, as it might under `Added:` or `Previous:`. It's still taken to
   say that the parent holds nothing.
+
+### When sound input is refused
+
+- A notice has `Date:` and `Subject:` lines of its own in one paragraph, or repeats a message's
+  header with no mark of a quotation that's recognized. It's rejected as if another had run into it.
+- The file is whole, but has no final line break, or its last Content-Length is too large, as when
+  it counted CR LF and the file has LF. The last message is rejected.
+- An action has `needs` before `nothing` or two numbers by chance, as in `needs DS 2 3 times`. The
+  run stops.
+- A style might make a heading of what doesn't show as one on your screen. So `Requested by:` and
+  `Ann` in two cells reject their notice if a rule stacks the cells on a phone. The tags alone count
+  too, so that happens with a `<div>` that's made inline. With `added`, a removal is held back.
+- A `TTL:` line about something else, or one that a style sheet hides by a rule that might not
+  apply, gives a warning. If its number is too large, it rejects the notice.
+- HTML has a label that's wrapped in the source, a `<p>` in the cells of a label and its value, a
+  digest that's wrapped over `<div>`s, or a link whose text has a host name between a domain and its
+  records. The notice is rejected.
+- After a partial notice, a step that needs a record which it leaves out is flagged as `withdrawn`,
+  though nothing withdrew it. Look at the parent zone before you put that record back.
 
 ## What's proved, and what's only tested
 
@@ -216,6 +279,9 @@ can still pass a step wrongly. From there on, these rules are proved for every i
   whether it's unreadable or partial, and what's passed over as prose, quoted or hidden. It also
   includes numbering the messages, and handing each one to the proved code with the whole log, so
   that `--only` rejects no extra notice.
+- Finding that a message has been run into or cut short, that a line of HTML is a heading, and that
+  an action states a need. Once a message is found damaged, it's proved to be reported and to change
+  no history. The tests say how HTML shows by the standard's rules, and use no browser.
 - Reading the names after `--only`, and matching names in any case, with or without a final dot.
 - The report's text. The proofs cover what's worked out, and that each step and rejected notice has
   a line, but not what any line says, or where it is. So it's only tested that a step is under its
@@ -230,8 +296,9 @@ The whole report and the exit code are compared with a slow model, on generated 
 with notices and steps for two domains, with and without `--only`. Those steps have any mix of
 needs. The notices may be partial, and come in plain text, HTML and several multipart layouts and
 encodings, with wrapped digests, and with removed, quoted, forwarded, struck-out and attached
-records that mustn't count.
+records that mustn't count. They may have `TTL:` and `$TTL` lines, be run into or be cut short.
+
 The program is also run on 200,000 notices and steps for 10,000 domains, which take a second or two,
-and on 20,000 partial notices for one. A domain's time grows with its notices times its needs, so
-20,000 of each for one domain take up to about four seconds, or ten if all are removals of records
-that no notice lists.
+on 20,000 partial notices for one, and on a notice with 100,000 style rules. A domain's time grows
+with its notices times its needs, so 20,000 of each for one domain take about four seconds, and have
+taken 17 when all were removals of records that no notice lists.
