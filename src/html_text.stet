@@ -233,8 +233,15 @@ pub fn without_quotations(source: Str) -> Unquoted {
     if token is :end(name) { quoted.leave(name) }
   }
 
-  // A tag that's cut short is no token.
-  if converter.own_tokens == page.tokens.size { own.add(source[start..]) }
+  match page.tokens.get(converter.own_tokens) {
+    none => own.add(source[start..])  // A tag that's cut short is no token.
+    some(:text(words)) => {
+      // Preformatted text may have lines above the one that begins the quotation.
+      above = notice_text.own_lines(words)
+      if above.size < words.lines().size { own.add(above.join("\n")) }
+    }
+    else => {}
+  }
 
   // With no end tag, there's no telling what's quoted.
   Unquoted { source: if quoted.is_open() { source } else { own }, shown: converter.writer.text }

@@ -746,6 +746,12 @@ test "an appended message is found in whatever state it finds the one before" {
   expect problem_in("{date_header}{start}\n{date_header}Subject: DS\n\n{body()}") == run_into
 }
 
+test "so is one that has a quotation, after preformatted text that never ends" {
+  header = "Subject: DS\nReferences:\n <a@r.example>\n{date_header}"
+  expect problem_in("{date_header}Content-Type: text/html\n\n<pre>{body()}{header}\n{marker}\n")
+    == run_into
+}
+
 test "prose may begin with From, and give a date" {
   prose = each("From now on it holds:\nDate: 1 Jan 2027", "From Acme\n\nDate: 1 Jan 2027")
   expect_sample_notice("{date_header}\n{prose}\n{body()}")
