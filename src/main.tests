@@ -1,4 +1,5 @@
 // These tests run the real main on a simulated machine.
+import codec
 import extra/mbox
 import extra/mime
 import server/scenarios { CommandResult, run_command, start_command, write_file }
@@ -960,6 +961,247 @@ test "a longer TTL on a line of its own gets a warning" with scenarios {
     1 step checked, 0 flagged, 0 notices rejected, 2 warnings
     """
   expect_report([mail_of((1, "10:00"), labeled), mail_of((2, "10:00"), zone_file)], log, 1, report)
+}
+
+test "a hidden record is passed over, but one that only may be hidden rejects its notice"
+    with scenarios {
+  listing = "<p>Domain: example.com</p><p>DS: {record_of(:first)}</p>"
+  line = "DS: {record_of(:second)}"
+  on_phone = "<style>@media (max-width:600px)\{.x\{display:none}}</style>"
+  struck = "<style>.x\{text-decoration:line-through}</style>"
+  mails = [
+    mail_of((1, "10:00"), "{listing}<p style=\"display:none\">{line}</p>", "text/html"),
+    mail_of((2, "10:00"), "{struck}{listing}<p class=x>{line}</p>", "text/html"),
+    mail_of((3, "10:00"), "{on_phone}{listing}<p class=x>{line}</p>", "text/html"),
+    mail_of((4, "10:00"), "{listing}<p><s>{line}</p>", "text/html"),
+    mail_of((5, "10:00"), "{on_phone}{listing}<p class=x>Thank you.</p>", "text/html"),
+  ]
+  log = """
+    domain example.com ttl 3600
+    2027-01-09T10:00:00Z example.com retire the old key needs {record_of(:first)}
+    2027-01-09T10:00:00Z example.com retire the old key needs {record_of(:second)}
+    """
+  report = """
+    example.com (parent TTL 3600s)
+      from 2027-01-01T10:00:00Z until 2027-01-02T10:00:00Z (message 1)
+        DS {record_of(:first)}
+      from 2027-01-02T10:00:00Z until 2027-01-05T10:00:00Z (message 2)
+        DS {record_of(:first)}
+      from 2027-01-05T10:00:00Z (message 5)
+        DS {record_of(:first)}
+      ok 2027-01-09T10:00:00Z retire the old key (log line 2)
+        needs DS {record_of(:first)}
+        confirmed 2027-01-01T10:00:00Z (message 1), TTL over at 2027-01-01T11:00:00Z
+      FLAGGED 2027-01-09T10:00:00Z retire the old key (log line 3)
+        needs DS {record_of(:second)}
+        no notice confirms that record
+
+    REJECTED message 3 "DS update": its style sheet may strike out or hide some of what it lists
+    REJECTED message 4 "DS update": the message is damaged: a quoted, struck-out or hidden <s> has no end tag
+
+    2 steps checked, 1 flagged, 2 notices rejected, 0 warnings
+    """
+  expect_report(mails, log, 1, report)
+}
+
+test "a TTL line warns unless it's surely hidden, and a record's own TTL mustn't be in doubt"
+    with scenarios {
+  hidden = "<style>.x\{display:none}</style>"
+  on_phone = "<style>@media (max-width:600px)\{.x\{display:none}}</style>"
+  surely =
+    "{hidden}<p>Domain: example.com</p><p>DS: {record_of(:first)}</p><p class=x>TTL: 172800</p>"
+  maybe =
+    "{on_phone}<p>Domain: example.net</p><p>DS: {record_of(:twin)}</p><p class=x>TTL: 7200</p>"
+  in_record = "{hidden}<p>example.com. <b class=x>60</b> IN DS {record_of(:second)}</p>"
+  zone_file = "$TTL 86400 ; one day\n$TTL 2d\nexample.org. IN DS {record_of(:second)}"
+  mails = [
+    mail_of((1, "10:00"), surely, "text/html"),
+    mail_of((1, "10:00"), maybe, "text/html"),
+    mail_of((2, "10:00"), in_record, "text/html"),
+    mail_of((3, "10:00"), zone_file),
+  ]
+  log = """
+    domain example.com ttl 3600
+    domain example.net ttl 3600
+    domain example.org ttl 3600
+    2027-01-09T10:00:00Z example.com retire the old key needs {record_of(:first)}
+    """
+  report = """
+    example.com (parent TTL 3600s)
+      from 2027-01-01T10:00:00Z (message 1)
+        DS {record_of(:first)}
+      ok 2027-01-09T10:00:00Z retire the old key (log line 4)
+        needs DS {record_of(:first)}
+        confirmed 2027-01-01T10:00:00Z (message 1), TTL over at 2027-01-01T11:00:00Z
+
+    example.net (parent TTL 3600s)
+      WARNING: message 2 gives a longer TTL, of 7200s
+      from 2027-01-01T10:00:00Z (message 2)
+        DS {record_of(:twin)}
+
+    example.org (parent TTL 3600s)
+      WARNING: message 4 gives a longer TTL, of 86400s
+      from 2027-01-03T10:00:00Z (message 4)
+        DS {record_of(:second)}
+
+    REJECTED message 3 "DS update": its style sheet may strike out or hide some of what it lists
+
+    1 step checked, 0 flagged, 1 notice rejected, 2 warnings
+    """
+  expect_report(mails, log, 1, report)
+}
+
+test "a heading isn't above its own line's record, and counts even if a style sheet hides it"
+    with scenarios {
+  line = "DS: {record_of(:first)} ; and pending:"
+  (named, below) = ("<p>Domain: example.com</p>", "<p>DS: {record_of(:second)}</p>")
+  headings =
+    "<style>.x\{display:none}</style><p class=x>Added:</p><blockquote>Removed:</blockquote>"
+  mails = [
+    mail_of((1, "10:00"), "Domain: example.com\n{line}"),
+    mail_of((2, "10:00"), "{named}<p>{line}</p>", "text/html"),
+    mail_of((3, "10:00"), "{named}<p>{line}</p>{below}", "text/html"),
+    mail_of((4, "10:00"), "{headings}{named}{below}", "text/html"),
+  ]
+  log = """
+    domain example.com ttl 3600
+    2027-01-09T10:00:00Z example.com drop the old key needs {record_of(:second)} and removal of {record_of(:first)}
+    """
+  report = """
+    example.com (parent TTL 3600s)
+      from 2027-01-01T10:00:00Z until 2027-01-02T10:00:00Z (message 1)
+        DS {record_of(:first)}
+      from 2027-01-02T10:00:00Z until 2027-01-04T10:00:00Z (message 2)
+        DS {record_of(:first)}
+      from 2027-01-04T10:00:00Z (message 4)
+        DS {record_of(:second)}
+      FLAGGED 2027-01-09T10:00:00Z drop the old key (log line 2)
+        needs DS {record_of(:second)}
+        confirmed 2027-01-04T10:00:00Z (message 4), TTL over at 2027-01-04T11:00:00Z
+        needs removal of DS {record_of(:first)}
+        not removed as of 2027-01-04T10:00:00Z (message 4)
+
+    REJECTED message 3 "DS update": a record follows "{line}", so the parent may not hold it
+
+    1 step checked, 1 flagged, 1 notice rejected, 0 warnings
+    """
+  expect_report(mails, log, 1, report)
+}
+
+test "a separator and a Date header show that a message was run into, even in a quotation"
+    with scenarios {
+  line = "example.com. IN DS {record_of(:first)}"
+  appended =
+    "From root\nDate: Sat, 09 Jan 2027 10:00:00 +0000\n\nexample.com. IN DS {record_of(:second)}"
+  mails = [
+    copy folder_data,
+    mail_of((1, "10:00"), "Domain: example.com\nDS: {record_of(:first)}"),
+    mail_of((2, "10:00"), "{line}\n\n{appended}"),
+    mail_of((3, "10:00"), "{line}\n\n-----Original Message-----\n{appended}"),
+  ]
+  log = """
+    domain example.com ttl 3600
+    2027-01-09T10:00:00Z example.com retire the old key needs {record_of(:first)}
+    2027-01-09T10:00:00Z example.com retire the old key needs {record_of(:second)}
+    """
+  report = """
+    example.com (parent TTL 3600s)
+      from 2027-01-01T10:00:00Z (message 1)
+        DS {record_of(:first)}
+      ok 2027-01-09T10:00:00Z retire the old key (log line 2)
+        needs DS {record_of(:first)}
+        confirmed 2027-01-01T10:00:00Z (message 1), TTL over at 2027-01-01T11:00:00Z
+      FLAGGED 2027-01-09T10:00:00Z retire the old key (log line 3)
+        needs DS {record_of(:second)}
+        no notice confirms that record
+
+    REJECTED message 2 "DS update": {run_in_reason}
+    REJECTED message 3 "DS update": {run_in_reason}
+
+    2 steps checked, 1 flagged, 2 notices rejected, 0 warnings
+    """
+  expect_report(mails, log, 1, report)
+}
+
+test "an encoded notice is decoded, and its plain version is read ahead of its HTML"
+    with scenarios {
+  (first, second) = ("{record_of(:first)}", "{record_of(:second)}")
+  wrapped = "Domain: example.com\nDS: {first[..42]}\n  {first[42..].lower_ascii()}\n"
+  encoded = wrapped.bytes.chunks(57).map(line => codec.base64(line)).join("\n")
+  versions = """
+    --b
+    Content-Type: text/plain; charset=iso-8859-1
+    Content-Transfer-Encoding: quoted-printable
+
+    Gr=FC=DFe
+    example.com. IN DS {second[..30]}=
+    {second[30..]}
+    --b
+    Content-Type: text/html
+
+    <p>Domain: example.com</p><p>DS: {record_of(:twin)}</p>
+    --b--
+    """
+  mails = [
+    mail_of((1, "10:00"), encoded, "text/plain\nContent-Transfer-Encoding: base64"),
+    mail_of((2, "10:00"), versions, "multipart/alternative; boundary=b").replace("\n", "\r\n"),
+  ]
+  log = """
+    domain example.com ttl 3600
+    2027-01-02T11:00:00Z example.com drop the old key needs {second} and removal of {first}
+    """
+  report = """
+    example.com (parent TTL 3600s)
+      from 2027-01-01T10:00:00Z until 2027-01-02T10:00:00Z (message 1)
+        DS {first}
+      from 2027-01-02T10:00:00Z (message 2)
+        DS {second}
+      ok 2027-01-02T11:00:00Z drop the old key (log line 2)
+        needs DS {second}
+        confirmed 2027-01-02T10:00:00Z (message 2), TTL over at 2027-01-02T11:00:00Z
+        needs removal of DS {first}
+        confirmed 2027-01-02T10:00:00Z (message 2), TTL over at 2027-01-02T11:00:00Z
+
+    1 step checked, 0 flagged, 0 notices rejected, 0 warnings
+    """
+  expect_report(mails, log, 0, report)
+}
+
+test "a notice with no sound date, or an unclear listing, is rejected with its reason"
+    with scenarios {
+  listing = "Domain: example.com\nDS: {record_of(:first)}"
+  (date, rest) = ("Date: 1 Jan 2027 10:00", "Subject: DS update\n\n{listing}\n\n")
+  mails: List<Text> = [
+    "{separator}{rest}",
+    "{separator}{date} +0000\n{date} +0000\n{rest}",
+    "{separator}{date} IST\n{rest}",
+    mail_of((1, "10:00"), "{listing}\n{listing}"),
+    mail_of((1, "10:00"), "{listing}\nDS: none"),
+    mail_of((1, "10:00"), "{listing}\nAnd for example.net:\nDS: {record_of(:second)}"),
+    mail_of((1, "10:00"), "{listing}\nWe also hold {record_of(:second)}."),
+  ]
+  log = """
+    domain example.com ttl 3600
+    2027-01-09T10:00:00Z example.com retire the old key needs {record_of(:first)}
+    """
+  report = """
+    example.com (parent TTL 3600s)
+      no notices
+      FLAGGED 2027-01-09T10:00:00Z retire the old key (log line 2)
+        needs DS {record_of(:first)}
+        no notice confirms that record
+
+    REJECTED message 1 "DS update": it has no Date header
+    REJECTED message 2 "DS update": it has more than one Date header
+    REJECTED message 3 "DS update": "1 Jan 2027 10:00 IST" isn't a date with a known time zone
+    REJECTED message 4 "DS update": it has two listings for example.com
+    REJECTED message 5 "DS update": it says both that example.com has DS records and that it has none
+    REJECTED message 6 "DS update": a DS line follows "And for example.net:", which seems to name another domain
+    REJECTED message 7 "DS update": unreadable record "We also hold {record_of(:second)}.": it isn't a DS line or a zone file's line
+
+    1 step checked, 1 flagged, 7 notices rejected, 0 warnings
+    """
+  expect_report(mails, log, 1, report)
 }
 
 fn refusal(message: Str) -> CommandResult {
