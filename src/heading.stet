@@ -1,5 +1,6 @@
 // A heading is a line that ends with a colon. Some of its words cast doubt on the records below.
 import unicode
+import ./quotation
 
 // What a word in a heading says of the lines below.
 pub type Sense = addition | past | request
@@ -12,20 +13,6 @@ pub fn sense_of(word: Str) -> Sense? {
     "requested" | "pending" | "failed" => :request
     else => none
   }
-}
-
-const emoji_selector = '\u{FE0F}'  // This can't be seen, but it changes the character before it.
-
-// Leaves out the characters that can't be seen, such as a soft hyphen.
-pub fn as_shown(text: Str) -> Text {
-  if text.is_ascii() { return text }
-
-  var shown = ""
-  for char in text.chars {
-    if char == emoji_selector or not unicode.is_default_ignorable(char) { shown.push_char(char) }
-  }
-
-  shown
 }
 
 // What stands between two pieces of text, from the least to the most.
@@ -103,7 +90,7 @@ pub fn Finder.end_line(edit self) {
   @pieces.clear()
 }
 
-fn is_quoted(first_in_line: Piece) -> Bool { first_in_line.text.starts_with(">") }
+fn is_quoted(first_in_line: Piece) -> Bool { quotation.is_quoted(first_in_line.text) }
 
 // Returns the next piece that may end a heading.
 fn find_end(pieces: [Piece], from: Size) -> Size? {

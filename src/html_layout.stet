@@ -4,6 +4,7 @@ import unicode
 import ./css_layout { Declared, Flow, OpenFeatures, Sheet }
 import ./css_rules { Feature }
 import ./heading { Finder, Heading, Parting }
+import ./visible
 
 const joined = Parting.exactly(:joined)
 const space = Parting.exactly(:space)
@@ -191,7 +192,7 @@ pub fn Layout.add_retracted(edit self) { @part(@current().shown(joined.or_else(s
 
 // `text` has no line break, and is in `line` of the page's text.
 pub fn Layout.add_text(edit self, text: Str, line: Size) {
-  shown = heading.as_shown(text)
+  shown = visible.as_shown(text)
   var rest = shown[..]
   while not rest.is_empty() {
     (spaces, from_word) = unicode.split_prefix_where(rest, char => char.is_space())

@@ -6,6 +6,7 @@ import ./css_layout
 import ./heading { Gap }
 import ./html_layout { Layout }
 import ./notice_text { Body }
+import ./quotation
 
 // An element that's left out has no end tag, so there's no telling which text is inside it.
 pub data Unclosed { tag: Text }
@@ -15,10 +16,10 @@ fn is_metadata(tag: html.Tag) -> Bool { tag.name is "script" | "style" | "title"
 
 // The text in these elements is quoted, struck out or hidden, so it confirms nothing.
 fn is_retracted(tag: html.Tag, style: Style) -> Bool {
-  is_quotation(tag) or tag.name is "del" | "s" | "strike" or css_doubts.retracts(style)
+  is_quoting_tag(tag) or tag.name is "del" | "s" | "strike" or css_doubts.retracts(style)
 }
 
-fn is_quotation(tag: html.Tag) -> Bool { tag.name is "blockquote" | "q" }
+fn is_quoting_tag(tag: html.Tag) -> Bool { tag.name is "blockquote" | "q" }
 
 fn style_of(tag: html.Tag, sheet: StyleSheet) -> Style {
   from_sheet = sheet.style_for(tag.name, tag.get("class") else "")
@@ -69,7 +70,7 @@ type Writer {
   line_count: Size = 0,
   line: Text = "",
   retracted: Text = "",
-  is_in_quotation: Bool = false,
+  is_in_earlier_message: Bool = false,
   has_hidden_text: Bool = false,  // in this line, by a style sheet's rule that surely applies
   hidden_lines: Set<Size> = Set(),
 }
@@ -93,7 +94,7 @@ fn Writer.end_line(edit self) {
   if not @retracted.is_blank() { @add_line("> {@retracted}") }
   if replace(edit @has_hidden_text, false) { @hidden_lines.add(@line_count) }
   @add_line(@line)
-  if notice_text.begins_quotation(@line) { @is_in_quotation = true }
+  if quotation.begins_earlier_message(@line) { @is_in_earlier_message = true }
   @retracted.clear()
   @line.clear()
 }
@@ -191,7 +192,7 @@ fn Converter.run(page: Page, doubts: Doubts) -> Converter {
       :comment(_) => {}
     }
 
-    if not converter.writer.is_in_quotation { converter.own_tokens += 1 }
+    if not converter.writer.is_in_earlier_message { converter.own_tokens += 1 }
   }
 
   converter.writer.end_line()
@@ -229,7 +230,7 @@ pub fn without_quotations(source: Str) -> Unquoted {
     piece = source[start..tokenizer.position]
     own.add(if quoted.is_open() { piece.replace("\n", "\n>") } else { piece })
     start = tokenizer.position
-    if token is :start(tag) { quoted.enter(tag, is_quotation(tag)) }
+    if token is :start(tag) { quoted.enter(tag, is_quoting_tag(tag)) }
     if token is :end(name) { quoted.leave(name) }
   }
 
@@ -237,7 +238,7 @@ pub fn without_quotations(source: Str) -> Unquoted {
     none => own.add(source[start..])  // A tag that's cut short is no token.
     some(:text(words)) => {
       // Preformatted text may have lines above the one that begins the quotation.
-      above = notice_text.own_lines(words)
+      above = quotation.own_lines(words)
       if above.size < words.lines().size { own.add(above.join("\n")) }
     }
     else => {}

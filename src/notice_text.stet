@@ -11,8 +11,10 @@
 import unicode
 import ./domain
 import ./ds
-import ./heading { Heading, Sense, as_shown, sense_of }
+import ./heading { Heading, Sense, sense_of }
+import ./quotation
 import ./timing { TtlSeconds }
+import ./visible
 
 // A notice's text, and what its HTML says beside that. Lines count from 0.
 pub data Body {
@@ -91,9 +93,9 @@ pub fn parse(
   hidden_lines: Set<Size> = Set(),
 ) -> Map<domain.Name, Listing> {
   var parser = Parser {}, later = headings
-  lines = own_lines(text)
+  lines = quotation.own_lines(text)
   for index, line in lines {
-    while not line.starts_with(">") and later.first() is some(shown) and shown.line <= index {
+    while not quotation.is_quoted(line) and later.first() is some(shown) and shown.line <= index {
       if not is_just(shown, line) { parser.note_sense(shown.sense, shown.text) }
       later = later[1..]
     }
@@ -115,34 +117,16 @@ pub fn parse(
 
 // Such a heading is left to `note_heading`, since it isn't above the line's own record.
 fn is_just(shown: Heading, line: Str) -> Bool {
-  text = as_shown(line)
+  text = visible.as_shown(line)
   words = unicode.words(text)
   words == unicode.words(shown.text) and words.any(word => sense_of(word) == shown.sense)
 }
-
-// The lines above any quotation that runs to the end.
-pub fn own_lines(text: Str) -> List<Str> {
-  var lines = text.lines()
-  if lines.find_where(line => begins_quotation(line)) is some(at) { lines.truncate(at) }
-  lines
-}
-
-// The rest of the body is then an earlier message, which this one's date doesn't apply to.
-pub fn begins_quotation(line: Str) -> Bool {
-  phrase = unicode.trim_where(line, char => is_unseen(char) or is_dash(char))
-  (kind, rest) = unicode.split_prefix_where(phrase, char => not char.is_space())
-  unicode.trim(rest).equals_no_case_ascii("message")
-    and kind.lower_ascii() is "original" | "forwarded"
-}
-
-fn is_dash(char: Char) -> Bool { unicode.category(char) is :dash_punctuation }
-fn is_unseen(char: Char) -> Bool { char.is_space() or unicode.is_default_ignorable(char) }
 
 fn Parser.read_line(edit self, line: Str, following: [Str]) {
   if @current is some(name) and names_another(line, name) { @stray_domain = line }
 
   // A reply's quotation and a zone file's comment confirm nothing.
-  if line.starts_with(">") or line.starts_with(";") { return }
+  if quotation.is_quoted(line) or line.starts_with(";") { return }
 
   if @wrapped_lines > 0 {
     @wrapped_lines -= 1
@@ -159,17 +143,17 @@ fn Parser.read_line(edit self, line: Str, following: [Str]) {
 }
 
 fn Parser.note_heading(edit self, line: Str) {
-  trimmed = unicode.trim_where(line, char => is_unseen(char))
+  trimmed = unicode.trim_where(line, char => visible.is_blank(char))
   if not is_heading(trimmed) { return }
 
-  shown = as_shown(trimmed)
+  shown = visible.as_shown(trimmed)
   for word in unicode.words(shown) {
     if sense_of(word) is some(sense) { @note_sense(sense, shown) }
   }
 }
 
 // Struck-out and hidden HTML comes here as quoted lines.
-fn is_heading(line: Str) -> Bool { line.ends_with(":") and not line.starts_with(">") }
+fn is_heading(line: Str) -> Bool { line.ends_with(":") and not quotation.is_quoted(line) }
 
 fn Parser.note_sense(edit self, sense: Sense, heading: Str) {
   if sense is :addition { @says_added = true }

@@ -2,7 +2,7 @@
 // records would otherwise take that one's date, or be lost after its last part.
 import extra/mime
 import ./html_text
-import ./notice_text
+import ./quotation
 
 // Whether the body has a header's Date and Subject lines, outside its quotations and attachments.
 pub fn has_second_header(message: mime.Part) -> Bool {
@@ -58,13 +58,13 @@ fn search_decoded(texts: [PartText]) -> Bool {
     }
 
     if has_own_header(shown) { return true }
-    if shown.lines().any(line => notice_text.begins_quotation(line)) { break }
+    if shown.lines().any(line => quotation.begins_earlier_message(line)) { break }
   }
 
   false
 }
 
-fn has_own_header(text: Str) -> Bool { has_header(notice_text.own_lines(text).join("\n")) }
+fn has_own_header(text: Str) -> Bool { has_header(quotation.own_lines(text).join("\n")) }
 
 fn has_header(text: [u8]) -> Bool {
   var has_date = false, has_subject = false
