@@ -1,11 +1,17 @@
-// A heading is a line that ends with a colon. Some of its words cast doubt on the records below.
+// A heading is a line that ends with a colon, and isn't quoted. Some of its words say that the DS
+// lines below it aren't just what the parent holds.
+//
+// It may be a line of the notice's text, or one that only shows once HTML is laid out. A `Finder`
+// finds those of the second kind, and `Headings` takes in both, and says what's above each line.
 import unicode
+import ./html_gap { Parting }
 import ./quotation
+import ./visible
 
 // What a word in a heading says of the lines below.
 pub type Sense = addition | past | request
 
-pub fn sense_of(word: Str) -> Sense? {
+fn sense_of(word: Str) -> Sense? {
   bare = unicode.trim_where(word, char => not unicode.is_letter(char) and not char.is_digit())
   match bare.lower_ascii() {
     "added" => :addition
@@ -15,49 +21,93 @@ pub fn sense_of(word: Str) -> Sense? {
   }
 }
 
-// What stands between two pieces of text, from the least to the most.
-pub type Gap = joined | space | new_line
+// A heading, and the first line of the text that's below it. Lines count from 0.
+data Placed { text: Text, first_below: Size }
 
-// A gap as it most likely shows, and the least and the most that it might be.
-pub data Parting { least: Gap, likely: Gap, most: Gap }
+// A heading counts for all that's below it, so only a notice's first with each effect is kept.
+pub type Headings {
+  against_records: Placed? = none,
+  against_none: Placed? = none,
+  of_addition: Placed? = none,
+}
 
-pub fn Parting.exactly(gap: Gap) -> Parting { Parting { least: gap, likely: gap, most: gap } }
+pub fn Headings.of(lines: [Str], laid_out: [LaidOut]) -> Headings {
+  var headings = Headings {}
 
-pub fn Parting.followed_by(self, next: Parting) -> Parting {
-  Parting {
-    least: larger(@least, next.least),
-    likely: larger(@likely, next.likely),
-    most: larger(@most, next.most),
+  // A whole line isn't above its own record, as in "DS: … ; and pending:".
+  for index, line in lines {
+    text = as_heading(line) else continue
+    for word in unicode.words(text) {
+      if sense_of(word) is some(sense) { headings.note(sense, text, first_below: index + 1) }
+    }
   }
+
+  // A heading that's only part of a line may show above the rest of it, so it counts for that too.
+  for heading in laid_out {
+    index = heading.line_in(lines) else continue
+    if not heading.is_whole(lines[index]) {
+      headings.note(heading.sense, heading.text, first_below: index)
+    }
+  }
+
+  headings
 }
 
-// It may also show as `other` does.
-pub fn Parting.or_else(self, other: Parting) -> Parting {
-  Parting { ..self, least: smaller(@least, other.least), most: larger(@most, other.most) }
+// Returns the heading that rejects a notice with a record on this line.
+pub fn Headings.against_record_at(self, line: Size) -> Str? { above(@against_records, line) }
+
+// Returns the heading that rejects a notice with `DS: none` on this line.
+pub fn Headings.against_none_at(self, line: Size) -> Str? { above(@against_none, line) }
+
+// Whether a record on this line makes its listing partial.
+pub fn Headings.says_added_at(self, line: Size) -> Bool { above(@of_addition, line) is not none }
+
+fn above(placed: Placed?, line: Size) -> Str? {
+  heading = try placed
+  if heading.first_below <= line { heading.text } else { none }
 }
 
-// What's left of it at the edge of a box, whose own lines don't break the line that it's on.
-pub fn Parting.softened(self) -> Parting {
-  Parting { ..self, least: smaller(@least, :space), likely: smaller(@likely, :space) }
+fn Headings.note(edit self, sense: Sense, text: Str, first_below: Size) {
+  if sense is :past | :request { keep_first(edit @against_records, text, first_below) }
+  if sense is :request { keep_first(edit @against_none, text, first_below) }
+  if sense is :addition { keep_first(edit @of_addition, text, first_below) }
 }
 
-fn larger(one: Gap, other: Gap) -> Gap {
-  if Int(one) < Int(other) { other } else { one }
+fn keep_first(edit first: Placed?, text: Str, first_below: Size) {
+  if above(first, first_below) is none { first = Placed { text, first_below } }
 }
 
-fn smaller(one: Gap, other: Gap) -> Gap {
-  if Int(one) < Int(other) { one } else { other }
+// Returns the line as it shows, if it's a heading.
+fn as_heading(line: Str) -> Text? {
+  trimmed = unicode.trim_where(line, char => visible.is_blank(char))
+  if not ends_heading(trimmed) or quotation.is_quoted(trimmed) { return none }
+  visible.as_shown(trimmed)
 }
 
-// A heading that a page may show. It ends in `line` of the page's text, counting from 0.
-pub data Heading { line: Size, text: Text, sense: Sense }
+fn ends_heading(text: Str) -> Bool { text.ends_with(":") }
+
+// A heading that HTML may show. Its end was met when the text had `line` lines.
+pub data LaidOut { line: Size, text: Text, sense: Sense }
+
+// Returns the line that it ends in, which comes after a quoted one if some of it was retracted.
+fn LaidOut.line_in(self, lines: [Str]) -> Size? {
+  if @line >= lines.size { return none }  // It's in an earlier message.
+  @line + try lines[@line..].find_where(line => not quotation.is_quoted(line))
+}
+
+// Whether it's all of this line, and the line is a heading of the same sense by itself.
+fn LaidOut.is_whole(self, line: Str) -> Bool {
+  shown = visible.as_shown(line)
+  words = unicode.words(shown)
+  words == unicode.words(@text) and words.any(word => sense_of(word) == @sense)
+}
 
 // Text with no space in it, which may be parted from the piece before.
 data Piece { before: Parting, text: Text, line: Size }
 
 // Finds the first heading of each sense, in any reading of the gaps between a page's words.
 pub type Finder {
-  pub readonly found: List<Heading> = [],
+  pub readonly found: List<LaidOut> = [],
   pieces: List<Piece> = [],  // since the last gap that's surely a new line
 }
 
@@ -84,7 +134,7 @@ pub fn Finder.end_line(edit self) {
     if is_quoted(@pieces[start]) or @found.any(heading => heading.sense == sense) { continue }
 
     text = quote(@pieces[start..=end], first - start, last - start)
-    @found.push(Heading { line: @pieces[end].line, text, sense })
+    @found.push(LaidOut { line: @pieces[end].line, text, sense })
   }
 
   @pieces.clear()
@@ -96,7 +146,7 @@ fn is_quoted(first_in_line: Piece) -> Bool { quotation.is_quoted(first_in_line.t
 fn find_end(pieces: [Piece], from: Size) -> Size? {
   for at in from..pieces.size {
     may_end_line = at + 1 == pieces.size or pieces[at + 1].before.most is :new_line
-    if may_end_line and pieces[at].text.ends_with(":") { return at }
+    if may_end_line and ends_heading(pieces[at].text) { return at }
   }
 
   none

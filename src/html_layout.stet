@@ -3,7 +3,8 @@ import html
 import unicode
 import ./css_layout { Declared, Flow, OpenFeatures, Sheet }
 import ./css_rules { Feature }
-import ./heading { Finder, Heading, Parting }
+import ./heading { Finder, LaidOut }
+import ./html_gap { Parting }
 import ./visible
 
 const joined = Parting.exactly(:joined)
@@ -206,7 +207,7 @@ pub fn Layout.add_text(edit self, text: Str, line: Size) {
   }
 }
 
-pub fn Layout.headings(edit self) -> List<Heading> {
+pub fn Layout.headings(edit self) -> List<LaidOut> {
   @finder.end_line()
   @finder.found
 }

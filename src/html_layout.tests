@@ -110,7 +110,7 @@ test "a heading counts if the page may show it, and doesn't if no reading has it
   (shown, conceivable) = (layouts(pieces, false), layouts(pieces, true))
   match reading_of(page) {
     :unreadable(problem) => {
-      expect problem is :bad_text(:doubtful_heading(_)) and has_heading(conceivable, "Removed")
+      expect problem is :bad_text(:record_below_heading(_)) and has_heading(conceivable, "Removed")
     }
     :readable(found) => {
       expect not has_heading(shown, "Removed")
@@ -151,7 +151,7 @@ test "two items make a heading if they may share a line, and the first if it may
   pair = each(Pair.all)
   together = pair.markup.replace("ONE", "Removed").replace("TWO", "records:")
   if pair.may_share_line {
-    expect reading_of(together) is :unreadable(:bad_text(:doubtful_heading(heading)))
+    expect reading_of(together) is :unreadable(:bad_text(:record_below_heading(heading)))
       and heading.words().list() == ["Removed", "records:"]
   } else {
     expect reading_of(together) is :readable(_)
@@ -160,7 +160,7 @@ test "two items make a heading if they may share a line, and the first if it may
   // Tags alone may stack the items too, as those of the first and the inline items do.
   labeled = pair.markup.replace("ONE", "Requested by:").replace("TWO", "Ann")
   if pair.may_stack or pair is :flex | :inline_items {
-    expect reading_of(labeled) == :unreadable(:bad_text(:doubtful_heading("Requested by:")))
+    expect reading_of(labeled) == :unreadable(:bad_text(:record_below_heading("Requested by:")))
   } else {
     expect reading_of(labeled) is :readable(_)
   }
@@ -174,7 +174,7 @@ test "a heading is quoted from the start of the line that it most likely shows i
     ("{sheet}<p>Keys\n  (<b class=spaced>old</b>)<br hidden>:</p>", "Keys (old):"),
     ("<dl><dd>Old <br hidden>keys:</dd><dd>Ref 5</dd></dl><p>Pending:</p>", "Old keys:"),
   )
-  expect reading_of(page) == :unreadable(:bad_text(:doubtful_heading(quoted)))
+  expect reading_of(page) == :unreadable(:bad_text(:record_below_heading(quoted)))
 }
 
 test "a heading counts even if its quotation doesn't show where its word ends" {

@@ -3,7 +3,7 @@ import html
 import html/appearance { Style, StyleSheet }
 import ./css_doubts { Doubts }
 import ./css_layout
-import ./heading { Gap }
+import ./html_gap { Gap }
 import ./html_layout { Layout }
 import ./notice_text { Body }
 import ./quotation

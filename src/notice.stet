@@ -3,7 +3,7 @@ import zone
 import extra/mbox
 import extra/mime
 import ./domain
-import ./heading { Heading }
+import ./heading { LaidOut }
 import ./html_text { Converted }
 import ./notice_text { Body, Listing }
 import ./run_in
@@ -140,7 +140,7 @@ fn read_body(message: mime.Part) -> Converted {
 
 fn add_part(edit body: Body, edit line_count: Size, part: Body) {
   for shown in part.headings {
-    body.headings.push(Heading { ..shown, line: line_count + shown.line })
+    body.headings.push(LaidOut { ..shown, line: line_count + shown.line })
   }
 
   for line in part.hidden_lines { body.hidden_lines.add(line_count + line) }

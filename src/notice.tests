@@ -424,10 +424,10 @@ test "what shows as a heading is one, and is quoted as it shows" {
       and notice.listings.get("a.test")
         == Listing { records: records_of([:first]), is_partial: true }
   } else {
-    expect problem_in(html_notice(page)) == :bad_text(:doubtful_heading(heading))
+    expect problem_in(html_notice(page)) == :bad_text(:record_below_heading(heading))
   }
 
-  refusal: Problem? = if word.refuses_none { :bad_text(:request_heading(heading)) } else { none }
+  refusal: Problem? = if word.refuses_none { :bad_text(:none_below_heading(heading)) } else { none }
   expect problem_in(html_notice(page, "none")) == refusal
 }
 

@@ -11,16 +11,15 @@
 import unicode
 import ./domain
 import ./ds
-import ./heading { Heading, Sense, sense_of }
+import ./heading { Headings, LaidOut }
 import ./quotation
 import ./timing { TtlSeconds }
-import ./visible
 
 // A notice's text, and what its HTML says beside that. Lines count from 0.
 pub data Body {
   text: Text = "",
   // all that may show, in order, even if they aren't lines of the text
-  headings: List<Heading> = [],
+  headings: List<LaidOut> = [],
   hidden_lines: Set<Size> = Set(),  // where a style sheet surely strikes out or hides something
 }
 
@@ -47,8 +46,8 @@ pub type Problem =
   | bad_ttl(line: Text)
   | stray_record(line: Text)
   | stray_domain(line: Text)
-  | doubtful_heading(Text)
-  | request_heading(Text)
+  | record_below_heading(Text)
+  | none_below_heading(Text)
   | record_without_domain
   | named_twice(domain.Name)
   | no_records(domain.Name)
@@ -62,8 +61,8 @@ pub fn Problem.message(self) -> Text {
     :bad_ttl(line) => "unreadable record \"{line}\": the TTL is over {timing.max_ttl_seconds}"
     :stray_record(line) => "unreadable record \"{line}\": it isn't a DS line or a zone file's line"
     :stray_domain(line) => "a DS line follows \"{line}\", which seems to name another domain"
-    :doubtful_heading(line) => "a record follows \"{line}\", so the parent may not hold it"
-    :request_heading(line) =>
+    :record_below_heading(line) => "a record follows \"{line}\", so the parent may not hold it"
+    :none_below_heading(line) =>
       "\"DS: none\" follows \"{line}\", so the parent may still hold records"
     :record_without_domain => "a DS line comes before any Domain line"
     :named_twice(name) => "it has two listings for {name}"
@@ -73,13 +72,12 @@ pub fn Problem.message(self) -> Text {
 }
 
 type Parser {
+  headings: Headings,
+  line_index: Size = 0,
   listings: Map<domain.Name, Listing> = Map(),
   named: Set<domain.Name> = Set(),  // by any Domain line so far
   current: domain.Name? = none,     // from the latest one
   stray_domain: Text? = none,       // a line since then that seems to name another domain
-  doubtful_heading: Text? = none,   // the first in the notice so far
-  request_heading: Text? = none,    // the first of those that says a change hasn't been made
-  says_added: Bool = false,         // in any heading so far
   wrapped_lines: Int = 0,           // how many of the next lines were read with the latest record
   hex_run: HexRun = HexRun {},
   general_ttl: TtlSeconds? = none,  // the longest on a TTL line above every Domain line
@@ -89,20 +87,15 @@ type Parser {
 // Fails if any part can't be read, since the rest would misstate what the parent holds.
 pub fn parse(
   text: Str,
-  headings: [Heading] = [],
+  headings: [LaidOut] = [],
   hidden_lines: Set<Size> = Set(),
 ) -> Map<domain.Name, Listing> {
-  var parser = Parser {}, later = headings
   lines = quotation.own_lines(text)
+  var parser = Parser { headings: Headings.of(lines, headings) }
   for index, line in lines {
-    while not quotation.is_quoted(line) and later.first() is some(shown) and shown.line <= index {
-      if not is_just(shown, line) { parser.note_sense(shown.sense, shown.text) }
-      later = later[1..]
-    }
-
+    parser.line_index = index
     parser.read_line(line.trim(), lines[index + 1..])
     if not hidden_lines.has(index) { parser.read_ttl_line(line.trim()) }
-    parser.note_heading(line)
   }
 
   if parser.listings.is_empty() { fail Problem.no_domain }
@@ -113,13 +106,6 @@ pub fn parse(
   }
 
   parser.listings
-}
-
-// Such a heading is left to `note_heading`, since it isn't above the line's own record.
-fn is_just(shown: Heading, line: Str) -> Bool {
-  text = visible.as_shown(line)
-  words = unicode.words(text)
-  words == unicode.words(shown.text) and words.any(word => sense_of(word) == shown.sense)
 }
 
 fn Parser.read_line(edit self, line: Str, following: [Str]) {
@@ -140,25 +126,6 @@ fn Parser.read_line(edit self, line: Str, following: [Str]) {
     ("ds" | "ds record", some(fields)) => @read_ds_line(line, record_words(fields), following)
     else => @read_unlabeled(line, following)
   }
-}
-
-fn Parser.note_heading(edit self, line: Str) {
-  trimmed = unicode.trim_where(line, char => visible.is_blank(char))
-  if not is_heading(trimmed) { return }
-
-  shown = visible.as_shown(trimmed)
-  for word in unicode.words(shown) {
-    if sense_of(word) is some(sense) { @note_sense(sense, shown) }
-  }
-}
-
-// Struck-out and hidden HTML comes here as quoted lines.
-fn is_heading(line: Str) -> Bool { line.ends_with(":") and not quotation.is_quoted(line) }
-
-fn Parser.note_sense(edit self, sense: Sense, heading: Str) {
-  if sense is :addition { @says_added = true }
-  if sense is :past | :request and @doubtful_heading is none { @doubtful_heading = heading }
-  if sense is :request and @request_heading is none { @request_heading = heading }
 }
 
 fn Parser.read_domain(edit self, value: Str) {
@@ -189,7 +156,10 @@ fn Parser.read_ds_line(edit self, line: Str, fields: [Str], following: [Str]) {
   name = @current else fail Problem.record_without_domain
   if @stray_domain is some(stray) { fail Problem.stray_domain(stray) }
   if fields is [word] and word.equals_no_case_ascii("none") {
-    if @request_heading is some(heading) { fail Problem.request_heading(heading) }
+    if @headings.against_none_at(@line_index) is some(heading) {
+      fail Problem.none_below_heading(heading)
+    }
+
     @check_comment(line)
     @listings.get_or_insert(name, Listing {}).says_none = true
   } else {
@@ -209,7 +179,10 @@ fn Parser.read_unlabeled(edit self, line: Str, following: [Str]) {
 }
 
 fn Parser.read_record(edit self, name: domain.Name, line: Str, fields: [Str], following: [Str]) {
-  if @doubtful_heading is some(heading) { fail Problem.doubtful_heading(heading) }
+  if @headings.against_record_at(@line_index) is some(heading) {
+    fail Problem.record_below_heading(heading)
+  }
+
   @hex_run = HexRun {}
   @check_comment(line)
   (words, wrapped_lines) = unwrap(fields, following)
@@ -217,7 +190,7 @@ fn Parser.read_record(edit self, name: domain.Name, line: Str, fields: [Str], fo
   @wrapped_lines = wrapped_lines
   edit listing = @listings.get_or_insert(name, Listing {})
   listing.records.add(record)
-  listing.is_partial = @says_added
+  listing.is_partial = @headings.says_added_at(@line_index)
 }
 
 fn Parser.read_record_ttl(edit self, name: domain.Name, line: Str, word: Str?) {

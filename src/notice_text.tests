@@ -223,18 +223,18 @@ test "prose that names no other domain may come between a domain and its records
 
 test "a heading is one even beside characters that can't be seen" {
   text = "\u{FEFF}Removed:\u{200B}\nDomain: a.test\nDS: {record_of(:first)}"
-  expect parse(text) fails :doubtful_heading("Removed:")
+  expect parse(text) fails :record_below_heading("Removed:")
 }
 
 test "or with one inside its word" {
   text = "Re{each("\u{AD}", "\u{200B}", "\u{34F}")}moved:\nDomain: a.test\nDS: {record_of(:first)}"
-  expect parse(text) fails :doubtful_heading("Removed:")
+  expect parse(text) fails :record_below_heading("Removed:")
 }
 
 test "a record's line may be a heading, but only for those below" {
   line = "DS: {record_of(:first)} ; and pending:"
   expect_records("Domain: a.test\n{line}", [("a.test", [:first])])
-  expect parse("Domain: a.test\n{line}\nDS: {record_of(:second)}") fails :doubtful_heading(line)
+  expect parse("Domain: a.test\n{line}\nDS: {record_of(:second)}") fails :record_below_heading(line)
 }
 
 test "one record below a heading that says added makes the whole listing partial" {
