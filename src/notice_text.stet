@@ -6,14 +6,16 @@
 //     TTL: 3600
 //     example.org. 86400 IN DS 33333 13 2 CCCC…
 //
-// Other lines are prose, and are passed over unless they seem to hold a record, or are a heading
-// that casts doubt on the DS lines below. Nothing is read from "Original Message" on.
-import unicode
+// This module knows which domain each line is for. What a line says is left to those that it
+// imports: record_line, ttl_line, heading, quotation and, for all other lines, prose.
 import ./domain
 import ./ds
 import ./heading { Headings, LaidOut }
+import ./prose { Scanner }
 import ./quotation
+import ./record_line { is_number, record_words }
 import ./timing { TtlSeconds }
+import ./ttl_line { TtlLine }
 
 // A notice's text, and what its HTML says beside that. Lines count from 0.
 pub data Body {
@@ -75,13 +77,13 @@ type Parser {
   headings: Headings,
   line_index: Size = 0,
   listings: Map<domain.Name, Listing> = Map(),
-  named: Set<domain.Name> = Set(),  // by any Domain line so far
-  current: domain.Name? = none,     // from the latest one
-  stray_domain: Text? = none,       // a line since then that seems to name another domain
-  wrapped_lines: Int = 0,           // how many of the next lines were read with the latest record
-  hex_run: HexRun = HexRun {},
-  general_ttl: TtlSeconds? = none,  // the longest on a TTL line above every Domain line
-  default_ttl: TtlSeconds? = none,  // from the latest $TTL line
+  named: Set<domain.Name> = Set(),   // by any Domain line so far
+  current: domain.Name? = none,      // from the latest one
+  stray_domain: Text? = none,        // a line since then that seems to name another domain
+  wrapped_lines: Int = 0,            // how many of the next lines were read with the latest record
+  scanner: Scanner = Scanner.new(),  // of the prose since that record
+  general_ttl: TtlSeconds? = none,   // the longest on a TTL line above every Domain line
+  default_ttl: TtlSeconds? = none,   // from the latest $TTL line
 }
 
 // Fails if any part can't be read, since the rest would misstate what the parent holds.
@@ -109,7 +111,7 @@ pub fn parse(
 }
 
 fn Parser.read_line(edit self, line: Str, following: [Str]) {
-  if @current is some(name) and names_another(line, name) { @stray_domain = line }
+  if @current is some(name) and prose.names_another(line, name) { @stray_domain = line }
 
   // A reply's quotation and a zone file's comment confirm nothing.
   if quotation.is_quoted(line) or line.starts_with(";") { return }
@@ -136,22 +138,6 @@ fn Parser.read_domain(edit self, value: Str) {
   @stray_domain = none
 }
 
-// The DS lines after "And for example.org:" may not be the current domain's. A link, an e-mail
-// address, a name server or the registrar isn't what records are listed for.
-fn names_another(line: Str, current: domain.Name) -> Bool {
-  if not line.has('.') or names_provider(line) { return false }
-  line.words().any(word => {
-    not is_link(word) and domain.names_in(word).any(name => domain.parse(name) != current)
-  })
-}
-
-fn names_provider(line: Str) -> Bool {
-  label = line.cut(':').0.trim().lower_ascii()
-  label is "name server" | "name servers" | "nameserver" | "nameservers" | "ns" | "registrar"
-}
-
-fn is_link(word: Str) -> Bool { word.contains("://") or word.has('@') }
-
 fn Parser.read_ds_line(edit self, line: Str, fields: [Str], following: [Str]) {
   name = @current else fail Problem.record_without_domain
   if @stray_domain is some(stray) { fail Problem.stray_domain(stray) }
@@ -169,7 +155,7 @@ fn Parser.read_ds_line(edit self, line: Str, fields: [Str], following: [Str]) {
 
 fn Parser.read_unlabeled(edit self, line: Str, following: [Str]) {
   words = record_words(line)
-  if find_ds_type(words) is some(at) {
+  if record_line.find_ds_type(words) is some(at) {
     name = domain.parse(words[0]) else fail Problem.bad_name(words[0])
     @read_record(name, line, words[at + 1..], following)
     @read_record_ttl(name, line, words[1..at].first_where(word => is_number(word)))
@@ -183,9 +169,9 @@ fn Parser.read_record(edit self, name: domain.Name, line: Str, fields: [Str], fo
     fail Problem.record_below_heading(heading)
   }
 
-  @hex_run = HexRun {}
+  @scanner = Scanner.new()
   @check_comment(line)
-  (words, wrapped_lines) = unwrap(fields, following)
+  (words, wrapped_lines) = record_line.unwrap(fields, following)
   record = ds.parse(words) catch problem { fail Problem.bad_record(line, problem) }
   @wrapped_lines = wrapped_lines
   edit listing = @listings.get_or_insert(name, Listing {})
@@ -194,40 +180,24 @@ fn Parser.read_record(edit self, name: domain.Name, line: Str, fields: [Str], fo
 }
 
 fn Parser.read_record_ttl(edit self, name: domain.Name, line: Str, word: Str?) {
-  own = if word is some(digits) { parse_ttl(line, digits) } else { none }
+  var own: TtlSeconds? = none
+  if word is some(digits) {
+    own = timing.parse_ttl(digits) else fail Problem.bad_ttl(line)
+  }
+
   edit listing = @listings.get_or_insert(name, Listing {})
   listing.longest_record_ttl = longer(listing.longest_record_ttl, own)
   listing.note_ttl(own else @default_ttl)
 }
 
-// Reads `TTL: N` or `$TTL N`, if the line is one of those.
 fn Parser.read_ttl_line(edit self, line: Str) {
-  (label, rest) = split_ttl_label(line.cut(';').0) else return
-  value = rest.trim().lower_ascii()
-  digits = value.trim_suffix("seconds").trim_end()
-  if not is_number(digits) { return }
-
-  ttl = parse_ttl(line, digits)
-  match (label, @current) {
-    (:directive, _) => @default_ttl = ttl
-    (:field, some(name)) => @listings.get_or_insert(name, Listing {}).note_ttl(ttl)
-    (:field, none) => @general_ttl = longer(@general_ttl, ttl)
+  found = ttl_line.parse(line) catch _ { fail Problem.bad_ttl(line) }
+  TtlLine { kind, seconds } = found else return
+  match (kind, @current) {
+    (:directive, _) => @default_ttl = seconds
+    (:field, some(name)) => @listings.get_or_insert(name, Listing {}).note_ttl(seconds)
+    (:field, none) => @general_ttl = longer(@general_ttl, seconds)
   }
-}
-
-type TtlLabel = field | directive
-
-fn split_ttl_label(line: Str) -> (TtlLabel, Str)? {
-  if line.cut(':') is (label, some(value)) and label.trim().equals_no_case_ascii("ttl") {
-    return (:field, value)
-  }
-
-  (word, value) = unicode.split_prefix_where(line, char => not char.is_space())
-  if word.equals_no_case_ascii("$ttl") { (:directive, value) } else { none }
-}
-
-fn parse_ttl(line: Str, digits: Str) -> TtlSeconds {
-  timing.parse_ttl(digits) else fail Problem.bad_ttl(line)
 }
 
 fn Parser.check_comment(edit self, line: Str) {
@@ -235,124 +205,6 @@ fn Parser.check_comment(edit self, line: Str) {
 }
 
 // Passing over a record in some other form would leave a wrong set in the history.
-fn Parser.check_prose(edit self, line: Str, prose: Str) {
-  words = prose.words().list()
-  if has_marked_ds_label(prose) or has_record_fields(words) { fail Problem.stray_record(line) }
-  for word in words {
-    if is_link(word) { continue }
-    for char in word.chars {
-      @hex_run.add(char)
-      if @hex_run.is_digest() { fail Problem.stray_record(line) }
-    }
-  }
-}
-
-// The hex digits in the prose since the last record or other letter. Spaces, punctuation and line
-// breaks don't end a run, since a digest may be set out with any of them.
-type HexRun { digits: Int = 0, letters: Int = 0 }
-
-fn HexRun.add(edit self, char: Char) {
-  if char.to_digit(16) is not none {
-    @digits += 1
-    if not char.is_digit() { @letters += 1 }
-  } else if unicode.is_letter(char) {
-    self = HexRun {}
-  }
-}
-
-const min_digest_digits = 40  // SHA-1
-const min_digest_letters = 5  // A row of dates or numbers only has those that end the word before.
-
-fn HexRun.is_digest(self) -> Bool {
-  @digits >= min_digest_digits and @letters >= min_digest_letters
-}
-
-// Mail programs wrap long lines. So a digest goes on in the next line, if that has only hex digits,
-// and either more are needed or it has too many to be a word. Returns all of the record's words,
-// and how many more lines they took.
-fn unwrap(fields: [Str], following: [Str]) -> (List<Str>, Int) {
-  var words = copy fields, wrapped_lines = 0
-  for line in following {
-    more = record_words(line)
-    if more.is_empty() or not more.all(word => ds.is_hex(word)) { break }
-
-    needs_more = has_short_digest(words)
-    if needs_more or is_digest_like(more[0]) {
-      words.extend(more)
-      wrapped_lines += 1
-    }
-
-    if not needs_more { break }
-  }
-
-  (words, wrapped_lines)
-}
-
-fn has_short_digest(fields: [Str]) -> Bool {
-  _ = ds.parse(fields) catch problem { return problem is :short_digest }
-  false
-}
-
-const separators = ascii_set(" \t()")
-
-// Splits a line as a zone file does, without its parentheses and its comment.
-fn record_words(line: Str) -> List<Str> {
-  line.cut(';').0.split_in(separators).filter(word => not word.is_empty())
-}
-
-// Returns where DS is, if the words begin as a zone file's DS record does: with an owner, and then
-// a TTL, the class, both or neither.
-fn find_ds_type(words: [Str]) -> Size? {
-  at = try words.find_where(word => word.equals_no_case_ascii("ds"))
-  if at == 0 or not words[0].has('.') { return none }
-
-  has_number_next = words.get(at + 1) is some(word) and is_number(word)
-  is_record = match words[1..at] {
-    [] => has_number_next
-    [only] => is_number(only) or only == "IN" or is_class(only) and has_number_next
-    [first, second] =>
-      is_number(first) and is_class(second) or is_class(first) and is_number(second)
-    else => false
-  }
-
-  if is_record { at } else { none }
-}
-
-const marks = ascii_set_where(byte => not byte.is_letter())
-
-// As in "* DS: none" or "2. DS record: pending".
-fn has_marked_ds_label(prose: Str) -> Bool {
-  (label, value) = prose.cut(':')
-  value is not none and label.trim_chars(marks).lower_ascii() is "ds" | "ds record"
-}
-
-fn has_record_fields(words: [Str]) -> Bool {
-  for at in 0..words.size {
-    is_found = match words[at..] {
-      ["IN", "DS", ..] => true
-      ["DS" | "DS:", tag, algorithm, ..] => is_number(tag) and is_number(algorithm)
-      [tag, algorithm, digest_type, digest, ..] => is_number(tag)
-        and is_number(algorithm)
-        and is_number(digest_type)
-        and is_digest_like(digest)
-      else => false
-    }
-
-    if is_found { return true }
-  }
-
-  false
-}
-
-// Dates and phone numbers don't have this many digits in a row.
-const digest_like_size = 16
-
-fn is_digest_like(word: Str) -> Bool {
-  word.size >= digest_like_size and ds.is_hex(word.first_bytes(digest_like_size))
-}
-
-fn is_class(word: Str) -> Bool { word.equals_no_case_ascii("in") }
-
-fn is_number(word: Str) -> Bool {
-  not word.is_empty() and word.bytes.all(byte => byte.is_digit())
+fn Parser.check_prose(edit self, line: Str, text: Str) {
+  if @scanner.finds_record(text) { fail Problem.stray_record(line) }
 }
