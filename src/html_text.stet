@@ -1,11 +1,11 @@
 // Turns a notice that has only an HTML version into lines of text.
 import html
 import html/appearance { Style, StyleSheet }
+import ./body { Body }
 import ./css_doubts { Doubts }
 import ./css_layout
 import ./html_gap { Gap }
 import ./html_layout { Layout }
-import ./notice_text { Body }
 import ./quotation
 
 // An element that's left out has no end tag, so there's no telling which text is inside it.

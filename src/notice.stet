@@ -2,13 +2,14 @@
 import zone
 import extra/mbox
 import extra/mime
-import ./domain
+import ./body { Body }
 import ./heading { LaidOut }
 import ./html_text { Converted }
-import ./notice_text { Body, Listing }
+import ./listing { Listings }
+import ./notice_text
 import ./run_in
 
-pub data Notice { at: Moment, listings: Map<domain.Name, Listing> }
+pub data Notice { at: Moment, listings: Listings }
 
 pub type Problem =
   | damaged(Text)
@@ -57,31 +58,15 @@ pub fn read_mail(bytes: [u8], is_cut: Bool = false) -> Mail {
 fn read_notice(message: mime.Part) -> Notice {
   if holds_next_message(message.body) { fail run_into }
   at = read_date(message.headers)
-  body = read_body(message)
-  var listings = parse(body.whole) catch problem { fail Problem.bad_text(problem) }
-  if body.certain != body.whole {
-    var certain = parse(body.certain) catch _ { fail Problem.doubtful_style }
-    agree_on_cautions(edit listings, edit certain)
-    if certain != listings { fail Problem.doubtful_style }
-  }
-
-  Notice { at, listings }
+  Notice { at, listings: read_listings(read_body(message)) }
 }
 
-fn parse(body: Body) -> Map<domain.Name, Listing> {
-  notice_text.parse(body.text, body.headings, body.hidden_lines)
-}
+fn read_listings(body: Converted) -> Listings {
+  whole = notice_text.parse(body.whole) catch problem { fail Problem.bad_text(problem) }
+  if body.certain == body.whole { return whole }
 
-// A listing that's partial in either reading is partial in both, and has the longer TTL. That can
-// only hold back a removal or give a warning, so it's no reason to reject the notice.
-fn agree_on_cautions(edit one: Map<domain.Name, Listing>, edit other: Map<domain.Name, Listing>) {
-  for name, edit listing in one {
-    edit counterpart = other.get(name) else continue
-    listing.is_partial = listing.is_partial or counterpart.is_partial
-    counterpart.is_partial = listing.is_partial
-    listing.note_ttl(counterpart.longest_ttl)
-    counterpart.longest_ttl = listing.longest_ttl
-  }
+  certain = notice_text.parse(body.certain) catch _ { fail Problem.doubtful_style }
+  listing.merge(whole, certain) else fail Problem.doubtful_style
 }
 
 // Where the mailbox's separator was spoiled, the next notice's records would get this one's date.

@@ -1,5 +1,6 @@
 import codec
 import unicode
+import ./listing { Listing }
 import ./mail_writer
 import ./model
 import ./samples { Key, hour, record_of, records_of }

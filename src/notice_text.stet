@@ -8,38 +8,16 @@
 //
 // This module knows which domain each line is for. What a line says is left to those that it
 // imports: record_line, ttl_line, heading, quotation and, for all other lines, prose.
+import ./body { Body }
 import ./domain
 import ./ds
-import ./heading { Headings, LaidOut }
+import ./heading { Headings }
+import ./listing { Listing, Listings, longer }
 import ./prose { Scanner }
 import ./quotation
 import ./record_line { is_number, record_words }
 import ./timing { TtlSeconds }
 import ./ttl_line { TtlLine }
-
-// A notice's text, and what its HTML says beside that. Lines count from 0.
-pub data Body {
-  text: Text = "",
-  // all that may show, in order, even if they aren't lines of the text
-  headings: List<LaidOut> = [],
-  hidden_lines: Set<Size> = Set(),  // where a style sheet surely strikes out or hides something
-}
-
-// All that a notice says the parent holds for one domain.
-pub data Listing {
-  records: Set<ds.Record> = Set(),
-  says_none: Bool = false,
-  is_partial: Bool = false,  // a record is below a heading that says "added", so there may be more
-  longest_ttl: TtlSeconds? = none,  // of all that are given for it
-  longest_record_ttl: TtlSeconds? = none,  // of those on its records' own lines
-}
-
-pub fn Listing.note_ttl(edit self, ttl: TtlSeconds?) { @longest_ttl = longer(@longest_ttl, ttl) }
-
-fn longer(one: TtlSeconds?, other: TtlSeconds?) -> TtlSeconds? {
-  seconds = one else return other
-  max(seconds, other else seconds)
-}
 
 pub type Problem =
   | no_domain
@@ -76,7 +54,7 @@ pub fn Problem.message(self) -> Text {
 type Parser {
   headings: Headings,
   line_index: Size = 0,
-  listings: Map<domain.Name, Listing> = Map(),
+  listings: Listings = Map(),
   named: Set<domain.Name> = Set(),   // by any Domain line so far
   current: domain.Name? = none,      // from the latest one
   stray_domain: Text? = none,        // a line since then that seems to name another domain
@@ -87,17 +65,13 @@ type Parser {
 }
 
 // Fails if any part can't be read, since the rest would misstate what the parent holds.
-pub fn parse(
-  text: Str,
-  headings: [LaidOut] = [],
-  hidden_lines: Set<Size> = Set(),
-) -> Map<domain.Name, Listing> {
-  lines = quotation.own_lines(text)
-  var parser = Parser { headings: Headings.of(lines, headings) }
+pub fn parse(body: Body) -> Listings {
+  lines = quotation.own_lines(body.text)
+  var parser = Parser { headings: Headings.of(lines, body.headings) }
   for index, line in lines {
     parser.line_index = index
     parser.read_line(line.trim(), lines[index + 1..])
-    if not hidden_lines.has(index) { parser.read_ttl_line(line.trim()) }
+    if not body.hidden_lines.has(index) { parser.read_ttl_line(line.trim()) }
   }
 
   if parser.listings.is_empty() { fail Problem.no_domain }

@@ -1,8 +1,10 @@
 import codec
 import ./samples { Key, record_of, records_of }
 
+fn parse_plain(text: Str) -> Listings { parse(Body { text }) }
+
 fn expect_records(text: Str, expected: [(Str, List<Key>)]) {
-  listings = parse(text)
+  listings = parse_plain(text)
   expect listings.size == expected.size
   for (name, keys) in expected { expect listings.get(name)?.records == records_of(keys) }
 }
@@ -23,22 +25,24 @@ test "a notice may list several domains among its prose" {
 }
 
 test "quoted lines confirm nothing" {
-  expect parse("We'll look into it.\n> Domain: a.test\n> DS: {record_of(:first)}") fails :no_domain
+  expect parse_plain(
+    "We'll look into it.\n> Domain: a.test\n> DS: {record_of(:first)}"
+  ) fails :no_domain
 }
 
 test "one unreadable record fails the whole notice" {
-  expect parse(
+  expect parse_plain(
     "Domain: a.test\nDS: {record_of(:first)}\nDomain: b.test\nDS: 1 13 2 AB"
   ) fails :bad_record("DS: 1 13 2 AB", :short_digest)
 }
 
 test "a listing that's unclear is refused" {
   line = "DS: {record_of(:first)}"
-  expect parse("Domain: a test\n{line}") fails :bad_name("a test")
-  expect parse("{line}\nDomain: a.test") fails :record_without_domain
-  expect parse("Domain: a.test\n{line}\nDomain: A.test\n{line}") fails :named_twice("a.test")
-  expect parse("Domain: a.test\nIt's time to renew.") fails :no_records("a.test")
-  expect parse("Domain: a.test\n{line}\nDS: none") fails :none_and_records("a.test")
+  expect parse_plain("Domain: a test\n{line}") fails :bad_name("a test")
+  expect parse_plain("{line}\nDomain: a.test") fails :record_without_domain
+  expect parse_plain("Domain: a.test\n{line}\nDomain: A.test\n{line}") fails :named_twice("a.test")
+  expect parse_plain("Domain: a.test\nIt's time to renew.") fails :no_records("a.test")
+  expect parse_plain("Domain: a.test\n{line}\nDS: none") fails :none_and_records("a.test")
 }
 
 test "a zone file's line names its own domain" {
@@ -58,7 +62,7 @@ test "a zone file's line names its own domain" {
 test "a listing's TTL is the longest that any of its records states" {
   (one, two, three) = each((60, 5, 1), (5, 60, 1), (1, 5, 60))
   text = [one, two, three].map(ttl => "a.test. {ttl} IN DS {record_of(:first)}").join("\n")
-  expect parse(text).get("a.test")?.longest_ttl == 60
+  expect parse_plain(text).get("a.test")?.longest_ttl == 60
 }
 
 test "a $TTL line is for the zone file's records that give no TTL, until the next one" {
@@ -74,7 +78,7 @@ test "a $TTL line is for the zone file's records that give no TTL, until the nex
     $TTL 1d
     e.test. IN DS {record}
     """
-  expect parse(text).values().map(listing => listing.longest_ttl) == [none, 900, 5, none, 60]
+  expect parse_plain(text).values().map(listing => listing.longest_ttl) == [none, 900, 5, none, 60]
 }
 
 test "a TTL line is for the Domain line above it, or else for every domain" {
@@ -88,13 +92,16 @@ test "a TTL line is for the Domain line above it, or else for every domain" {
     c.test. IN DS {record}
     TTL: 900
     """
-  expect parse(text).values().map(listing => listing.longest_ttl) == [60, 900, 60]
+  expect parse_plain(text).values().map(listing => listing.longest_ttl) == [60, 900, 60]
 }
 
 test "a zone file's line may be unreadable too" {
-  expect parse("a.test. IN DS pending") fails :bad_record("a.test. IN DS pending", :missing_fields)
-  expect parse("a..test. IN DS {record_of(:first)}") fails :bad_name("a..test.")
-  expect parse("a.test. 2147483648 IN DS {record_of(:first)}") fails :bad_ttl(_)
+  expect parse_plain("a.test. IN DS pending") fails :bad_record(
+    "a.test. IN DS pending",
+    :missing_fields,
+  )
+  expect parse_plain("a..test. IN DS {record_of(:first)}") fails :bad_name("a..test.")
+  expect parse_plain("a.test. 2147483648 IN DS {record_of(:first)}") fails :bad_ttl(_)
 }
 
 test "a record in any other form fails the notice" {
@@ -108,7 +115,7 @@ test "a record in any other form fails the notice" {
     "{record_of(:second)}",
     "We added {record_of(:second)}.",
   )
-  expect parse("Domain: a.test\nDS: {record_of(:first)}\n{line}") fails :stray_record(line)
+  expect parse_plain("Domain: a.test\nDS: {record_of(:first)}\n{line}") fails :stray_record(line)
 }
 
 test "so does one with punctuation, names for its numbers or a line for each field" {
@@ -123,7 +130,7 @@ test "so does one with punctuation, names for its numbers or a line for each fie
     "- DS: pending",
     "* Domain: b.test\n* DS: none",
   )
-  expect parse("Domain: a.test\nDS: {record_of(:first)}\n{lines}") fails :stray_record(_)
+  expect parse_plain("Domain: a.test\nDS: {record_of(:first)}\n{lines}") fails :stray_record(_)
 }
 
 type PieceSize = Int where 1 <= it <= 64
@@ -162,18 +169,18 @@ test "a digest is never passed over, however it's set out" (
 
   digits = if is_upper { codec.hex(record.digest).upper_ascii() } else { codec.hex(record.digest) }
   text.add(digits.bytes.chunks(piece_size).map(piece => piece.utf8_lossy()).join(joint.text))
-  listings = parse(text) catch _ { return }
+  listings = parse_plain(text) catch _ { return }
   expect listings.get("a.test")?.records == records_of([:first, :second])
 }
 
 test "a digest that's too long isn't cut short where it's wrapped" {
   text = "Domain: a.test\nDS: 22222 13 1 {"B2".repeat(20)}\n  {"B2".repeat(12)}"
-  expect parse(text) fails :bad_record(_, :long_digest)
+  expect parse_plain(text) fails :bad_record(_, :long_digest)
 }
 
 test "a record can't hide in the comment after DS: none" {
   line = "DS: none; {record_of(:first)}"
-  expect parse("Domain: a.test\n{line}") fails :stray_record(line)
+  expect parse_plain("Domain: a.test\n{line}") fails :stray_record(line)
   expect_records("Domain: a.test\nDS: none; as you asked", [("a.test", [])])
 }
 
@@ -185,7 +192,7 @@ test "a domain that's named in another form doesn't give its records to the one 
     "\u{2003}Domain: c.test",
     "ThanksDomain: c.test",  // from HTML blocks that ran together
   )
-  expect parse("{first}\n{line}\nDS: {record_of(:second)}") fails :stray_domain(line)
+  expect parse_plain("{first}\n{line}\nDS: {record_of(:second)}") fails :stray_domain(line)
 
   // It's just prose if no DS line depends on it.
   expect_records("{first}\n{line}", [("a.test", [:first])])
@@ -207,7 +214,7 @@ test "nor does one that's named in a sentence, a heading or a quotation" {
     "c.test. IN DS {record_of(:twin)}",
   )
   text = "Domain: a.test\nDS: {record_of(:first)}\n{line}\nDS: {record_of(:second)}"
-  expect parse(text) fails :stray_domain(line)
+  expect parse_plain(text) fails :stray_domain(line)
 }
 
 test "prose that names no other domain may come between a domain and its records" {
@@ -223,26 +230,28 @@ test "prose that names no other domain may come between a domain and its records
 
 test "a heading is one even beside characters that can't be seen" {
   text = "\u{FEFF}Removed:\u{200B}\nDomain: a.test\nDS: {record_of(:first)}"
-  expect parse(text) fails :record_below_heading("Removed:")
+  expect parse_plain(text) fails :record_below_heading("Removed:")
 }
 
 test "or with one inside its word" {
   text = "Re{each("\u{AD}", "\u{200B}", "\u{34F}")}moved:\nDomain: a.test\nDS: {record_of(:first)}"
-  expect parse(text) fails :record_below_heading("Removed:")
+  expect parse_plain(text) fails :record_below_heading("Removed:")
 }
 
 test "a record's line may be a heading, but only for those below" {
   line = "DS: {record_of(:first)} ; and pending:"
   expect_records("Domain: a.test\n{line}", [("a.test", [:first])])
-  expect parse("Domain: a.test\n{line}\nDS: {record_of(:second)}") fails :record_below_heading(line)
+  expect parse_plain(
+    "Domain: a.test\n{line}\nDS: {record_of(:second)}"
+  ) fails :record_below_heading(line)
 }
 
 test "one record below a heading that says added makes the whole listing partial" {
   start = "Domain: a.test\nDS: {record_of(:first)}\nAdded:"
-  expect parse(start).get("a.test")?.is_partial == false
+  expect parse_plain(start).get("a.test")?.is_partial == false
 
   below = "DS: {record_of(each(Key.first, :second))}"
-  expect parse("{start}\n{each("", "Now held:")}\n{below}").get("a.test")?.is_partial == true
+  expect parse_plain("{start}\n{each("", "Now held:")}\n{below}").get("a.test")?.is_partial == true
 }
 
 test "dates, numbers and links aren't digests" {
@@ -275,7 +284,7 @@ test "a digest may be wrapped at any point" {
 
 test "a short digest isn't finished by prose, or from past a blank line" {
   line = "DS: 1 13 2 {"A".repeat(62)}"
-  expect parse("Domain: a.test\n{line}\n{each("Be well", "\nAA")}") fails :bad_record(
+  expect parse_plain("Domain: a.test\n{line}\n{each("Be well", "\nAA")}") fails :bad_record(
     _, :short_digest,
   )
 }
