@@ -1,7 +1,8 @@
 // Works out how far apart a page's words may show, to find the headings that its styles make.
 import html
 import unicode
-import ./css_layout { Declared, Flow, OpenFeatures, Sheet }
+import ./css_cascade { Cascade, OpenFeatures }
+import ./css_declared { Declared, Flow }
 import ./css_rules { Feature }
 import ./heading { Finder, LaidOut }
 import ./html_gap { Parting }
@@ -40,7 +41,8 @@ fn Element.child(self, name: Str, styles: [Declared], is_doubted: Bool) -> Eleme
     or @flows.any(flow => flow is :row | :mixed)
     or styles.any(style => style.display is some(:inline_box | :cell))
 
-  is_retracted = styles[0].retracts == true and not styles.any(style => style.retracts == false)
+  is_retracted =
+    styles[0].strikes_or_hides == true and not styles.any(style => style.strikes_or_hides == false)
   Element {
     name,
     edge: any_of(edges),
@@ -97,7 +99,7 @@ fn edge_of(name: Str, style: Declared, flow: Flow) -> Parting {
 }
 
 pub type Layout {
-  sheet: Sheet,
+  cascade: Cascade,
   open: List<Element> = [Element {}],
   positions: OpenFeatures = Map.of_pairs([("*", [0])]),
   pending: Parting = new_line,  // since the last word
@@ -105,8 +107,8 @@ pub type Layout {
   finder: Finder = Finder.new(),
 }
 
-pub fn Layout.new(take sheet: Sheet) -> Layout {
-  var layout = Layout { sheet }
+pub fn Layout.new(take cascade: Cascade) -> Layout {
+  var layout = Layout { cascade }
   for name in ["html", "body"] { layout.start(html.Tag { name }, false) }
   layout
 }
@@ -117,7 +119,7 @@ fn Layout.current(self) -> read Element { @open[@open.size - 1] }
 pub fn Layout.start(edit self, tag: html.Tag, is_doubted: Bool) {
   @end_implied_by(tag.name)
   features = css_rules.features_of(tag)
-  styles = @sheet.styles_of(tag, features, @positions)
+  styles = @cascade.styles_of(tag, features, @positions)
   element = Element { ..@current().child(tag.name, styles, is_doubted), features }
   @part(element.shown(element.edge))
   if html.is_void(tag.name) or tag.foreign and tag.is_self_closing { return }

@@ -1,9 +1,10 @@
 // Turns a notice that has only an HTML version into lines of text.
 import html
-import html/appearance { Style, StyleSheet }
+import html/appearance { Style }
 import ./body { Body }
+import ./css_declared { strikes_or_hides }
 import ./css_doubts { Doubts }
-import ./css_layout
+import ./css_sheet { Sheet }
 import ./html_gap { Gap }
 import ./html_layout { Layout }
 import ./quotation
@@ -16,30 +17,10 @@ fn is_metadata(tag: html.Tag) -> Bool { tag.name is "script" | "style" | "title"
 
 // The text in these elements is quoted, struck out or hidden, so it confirms nothing.
 fn is_retracted(tag: html.Tag, style: Style) -> Bool {
-  is_quoting_tag(tag) or tag.name is "del" | "s" | "strike" or css_doubts.retracts(style)
+  is_quoting_tag(tag) or tag.name is "del" | "s" | "strike" or strikes_or_hides(style)
 }
 
 fn is_quoting_tag(tag: html.Tag) -> Bool { tag.name is "blockquote" | "q" }
-
-fn style_of(tag: html.Tag, sheet: StyleSheet) -> Style {
-  from_sheet = sheet.style_for(tag.name, tag.get("class") else "")
-  appearance.read_style(tag.get("style") else "", tag.get("hidden"), from_sheet)
-}
-
-// A style applies to the whole page, including what comes before it.
-fn read_css(tokens: [html.Token]) -> Text {
-  var css = "", is_in_style = false
-  for token in tokens {
-    match token {
-      :start(tag) => is_in_style = tag.name == "style"
-      :end(_) => is_in_style = false
-      :text(rules) => if is_in_style { css.add(rules) }
-      :comment(_) => {}
-    }
-  }
-
-  css
-}
 
 // The open elements of some kind. Each lasts until its own end tag, so `depths` counts the open
 // elements that have its name, from itself inward.
@@ -165,28 +146,18 @@ fn Converter.body(edit self) -> Body {
   Body { text: @writer.text, headings: @layout.headings(), hidden_lines: @writer.hidden_lines }
 }
 
-data Page { tokens: List<html.Token>, css: Text, sheet: StyleSheet, layout_sheet: css_layout.Sheet }
+data Page { tokens: List<html.Token>, sheet: Sheet }
 
 fn Page.parse(source: Str) -> Page {
   tokens = html.tokens(source)
-  css = read_css(tokens)
-  var sheet = StyleSheet.new()
-  sheet.add(css)
-  has_media = tokens.any(token => {
-    token is :start(tag)
-      and tag.name == "style"
-      and (tag.get("media") else "all") is not "all" | "screen"
-  })
-
-  layout_sheet = css_layout.Sheet.parse(css, has_media)
-  Page { tokens, css, sheet, layout_sheet }
+  Page { sheet: Sheet.of(tokens), tokens }
 }
 
 fn Converter.run(page: Page, doubts: Doubts) -> Converter {
-  var converter = Converter { layout: Layout.new(page.layout_sheet) }
+  var converter = Converter { layout: Layout.new(page.sheet.cascade) }
   for token in page.tokens {
     match token {
-      :start(tag) => converter.start(tag, style_of(tag, page.sheet), doubts.covers(tag))
+      :start(tag) => converter.start(tag, page.sheet.trusted_style(tag), doubts.covers(tag))
       :end(name) => converter.end(name)
       :text(words) => converter.add_text(words)
       :comment(_) => {}
@@ -210,7 +181,7 @@ pub fn convert(source: Str) -> Converted {
   whole = trusting.body()
 
   // An element in the quotation is neither around nor before one above it, so it casts no doubt.
-  doubts = Doubts.of(page.css, page.tokens[..trusting.own_tokens])
+  doubts = Doubts.of(page.sheet.hiding_selectors, page.tokens[..trusting.own_tokens])
   if doubts.is_empty() { return Converted { whole, certain: whole } }
   var doubting = Converter.run(page, doubts)
   Converted { whole, certain: doubting.body() }
