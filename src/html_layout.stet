@@ -1,4 +1,5 @@
 // Works out how far apart a page's words may show, to find the headings that its styles make.
+// As it follows every rule, it also tells which text is hidden for TTL (see html_text.stet).
 import html
 import unicode
 import ./css_cascade { Cascade, OpenFeatures }
@@ -21,9 +22,9 @@ data Element {
   flows: List<Flow> = [:normal],  // the likeliest first
   boxes: Int = 0,  // how many boxes it is or is inside, each of which has lines of its own
   floats: Bool = false,
-  is_hidden: Bool = false,
-  may_be_hidden: Bool = false,
-  is_surely_retracted: Bool = false,
+  takes_no_room: Bool = false,  // It has `display: none` however it's styled, so it parts no words.
+  may_take_no_room: Bool = false,  // This reading leaves it out as doubted.
+  is_hidden_for_ttl: Bool = false,
 }
 
 // `styles` has the ways that it may be styled, the likeliest first.
@@ -41,7 +42,7 @@ fn Element.child(self, name: Str, styles: [Declared], is_doubted: Bool) -> Eleme
     or @flows.any(flow => flow is :row | :mixed)
     or styles.any(style => style.display is some(:inline_box | :cell))
 
-  is_retracted =
+  is_surely_hidden =
     styles[0].strikes_or_hides == true and not styles.any(style => style.strikes_or_hides == false)
   Element {
     name,
@@ -50,9 +51,9 @@ fn Element.child(self, name: Str, styles: [Declared], is_doubted: Bool) -> Eleme
     flows,
     boxes: @boxes + if is_box { 1 } else { 0 },
     floats,
-    is_hidden: @is_hidden or styles.all(style => style.display is some(:hidden)),
-    may_be_hidden: @may_be_hidden or is_doubted,
-    is_surely_retracted: @is_surely_retracted or is_retracted,
+    takes_no_room: @takes_no_room or styles.all(style => style.display is some(:hidden)),
+    may_take_no_room: @may_take_no_room or is_doubted,
+    is_hidden_for_ttl: @is_hidden_for_ttl or is_surely_hidden,
   }
 }
 
@@ -177,7 +178,13 @@ fn Layout.close_from(edit self, position: Size) {
 }
 
 fn Element.shown(self, parting: Parting) -> Parting {
-  if @is_hidden { joined } else if @may_be_hidden { parting.or_else(joined) } else { parting }
+  if @takes_no_room {
+    joined
+  } else if @may_take_no_room {
+    parting.or_else(joined)
+  } else {
+    parting
+  }
 }
 
 fn Layout.part(edit self, parting: Parting) {
@@ -186,7 +193,7 @@ fn Layout.part(edit self, parting: Parting) {
 }
 
 // Whether a style strikes out or hides the text here on any screen, and no other may undo that.
-pub fn Layout.is_surely_retracted(self) -> Bool { @current().is_surely_retracted }
+pub fn Layout.is_hidden_for_ttl(self) -> Bool { @current().is_hidden_for_ttl }
 
 pub fn Layout.add_line_break(edit self) { @part(@current().shown(@current().line_break)) }
 

@@ -1,6 +1,8 @@
+import ./html_region { Unclosed }
+
 // Returns the lines that aren't blank or quoted.
 fn lines_of(source: Str) -> List<Text> {
-  lines = convert(source).whole.text.lines().map(line => line.words().list().join(" "))
+  lines = read_page(source).trusting.text.lines().map(line => line.words().list().join(" "))
   lines.filter(line => line != "" and not line.starts_with(">"))
 }
 
@@ -9,8 +11,8 @@ expect lines_of("<tr><th>DS:</th><td>1</td></tr><tr><td>2<td>3") == ["DS: 1", "2
 expect lines_of("<pre>a\nb</pre>c\nd") == ["a", "b", "c d"]
 expect lines_of("<style>a</style></s><blockquote>b<del>c</del>d</blockquote><!--e-->f") == ["f"]
 
-expect convert("<script>a</script>b<s>c\nd</s>e<br>f").whole.text == "> c d\nbe\nf\n"
-expect convert("<pre>a<s>\nb</s>\nc").whole.text == "\na\n> b\n\nc\n"
+expect read_page("<script>a</script>b<s>c\nd</s>e<br>f").trusting.text == "> c d\nbe\nf\n"
+expect read_page("<pre>a<s>\nb</s>\nc").trusting.text == "\na\n> b\n\nc\n"
 
 test "a block is on lines of its own" {
   tag = each(
@@ -67,12 +69,12 @@ test "a hidden element that holds nothing hides nothing" {
 }
 
 test "where a left-out element ends is never guessed" {
-  expect convert("<table><tr><td><s>old<td>new</table>") fails Unclosed { tag: "s" }
-  expect convert("<ul><li hidden>old<li>new</li></ul>") fails Unclosed { tag: "li" }
+  expect read_page("<table><tr><td><s>old<td>new</table>") fails Unclosed { tag: "s" }
+  expect read_page("<ul><li hidden>old<li>new</li></ul>") fails Unclosed { tag: "li" }
 }
 
-test "a rule leaves text certain if it can't apply to it" {
+test "a rule casts no doubt on text that it can't apply to" {
   rule = each(".absent p", "img.absent + p", "p::before", "p::-webkit-scrollbar", ".note br")
-  converted = convert("<style>{rule} \{ display: none }</style><p class=note><img>a<br>b</p>")
-  expect converted.certain == converted.whole
+  readings = read_page("<style>{rule} \{ display: none }</style><p class=note><img>a<br>b</p>")
+  expect readings.doubting == readings.trusting
 }

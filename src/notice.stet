@@ -4,7 +4,7 @@ import extra/mbox
 import extra/mime
 import ./body { Body }
 import ./heading { LaidOut }
-import ./html_text { Converted }
+import ./html_text { Readings }
 import ./listing { Listings }
 import ./notice_text
 import ./run_in
@@ -61,12 +61,13 @@ fn read_notice(message: mime.Part) -> Notice {
   Notice { at, listings: read_listings(read_body(message)) }
 }
 
-fn read_listings(body: Converted) -> Listings {
-  whole = notice_text.parse(body.whole) catch problem { fail Problem.bad_text(problem) }
-  if body.certain == body.whole { return whole }
+// html_text.stet says why there are two readings.
+fn read_listings(body: Readings) -> Listings {
+  trusting = notice_text.parse(body.trusting) catch problem { fail Problem.bad_text(problem) }
+  if body.doubting == body.trusting { return trusting }
 
-  certain = notice_text.parse(body.certain) catch _ { fail Problem.doubtful_style }
-  listing.merge(whole, certain) else fail Problem.doubtful_style
+  doubting = notice_text.parse(body.doubting) catch _ { fail Problem.doubtful_style }
+  listing.merge(trusting, doubting) else fail Problem.doubtful_style
 }
 
 // Where the mailbox's separator was spoiled, the next notice's records would get this one's date.
@@ -103,21 +104,21 @@ fn read_date(headers: mime.Headers) -> Moment {
 
 const no_break_space = "\u{A0}"
 
-fn read_body(message: mime.Part) -> Converted {
-  var body = Converted { whole: Body {}, certain: Body {} }
-  var whole_lines: Size = 0
-  var certain_lines: Size = 0
+fn read_body(message: mime.Part) -> Readings {
+  var body = Readings { trusting: Body {}, doubting: Body {} }
+  var trusting_lines: Size = 0
+  var doubting_lines: Size = 0
   for part in message.body_parts("text/plain") {
     text = part.text_strict() catch reason { fail Problem.damaged("{reason}") }
     is_html = part.headers.content_type() == "text/html"
-    converted = if is_html {
+    readings = if is_html {
       read_html(text)
     } else {
-      Converted { whole: Body { text }, certain: Body { text } }
+      Readings { trusting: Body { text }, doubting: Body { text } }
     }
 
-    add_part(edit body.whole, edit whole_lines, converted.whole)
-    add_part(edit body.certain, edit certain_lines, converted.certain)
+    add_part(edit body.trusting, edit trusting_lines, readings.trusting)
+    add_part(edit body.doubting, edit doubting_lines, readings.doubting)
   }
 
   body
@@ -128,14 +129,14 @@ fn add_part(edit body: Body, edit line_count: Size, part: Body) {
     body.headings.push(LaidOut { ..shown, line: line_count + shown.line })
   }
 
-  for line in part.hidden_lines { body.hidden_lines.add(line_count + line) }
+  for line in part.hidden_for_ttl { body.hidden_for_ttl.add(line_count + line) }
   body.text.add(part.text.replace(no_break_space, " "))
   body.text.push('\n')
   line_count += part.text.count("\n") + 1
 }
 
-fn read_html(source: Str) -> Converted {
-  html_text.convert(source) catch unclosed {
+fn read_html(source: Str) -> Readings {
+  html_text.read_page(source) catch unclosed {
     fail Problem.damaged("a quoted, struck-out or hidden <{unclosed.tag}> has no end tag")
   }
 }

@@ -71,7 +71,7 @@ pub fn parse(body: Body) -> Listings {
   for index, line in lines {
     parser.line_index = index
     parser.read_line(line.trim(), lines[index + 1..])
-    if not body.hidden_lines.has(index) { parser.read_ttl_line(line.trim()) }
+    if not body.hidden_for_ttl.has(index) { parser.read_ttl_line(line.trim()) }
   }
 
   if parser.listings.is_empty() { fail Problem.no_domain }

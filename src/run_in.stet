@@ -50,7 +50,7 @@ fn search_decoded(texts: [PartText]) -> Bool {
 
   for part in texts {
     shown = if part.is_html {
-      page = html_text.without_quotations(part.text)
+      page = html_text.read_for_run_in(part.text)
       if has_header(page.source) { return true }
       page.shown.lines().map(line => line.trim()).join("\n")
     } else {
