@@ -32,8 +32,8 @@ pub fn Mailbox.next<E>(
     is_last = @reader.offset() == @stored_from + @stored.size
     is_cut = is_last and is_cut_short(@stored[start - @stored_from..])
     mail = notice.read_mail(message.bytes, is_cut)
-    is_whole = not is_cut and mail.reading != :unreadable(notice.run_into)
-    if not (start == 0 and message.is_folder_data() and is_whole) { return mail }
+    is_skipped = start == 0 and message.is_folder_data() and not mail.may_hide_another()
+    if not is_skipped { return mail }
   }
 }
 

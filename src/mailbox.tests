@@ -8,7 +8,7 @@ fn cuts_in(file: [u8], chunk_size: Size = 4096) -> List<Bool> {
     rest = rest[chunk.size..]
     if chunk.is_empty() { none } else { copy chunk }
   }) is some(mail) {
-    cuts.push(mail.reading == :unreadable(notice.cut_short))
+    cuts.push(mail.reading == :unreadable(:damaged(:cut_short)))
   }
 
   cuts

@@ -1,6 +1,5 @@
 // Reads one mail message as a registrar's notice.
 import zone
-import extra/mbox
 import extra/mime
 import ./body { Body }
 import ./heading { LaidOut }
@@ -11,8 +10,19 @@ import ./run_in
 
 pub data Notice { at: Moment, listings: Listings }
 
+pub type Damage = cut_short | run_into | bad_mime(reason: Text) | unclosed(tag: Text)
+
+fn Damage.message(self) -> Text {
+  match self {
+    :cut_short => "the file ends in the middle of it"
+    :run_into => "another message has run into it"
+    :bad_mime(reason) => reason
+    :unclosed(tag) => "a quoted, struck-out or hidden <{tag}> has no end tag"
+  }
+}
+
 pub type Problem =
-  | damaged(Text)
+  | damaged(Damage)
   | no_date
   | several_dates
   | bad_date(Text)
@@ -21,7 +31,7 @@ pub type Problem =
 
 pub fn Problem.message(self) -> Text {
   match self {
-    :damaged(reason) => "the message is damaged: {reason}"
+    :damaged(damage) => "the message is damaged: {damage.message()}"
     :no_date => "it has no Date header"
     :several_dates => "it has more than one Date header"
     :bad_date(date) => "\"{date}\" isn't a date with a known time zone"
@@ -30,22 +40,22 @@ pub fn Problem.message(self) -> Text {
   }
 }
 
-pub const run_into = Problem.damaged("another message has run into it")
-pub const cut_short = Problem.damaged("the file ends in the middle of it")
-
 pub type Reading = readable(Notice) | unreadable(Problem)
 pub data Mail { subject: Text?, reading: Reading }
 
+// Whether some other message may have been lost in it, or after it.
+pub fn Mail.may_hide_another(self) -> Bool {
+  @reading is :unreadable(:damaged(:cut_short | :run_into))
+}
+
 // `is_cut` says that the mailbox ends in the middle of this message.
 pub fn read_mail(bytes: [u8], is_cut: Bool = false) -> Mail {
-  (message, damage) = mime.parse(bytes, mime.Limits {})
+  (message, mime_faults) = mime.parse(bytes, mime.Limits {})
   subject = message.headers.get_text("subject")
 
   // A damaged message may have lost some of its records, so what's left isn't used.
-  if is_cut { return Mail { subject, reading: :unreadable(cut_short) } }
-  if run_in.has_second_header(message) { return Mail { subject, reading: :unreadable(run_into) } }
-  if damage.first() is some(reason) {
-    return Mail { subject, reading: :unreadable(:damaged("{reason}")) }
+  if find_damage(message, mime_faults.first().map(fault => "{fault}"), is_cut) is some(damage) {
+    return Mail { subject, reading: :unreadable(:damaged(damage)) }
   }
 
   notice = read_notice(message) catch problem {
@@ -55,8 +65,13 @@ pub fn read_mail(bytes: [u8], is_cut: Bool = false) -> Mail {
   Mail { subject, reading: :readable(notice) }
 }
 
+fn find_damage(message: mime.Part, mime_fault: Text?, is_cut: Bool) -> Damage? {
+  if is_cut { return :cut_short }
+  if run_in.has_run_into(message, is_mime_broken: mime_fault is not none) { return :run_into }
+  :bad_mime(try mime_fault)
+}
+
 fn read_notice(message: mime.Part) -> Notice {
-  if holds_next_message(message.body) { fail run_into }
   at = read_date(message.headers)
   Notice { at, listings: read_listings(read_body(message)) }
 }
@@ -68,29 +83,6 @@ fn read_listings(body: Readings) -> Listings {
 
   doubting = notice_text.parse(body.doubting) catch _ { fail Problem.doubtful_style }
   listing.merge(trusting, doubting) else fail Problem.doubtful_style
-}
-
-// Where the mailbox's separator was spoiled, the next notice's records would get this one's date.
-fn holds_next_message(body: [u8]) -> Bool {
-  var is_in_header = false
-  for line in body.split('\n') {
-    if line.trim().is_empty() {
-      is_in_header = false
-    } else if is_in_header {
-      if line.cut(':') is (name, some(_)) and name.equals_no_case_ascii("date") { return true }
-    } else if line.find_bytes("From ") is some(at) {
-      is_in_header = is_separator(line[at..])
-    }
-  }
-
-  false
-}
-
-// The mailbox's reader doesn't split at "From root", though some programs write that.
-fn is_separator(line: [u8]) -> Bool {
-  if line.words().count() == 2 { return true }
-  _ = mbox.parse(concat([line, "\n"])) catch _ { return false }
-  true
 }
 
 // A zone is never guessed, since a wrong one could pass a step that came hours too early.
@@ -109,7 +101,7 @@ fn read_body(message: mime.Part) -> Readings {
   var trusting_lines: Size = 0
   var doubting_lines: Size = 0
   for part in message.body_parts("text/plain") {
-    text = part.text_strict() catch reason { fail Problem.damaged("{reason}") }
+    text = part.text_strict() catch reason { fail Problem.damaged(:bad_mime("{reason}")) }
     is_html = part.headers.content_type() == "text/html"
     readings = if is_html {
       read_html(text)
@@ -136,7 +128,5 @@ fn add_part(edit body: Body, edit line_count: Size, part: Body) {
 }
 
 fn read_html(source: Str) -> Readings {
-  html_text.read_page(source) catch unclosed {
-    fail Problem.damaged("a quoted, struck-out or hidden <{unclosed.tag}> has no end tag")
-  }
+  html_text.read_page(source) catch unclosed { fail Problem.damaged(:unclosed(unclosed.tag)) }
 }

@@ -656,7 +656,8 @@ test "whatever comes between two notices, the first is rejected unless it ends i
 
   (date, some(rest)) = mail_writer.message_text(second).cut('\n') else panic("it has a header")
   header = if is_date_first { "{date}\n{fields.text()}" } else { "{fields.text()}{date}\n" }
-  expect problem_in("{mail_writer.message_text(first)}{joint}\n{header}{rest}") == run_into
+  expect problem_in("{mail_writer.message_text(first)}{joint}\n{header}{rest}")
+    == :damaged(:run_into)
 }
 
 table BodyLine   | text: Str {
@@ -729,7 +730,7 @@ test "a notice is rejected just if a paragraph of its own has both Date and Subj
   })
 
   if place.is_own and has_both {
-    expect problem_in(message) == run_into
+    expect problem_in(message) == :damaged(:run_into)
   } else {
     expect_sample_notice(message)
   }
@@ -744,13 +745,20 @@ test "an appended message is found in whatever state it finds the one before" {
     "{page}<blockquote><p>{marker}</p></blockquote>",
     "Content-Type: text/plain; charset=utf-16le\n\nD\u{0}",
   )
-  expect problem_in("{date_header}{start}\n{date_header}Subject: DS\n\n{body()}") == run_into
+  expect problem_in("{date_header}{start}\n{date_header}Subject: DS\n\n{body()}")
+    == :damaged(:run_into)
 }
 
 test "so is one that has a quotation, after preformatted text that never ends" {
   header = "Subject: DS\nReferences:\n <a@r.example>\n{date_header}"
   expect problem_in("{date_header}Content-Type: text/html\n\n<pre>{body()}{header}\n{marker}\n")
-    == run_into
+    == :damaged(:run_into)
+}
+
+test "broken MIME is reported ahead of a mere separator, but not of a second header" {
+  start = multipart("mixed", ["\n{body()}"]).trim_suffix("--cut--\n") + "From root\n{date_header}"
+  expect problem_in(start) is some(:damaged(:bad_mime(_)))
+  expect problem_in("{start}Subject: DS\n") == :damaged(:run_into)
 }
 
 test "prose may begin with From, and give a date" {

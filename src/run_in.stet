@@ -1,11 +1,45 @@
 // Finds a message that has run into the one before it, as after `cat new.eml >> notices.mbox`. Its
 // records would otherwise take that one's date, or be lost after its last part.
+//
+// There are two signs of one, and each catches what the other misses.
+// - A second header, with Date and Subject lines, needs no separator. A reply may quote those
+//   lines, so they only count outside quotations and attachments.
+// - An mbox separator that the mailbox wasn't split at, with a Date line below it, needs no
+//   Subject. It counts anywhere in the body's bytes, even in a quotation or an attachment.
+import extra/mbox
 import extra/mime
 import ./html_text
 import ./quotation
 
+// If the message's MIME is broken, that's reported ahead of a mere separator, but not of a header.
+pub fn has_run_into(message: mime.Part, is_mime_broken: Bool) -> Bool {
+  has_second_header(message) or not is_mime_broken and has_separator_and_date(message.body)
+}
+
+fn has_separator_and_date(body: [u8]) -> Bool {
+  var is_in_header = false
+  for line in body.split('\n') {
+    if line.trim().is_empty() {
+      is_in_header = false
+    } else if is_in_header {
+      if line.cut(':') is (name, some(_)) and name.equals_no_case_ascii("date") { return true }
+    } else if line.find_bytes("From ") is some(at) {
+      is_in_header = is_separator(line[at..])
+    }
+  }
+
+  false
+}
+
+// The mailbox's reader doesn't split at "From root", though some programs write that.
+fn is_separator(line: [u8]) -> Bool {
+  if line.words().count() == 2 { return true }
+  _ = mbox.parse(concat([line, "\n"])) catch _ { return false }
+  true
+}
+
 // Whether the body has a header's Date and Subject lines, outside its quotations and attachments.
-pub fn has_second_header(message: mime.Part) -> Bool {
+fn has_second_header(message: mime.Part) -> Bool {
   if message.headers.content_type().starts_with("message/") { return false }
 
   var texts = List<PartText>()
