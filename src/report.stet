@@ -3,6 +3,7 @@ import printf
 import ./domain
 import ./history { Confirmation, Entry, History }
 import ./inbox { Inbox, Rejection }
+import ./plain_record
 import ./removal
 import ./step_log { Need, Step, StepLog, Zone }
 import ./timing { TtlSeconds, Verdict }
@@ -29,7 +30,7 @@ spec fn is_met(
 ) -> Bool {
   opaque
   match need {
-    :record(record) => timing.has_waited(confirmations, ttl, record, step_at)
+    :record(record) => plain_record.has_waited(confirmations, ttl, record, step_at)
     :removal(target) => removal.has_waited(confirmations, ttl, target, step_at)
   }
 }
@@ -193,8 +194,8 @@ fn judge(
 
   match need {
     :record(record) => {
-      proof timing.passes_exactly_after_waiting(confirmations, past, ttl, record, step_at)
-      timing.judge(past, ttl, record, step_at)
+      proof plain_record.passes_exactly_after_waiting(confirmations, past, ttl, record, step_at)
+      plain_record.judge(past, ttl, record, step_at)
     }
     :removal(target) => {
       proof removal.passes_exactly_after_waiting(confirmations, past, ttl, target, step_at)

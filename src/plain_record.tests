@@ -42,5 +42,6 @@ test "another record with the same key tag isn't a confirmation" {
 }
 
 test "a notice from the far future confirms nothing yet" {
-  expect verdict_at(hour(0), [confirmed(60_000_000, [:second])], max_ttl_seconds) == :too_early(0)
+  expect verdict_at(hour(0), [confirmed(60_000_000, [:second])], timing.max_ttl_seconds)
+    == :too_early(0)
 }
