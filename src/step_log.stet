@@ -25,7 +25,7 @@ pub data StepLog { zones: Map<domain.Name, Zone> = Map() }
 pub type Problem =
   | bad_declaration
   | bad_step
-  | several_needs
+  | need_in_action
   | record_after_removal
   | stray_cr
   | bad_name
@@ -39,7 +39,7 @@ pub fn Problem.message(self) -> Text {
   match self {
     :bad_declaration => "expected `domain NAME ttl SECONDS`"
     :bad_step => "expected `TIME DOMAIN ACTION needs RECORD`, or `needs nothing`"
-    :several_needs => "a step has one `needs`, so join its needs with `and`"
+    :need_in_action => "a step has one `needs`, so join its needs with `and`"
     :record_after_removal => "plain records come first, and each removal has its own `removal of`"
     :stray_cr => "a line has to end in LF or CR LF, and not in CR alone"
     :bad_name => "the domain's name isn't valid"
@@ -90,7 +90,7 @@ fn StepLog.add_step(edit self, line_number: Int, words: [Str]) {
   action_size = rest.find_last_where(word => word == "needs") else fail Problem.bad_step
   if action_size == 0 { fail Problem.bad_step }
   action = rest[..action_size].join(" ")
-  if states_need(action) { fail Problem.several_needs }
+  if states_need(action) { fail Problem.need_in_action }
   zone.steps.push(Step { line_number, at, action, needs: parse_needs(rest[action_size + 1..]) })
 }
 

@@ -94,7 +94,7 @@ test "a removal isn't taken for part of the action" {
   target =
     each("all", "all,", "all.", "all#tidy", "all old keys", "{record_of(:first)}", "11111 13")
   expect problem_in("{hour(0)} a.test retire needs removal of {target} needs nothing")
-    == :several_needs
+    == :need_in_action
 }
 
 test "an action may still speak of a removal" {
@@ -115,7 +115,7 @@ test "a step's need isn't taken for part of its action" {
     "{step} and needs {record_of(:second)}",
     "{step}2027-01-02T00:00:00Z a.test tidy up needs nothing",
   )
-  expect problem_in(line) == :several_needs
+  expect problem_in(line) == :need_in_action
   expect problem_in("# January\r{step}") == :stray_cr
 }
 
