@@ -1,8 +1,11 @@
 #!/bin/sh
-# Runs $PROGRAM on 200,000 notices, newest first, with a step for each. Half of the steps are early.
-# After the first day, each step also needs the record of the day before to be removed.
+# Runs $PROGRAM on four large inputs: many domains, many partial notices for one domain, one notice
+# with many style rules, and a long mailbox that's cut short.
 set -eu
+. "$(dirname "$0")/helpers.sh"
 
+# 200,000 notices come newest first, with a step for each. Half of the steps are early. After the
+# first day, each step also needs the record of the day before to be removed.
 awk -v domains=10000 -v days=20 'BEGIN {
   for (domain = 1; domain <= domains; domain++) print "domain d" domain ".test ttl 3600" > "log"
   for (day = days; day >= 1; day--) {
@@ -19,28 +22,23 @@ awk -v domains=10000 -v days=20 'BEGIN {
   }
 }'
 
-for run in first second; do
-  code=0
-  "$PROGRAM" mbox log > "$run" || code=$?
-  [ "$code" = 1 ] || { echo "expected exit code 1, but got $code"; exit 1; }
-done
-
-cmp first second
+expect_exit 1 "$PROGRAM" mbox log
+mv out first
+expect_exit 1 "$PROGRAM" mbox log
+cmp first out
 echo '200,000 steps checked, 100,000 flagged, 0 notices rejected, 0 warnings' > expected
 tail -n 1 first | diff expected -
 
 # Choosing every domain, last first, changes nothing.
-code=0
-"$PROGRAM" $(awk 'BEGIN { for (n = 10000; n >= 1; n--) print "--only d" n ".test" }') mbox log \
-  > chosen || code=$?
-[ "$code" = 1 ] || { echo "expected exit code 1, but got $code"; exit 1; }
-cmp first chosen
+every_domain=$(awk 'BEGIN { for (n = 10000; n >= 1; n--) print "--only d" n ".test" }')
+expect_exit 1 "$PROGRAM" $every_domain mbox log
+cmp first out
 
 # A domain whose steps all waited exits with 0, and reads as it does in the full report.
-"$PROGRAM" --only d5000.test mbox log > chosen
+expect_exit 0 "$PROGRAM" --only d5000.test mbox log
 sed -n '/^d5000\.test /,/^$/p' first > expected
 echo '20 steps checked, 0 flagged, 0 notices rejected, 0 warnings' >> expected
-diff expected chosen
+diff expected out
 
 # 20,000 partial notices for one domain each add a record. The first is only removed after them all.
 awk -v notices=20000 'BEGIN {
@@ -57,11 +55,9 @@ awk -v notices=20000 'BEGIN {
   printf "2027-01-01T06:33:20Z a.test drop needs removal of 0 13 2 %064d\n", 0 > "log"
 }'
 
-code=0
-"$PROGRAM" mbox log > partial || code=$?
-[ "$code" = 1 ] || { echo "expected exit code 1, but got $code"; exit 1; }
+expect_exit 1 "$PROGRAM" mbox log
 echo '2 steps checked, 1 flagged, 0 notices rejected, 0 warnings' > expected
-tail -n 1 partial | diff expected -
+tail -n 1 out | diff expected -
 
 # One HTML notice has 100,000 style rules and 100,000 elements, and then a heading that a rule makes.
 awk -v count=50000 'BEGIN {
@@ -73,10 +69,8 @@ awk -v count=50000 'BEGIN {
   printf "<p><b>Old</b>records:</p><p>a.test. IN DS 0 13 2 %064d</p>\n", 0
 }' > mbox
 
-code=0
-"$PROGRAM" mbox log > styled || code=$?
-[ "$code" = 1 ] || { echo "expected exit code 1, but got $code"; exit 1; }
-grep -qF 'REJECTED message 1: a record follows "Old records:"' styled
+expect_exit 1 "$PROGRAM" mbox log
+expect_text out 'REJECTED message 1: a record follows "Old records:"'
 
 # The last of 200,000 notices is rejected for its Content-Length, and no other is.
 awk 'BEGIN {
@@ -86,8 +80,6 @@ awk 'BEGIN {
   }
 }' > mbox
 
-code=0
-"$PROGRAM" mbox log > cut || code=$?
-[ "$code" = 1 ] || { echo "expected exit code 1, but got $code"; exit 1; }
+expect_exit 1 "$PROGRAM" mbox log
 echo 'REJECTED message 200000: the message is damaged: the file ends in the middle of it' > expected
-grep '^REJECTED' cut | diff expected -
+grep '^REJECTED' out | diff expected -
