@@ -21,79 +21,52 @@ fn sense_of(word: Str) -> Sense? {
   }
 }
 
-// A heading, and the first line of the text that's below it. Lines count from 0.
-data Placed { text: Text, first_below: Size }
-
-// A heading counts for all that's below it, so only a notice's first with each effect is kept.
+// What the headings above a line say of it.
 pub type Headings {
-  against_records: Placed? = none,
-  against_none: Placed? = none,
-  of_addition: Placed? = none,
+  pub readonly against_record: Text? = none,  // the first that rejects a notice with a record here
+  pub readonly against_none: Text? = none,    // the first that rejects one with `DS: none` here
+  pub readonly says_added: Bool = false,
+  upcoming: [LaidOut],
 }
 
-pub fn Headings.of(lines: [Str], laid_out: [LaidOut]) -> Headings {
-  var headings = Headings {}
+pub fn Headings.new(laid_out: [LaidOut]) -> Headings { Headings { upcoming: laid_out } }
 
-  // A whole line isn't above its own record, as in "DS: … ; and pending:".
-  for index, line in lines {
-    text = as_heading(line) else continue
-    for word in unicode.words(text) {
-      if sense_of(word) is some(sense) { headings.note(sense, text, first_below: index + 1) }
-    }
+// Takes in the headings above the line at `index`. It's called for each line in turn.
+pub fn Headings.move_to(edit self, lines: [Str], index: Size) {
+  // A line of the text only counts from the next on, so "DS: … ; and pending:" spares its record.
+  if index > 0 { @note_line(lines[index - 1]) }
+
+  // A line's retracted words come just before it as a quoted line, which no heading ends in.
+  line = lines[index]
+  if quotation.is_quoted(line) { return }
+
+  // A heading that's only part of this line may show above the rest of it, so it counts at once.
+  while @upcoming.first() is some(heading) and heading.line <= index {
+    if not heading.is_whole(line) { @note(heading.sense, heading.text) }
+    @upcoming = @upcoming[1..]
   }
-
-  // A heading that's only part of a line may show above the rest of it, so it counts for that too.
-  for heading in laid_out {
-    index = heading.line_in(lines) else continue
-    if not heading.is_whole(lines[index]) {
-      headings.note(heading.sense, heading.text, first_below: index)
-    }
-  }
-
-  headings
 }
 
-// Returns the heading that rejects a notice with a record on this line.
-pub fn Headings.against_record_at(self, line: Size) -> Str? { above(@against_records, line) }
-
-// Returns the heading that rejects a notice with `DS: none` on this line.
-pub fn Headings.against_none_at(self, line: Size) -> Str? { above(@against_none, line) }
-
-// Whether a record on this line makes its listing partial.
-pub fn Headings.says_added_at(self, line: Size) -> Bool { above(@of_addition, line) is not none }
-
-fn above(placed: Placed?, line: Size) -> Str? {
-  heading = try placed
-  if heading.first_below <= line { heading.text } else { none }
-}
-
-fn Headings.note(edit self, sense: Sense, text: Str, first_below: Size) {
-  if sense is :past | :request { keep_first(edit @against_records, text, first_below) }
-  if sense is :request { keep_first(edit @against_none, text, first_below) }
-  if sense is :addition { keep_first(edit @of_addition, text, first_below) }
-}
-
-fn keep_first(edit first: Placed?, text: Str, first_below: Size) {
-  if above(first, first_below) is none { first = Placed { text, first_below } }
-}
-
-// Returns the line as it shows, if it's a heading.
-fn as_heading(line: Str) -> Text? {
+fn Headings.note_line(edit self, line: Str) {
   trimmed = unicode.trim_where(line, char => visible.is_blank(char))
-  if not ends_heading(trimmed) or quotation.is_quoted(trimmed) { return none }
-  visible.as_shown(trimmed)
+  if not ends_heading(trimmed) or quotation.is_quoted(trimmed) { return }
+
+  shown = visible.as_shown(trimmed)
+  for word in unicode.words(shown) {
+    if sense_of(word) is some(sense) { @note(sense, shown) }
+  }
+}
+
+fn Headings.note(edit self, sense: Sense, heading: Str) {
+  if sense is :past | :request and @against_record is none { @against_record = heading }
+  if sense is :request and @against_none is none { @against_none = heading }
+  if sense is :addition { @says_added = true }
 }
 
 fn ends_heading(text: Str) -> Bool { text.ends_with(":") }
 
 // A heading that HTML may show. Its end was met when the text had `line` lines.
 pub data LaidOut { line: Size, text: Text, sense: Sense }
-
-// Returns the line that it ends in, which comes after a quoted one if some of it was retracted.
-fn LaidOut.line_in(self, lines: [Str]) -> Size? {
-  if @line >= lines.size { return none }  // It's in an earlier message.
-  @line + try lines[@line..].find_where(line => not quotation.is_quoted(line))
-}
 
 // Whether it's all of this line, and the line is a heading of the same sense by itself.
 fn LaidOut.is_whole(self, line: Str) -> Bool {

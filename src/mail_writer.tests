@@ -1,6 +1,7 @@
-// Writes the model's notices as mail messages, in the many ways that mean the same.
+// Writes the model's mailbox, with its notices in the many ways that mean the same.
 import codec
-import ./model { Domain, Flaw, Listing, Mail }
+import extra/mime
+import ./model { Cut, Domain, Flaw, Listing, Mail, World }
 import ./samples { Key, record_of }
 
 pub type Layout =
@@ -187,4 +188,25 @@ pub fn message_text(mail: Mail) -> Text {
   text =
     "Date: 1 Jan 2027 {mail.hour + 10}:00 +1000\n{content_of(statements_of(mail), mail.style)}\n"
   if mail.style.has_crlf { text.replace("\n", "\r\n") } else { text }
+}
+
+pub const separator = "From registrar@example.net Fri Jan  1 00:00:00 2027\n"
+
+pub fn mailbox_of(world: World) -> Text {
+  var mailbox = world.mails.map(mail => "{separator}{message_text(mail)}\n").join("")
+  if world.run_into is some(mail) {
+    mailbox.add("{separator}{message_text(mail)}\n")
+    mailbox.add("Subject: DS\nDate: 1 Jan 2027 09:00 +0000\n\nDomain: a.test\nDS: none\n\n")
+  }
+
+  if world.cut is some(cut) { mailbox.add(separator + cut_short(cut)) }
+  mailbox
+}
+
+fn cut_short(cut: Cut) -> Text {
+  message = message_text(cut.mail)
+  kept = message.first_bytes(1 + Int(cut.at) % (message.size - 1))
+  if not cut.has_length { return kept.trim_end() }
+  body_size = message.size - mime.Headers.parse(message).raw.size
+  "Content-Length: {body_size}\n{kept}"
 }

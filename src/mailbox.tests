@@ -1,4 +1,4 @@
-const separator = "From registrar@example.net Fri Jan  1 00:00:00 2027\n"
+import ./mail_writer { separator }
 
 // Returns whether each of the file's messages is cut short.
 fn cuts_in(file: [u8], chunk_size: Size = 4096) -> List<Bool> {

@@ -1,76 +1,13 @@
 // These tests run the real main on a simulated machine.
 import codec
 import extra/mbox
-import extra/mime
 import server/scenarios { CommandResult, run_command, start_command, write_file }
-import ./mail_writer
+import ./mail_writer { mailbox_of, separator }
 import ./model { Domain, World }
 import ./samples { Key, record_of }
 
-const separator = "From registrar@example.net Fri Jan  1 00:00:00 2027\n"
-
 const folder_data: Text =
   "{separator}X-IMAP: 1 1\nSubject: DON'T DELETE THIS MESSAGE -- FOLDER INTERNAL DATA\n\n\n"
-
-fn sample_mailbox() -> Text {
-  "{separator}Date: 1 Jan 2027 10:00 +0100\n\nDomain: a.test\nDS: {record_of(:first)}\n\n"
-}
-
-fn log_with_step_at(time_of_day: Str) -> Text {
-  "domain a.test ttl 3600\n2027-01-01T{time_of_day}Z a.test retire needs {record_of(:first)}\n"
-}
-
-fn with_files(mailbox: Str, log: Str, scene: fn()) {
-  scenarios.run(main, autostart: false, files: [("mbox", mailbox), ("log", log)], scene)
-}
-
-test "a step that waited exits with 0" with scenarios {
-  stdout = """
-    a.test (parent TTL 3600s)
-      from 2027-01-01T09:00:00Z (message 1)
-        DS {record_of(:first)}
-      ok 2027-01-01T10:00:00Z retire (log line 2)
-        needs DS {record_of(:first)}
-        confirmed 2027-01-01T09:00:00Z (message 1), TTL over at 2027-01-01T10:00:00Z
-
-    1 step checked, 0 flagged, 0 notices rejected, 0 warnings
-
-    """
-  with_files(each("", folder_data) + sample_mailbox(), log_with_step_at("10:00:00"), () => {
-    expect run_command("mbox log") == CommandResult { stdout }
-  })
-}
-
-test "past the mailbox's start, what looks like folder data is still reported" with scenarios {
-  with_files(sample_mailbox() + folder_data, log_with_step_at("10:00:00"), () => {
-    outcome = run_command("mbox log")
-    expect outcome.exit_code == 1 and outcome.stdout.contains("\nREJECTED message 2 ")
-  })
-}
-
-test "a notice that ran into the one before doesn't take its date" with scenarios {
-  earlier = "{separator}Date: 1 Jan 2027 00:00 +0000\n\na.test. IN DS {record_of(:second)}\n"
-  later = "Date: 1 Jan 2027 09:30 +0000\n\na.test. IN DS {record_of(:first)}\n"
-  joint = each("Regards{separator}", "\nFrom root\n")
-  with_files(earlier + joint + later, log_with_step_at("10:00:00"), () => {
-    outcome = run_command("mbox log")
-    expect outcome.exit_code == 1 and outcome.stdout.contains("\nREJECTED message 1: ")
-  })
-}
-
-test "a step that's a second early exits with 1" with scenarios {
-  with_files(sample_mailbox(), log_with_step_at("09:59:59"), () => {
-    outcome = run_command("mbox log")
-    expect outcome.exit_code == 1 and outcome.stdout.contains("taken 1s too early\n")
-  })
-}
-
-test "an empty mailbox confirms nothing" with scenarios {
-  with_files("", log_with_step_at("10:00:00"), () => {
-    outcome = run_command("mbox log")
-    expect outcome.exit_code == 1 and outcome.stdout.contains("no notice confirms that record\n")
-  })
-}
 
 // `date` is a day of January 2027 and a time in UTC.
 fn mail_of(date: (Int, Str), body: Str, content_type: Str = "text/plain") -> Text {
@@ -78,14 +15,80 @@ fn mail_of(date: (Int, Str), body: Str, content_type: Str = "text/plain") -> Tex
   "{separator}{header}Content-Type: {content_type}\n\n{body}\n\n"
 }
 
+// It confirms the first key for example.com.
+fn sound_mail() -> Text {
+  mail_of((1, "10:00"), "Domain: example.com\nDS: {record_of(:first)}")
+}
+
+// The domain's TTL is a day, and the step is at 10:00 on `day`.
 fn log_needing(name: Str, key: Key, day: Int = 6) -> Text {
   step = "2027-01-{day.zero_pad(2)}T10:00:00Z {name} retire the old key needs {record_of(key)}"
   "domain {name} ttl 86400\n{step}\n"
 }
 
+fn with_files(mailbox: Str, log: Str, scene: fn()) {
+  scenarios.run(main, autostart: false, files: [("mbox", mailbox), ("log", log)], scene)
+}
+
 fn expect_report(mails: [Text], log: Str, exit_code: u8, report: Str, options: Str = "") {
   with_files(mails.join(""), log, () => {
     expect run_command("{options} mbox log") == CommandResult { stdout: "{report}\n", exit_code }
+  })
+}
+
+const run_in_reason = "the message is damaged: another message has run into it"
+
+const cut_reason = "the message is damaged: the file ends in the middle of it"
+
+fn refusal(message: Str) -> CommandResult {
+  CommandResult { exit_code: 2, stderr: "dsmail: {message}\n" }
+}
+
+test "a step that waited exits with 0" with scenarios {
+  report = """
+    example.com (parent TTL 86400s)
+      from 2027-01-01T10:00:00Z (message 1)
+        DS {record_of(:first)}
+      ok 2027-01-02T10:00:00Z retire the old key (log line 2)
+        needs DS {record_of(:first)}
+        confirmed 2027-01-01T10:00:00Z (message 1), TTL over at 2027-01-02T10:00:00Z
+
+    1 step checked, 0 flagged, 0 notices rejected, 0 warnings
+    """
+  mails: List<Text> = [each("", folder_data), sound_mail()]
+  expect_report(mails, log_needing("example.com", :first, day: 2), 0, report)
+}
+
+test "past the mailbox's start, what looks like folder data is still reported" with scenarios {
+  with_files(sound_mail() + folder_data, log_needing("example.com", :first), () => {
+    outcome = run_command("mbox log")
+    expect outcome.exit_code == 1 and outcome.stdout.contains("\nREJECTED message 2 ")
+  })
+}
+
+test "a notice that ran into the one before doesn't take its date" with scenarios {
+  earlier = mail_of((1, "10:00"), "example.com. IN DS {record_of(:second)}").trim_end() + "\n"
+  later = "Date: 6 Jan 2027 09:30 +0000\n\nexample.com. IN DS {record_of(:first)}\n"
+  joint = each("Regards{separator}", "\nFrom root\n")
+  with_files(earlier + joint + later, log_needing("example.com", :first), () => {
+    outcome = run_command("mbox log")
+    expect outcome.exit_code == 1
+      and outcome.stdout.contains("\nREJECTED message 1 \"DS update\": {run_in_reason}\n")
+  })
+}
+
+test "a step that's a second early exits with 1" with scenarios {
+  mail = mail_of((1, "10:00:01"), "Domain: example.com\nDS: {record_of(:first)}")
+  with_files(mail, log_needing("example.com", :first, day: 2), () => {
+    outcome = run_command("mbox log")
+    expect outcome.exit_code == 1 and outcome.stdout.contains("taken 1s too early\n")
+  })
+}
+
+test "an empty mailbox confirms nothing" with scenarios {
+  with_files("", log_needing("example.com", :first), () => {
+    outcome = run_command("mbox log")
+    expect outcome.exit_code == 1 and outcome.stdout.contains("no notice confirms that record\n")
   })
 }
 
@@ -268,39 +271,34 @@ test "a notice may name its registrar and its name servers" with scenarios {
   expect_report(mails, log_needing("example.com", :second, day: 4), 0, report)
 }
 
-const old_ds: Text = "11111 8 2 {"A1".repeat(32)}"
-const new_ds: Text = "22222 13 2 {"B2".repeat(32)}"
-const spare_ds: Text = "33333 13 2 {"C3".repeat(32)}"
-const mistyped_ds: Text = "22222 13 2 {"B2".repeat(31)}B3"
-
 test "a rollover and an unsigning that waited for their removals" with scenarios {
   mails = [
-    mail_of((1, "10:00"), "Domain: example.com\nDS: {old_ds}"),
-    mail_of((4, "10:00"), "Domain: example.com\nDS: {new_ds}"),
-    mail_of((5, "09:00"), "Domain: example.com\nDS: {new_ds}"),
+    mail_of((1, "10:00"), "Domain: example.com\nDS: {record_of(:first)}"),
+    mail_of((4, "10:00"), "Domain: example.com\nDS: {record_of(:second)}"),
+    mail_of((5, "09:00"), "Domain: example.com\nDS: {record_of(:second)}"),
     mail_of((10, "10:00"), "All DS records were removed:\nDomain: example.com\nDS: none"),
   ]
   log = """
     domain example.com ttl 86400
     2027-01-02T10:00:00Z example.com publish and sign needs nothing
-    2027-01-05T10:00:00Z example.com drop the old key needs {new_ds} and removal of {old_ds}
+    2027-01-05T10:00:00Z example.com drop the old key needs {record_of(:second)} and removal of {record_of(:first)}
     2027-01-11T10:00:00Z example.com unsign the zone needs removal of all
     """
   report = """
     example.com (parent TTL 86400s)
       from 2027-01-01T10:00:00Z until 2027-01-04T10:00:00Z (message 1)
-        DS {old_ds}
+        DS {record_of(:first)}
       from 2027-01-04T10:00:00Z until 2027-01-05T09:00:00Z (message 2)
-        DS {new_ds}
+        DS {record_of(:second)}
       from 2027-01-05T09:00:00Z until 2027-01-10T10:00:00Z (message 3)
-        DS {new_ds}
+        DS {record_of(:second)}
       from 2027-01-10T10:00:00Z (message 4)
         no DS records
       unchecked 2027-01-02T10:00:00Z publish and sign (log line 2)
       ok 2027-01-05T10:00:00Z drop the old key (log line 3)
-        needs DS {new_ds}
+        needs DS {record_of(:second)}
         confirmed 2027-01-04T10:00:00Z (message 2), TTL over at 2027-01-05T10:00:00Z
-        needs removal of DS {old_ds}
+        needs removal of DS {record_of(:first)}
         confirmed 2027-01-04T10:00:00Z (message 2), TTL over at 2027-01-05T10:00:00Z
       ok 2027-01-11T10:00:00Z unsign the zone (log line 4)
         needs removal of all DS records
@@ -313,44 +311,44 @@ test "a rollover and an unsigning that waited for their removals" with scenarios
 
 test "a step is flagged once, however many of its needs aren't met" with scenarios {
   mails = [
-    mail_of((6, "10:00"), "Domain: example.com\nDS: {new_ds}"),
-    mail_of((1, "10:00"), "Domain: example.com\nDS: {old_ds}"),
-    mail_of((3, "10:00"), "Domain: example.com\nDS: {old_ds}\nDS: {new_ds}"),
+    mail_of((6, "10:00"), "Domain: example.com\nDS: {record_of(:second)}"),
+    mail_of((1, "10:00"), "Domain: example.com\nDS: {record_of(:first)}"),
+    mail_of((3, "10:00"), "Domain: example.com\nDS: {record_of(:first)}\nDS: {record_of(:second)}"),
   ]
   log = """
     domain example.com ttl 86400
-    2027-01-02T10:00:00Z example.com drop the old key needs {new_ds} and removal of {old_ds}
-    2027-01-07T09:59:59Z example.com drop the old key needs {new_ds} and removal of {old_ds}
-    2027-01-08T10:00:00Z example.com drop the old key needs {spare_ds} and {new_ds} and removal of {old_ds}
+    2027-01-02T10:00:00Z example.com drop the old key needs {record_of(:second)} and removal of {record_of(:first)}
+    2027-01-07T09:59:59Z example.com drop the old key needs {record_of(:second)} and removal of {record_of(:first)}
+    2027-01-08T10:00:00Z example.com drop the old key needs {record_of(:twin)} and {record_of(:second)} and removal of {record_of(:first)}
     """
   report = """
     example.com (parent TTL 86400s)
       from 2027-01-01T10:00:00Z until 2027-01-03T10:00:00Z (message 2)
-        DS {old_ds}
+        DS {record_of(:first)}
       from 2027-01-03T10:00:00Z until 2027-01-06T10:00:00Z (message 3)
-        DS {old_ds}
-        DS {new_ds}
+        DS {record_of(:first)}
+        DS {record_of(:second)}
       from 2027-01-06T10:00:00Z (message 1)
-        DS {new_ds}
+        DS {record_of(:second)}
       FLAGGED 2027-01-02T10:00:00Z drop the old key (log line 2)
-        needs DS {new_ds}
+        needs DS {record_of(:second)}
         confirmed 2027-01-03T10:00:00Z (message 3), TTL over at 2027-01-04T10:00:00Z
         taken 2d too early
-        needs removal of DS {old_ds}
+        needs removal of DS {record_of(:first)}
         confirmed 2027-01-06T10:00:00Z (message 1), TTL over at 2027-01-07T10:00:00Z
         taken 5d too early
       FLAGGED 2027-01-07T09:59:59Z drop the old key (log line 3)
-        needs DS {new_ds}
+        needs DS {record_of(:second)}
         confirmed 2027-01-03T10:00:00Z (message 3), TTL over at 2027-01-04T10:00:00Z
-        needs removal of DS {old_ds}
+        needs removal of DS {record_of(:first)}
         confirmed 2027-01-06T10:00:00Z (message 1), TTL over at 2027-01-07T10:00:00Z
         taken 1s too early
       FLAGGED 2027-01-08T10:00:00Z drop the old key (log line 4)
-        needs DS {spare_ds}
+        needs DS {record_of(:twin)}
         no notice confirms that record
-        needs DS {new_ds}
+        needs DS {record_of(:second)}
         confirmed 2027-01-03T10:00:00Z (message 3), TTL over at 2027-01-04T10:00:00Z
-        needs removal of DS {old_ds}
+        needs removal of DS {record_of(:first)}
         confirmed 2027-01-06T10:00:00Z (message 1), TTL over at 2027-01-07T10:00:00Z
 
     3 steps checked, 3 flagged, 0 notices rejected, 0 warnings
@@ -360,50 +358,53 @@ test "a step is flagged once, however many of its needs aren't met" with scenari
 
 test "a removal doesn't count once the record is back" with scenarios {
   mails = [
-    mail_of((1, "10:00"), "Domain: example.com\nDS: {old_ds}\nDS: {new_ds}"),
-    mail_of((2, "10:00"), "Domain: example.com\nDS: {new_ds}"),
-    mail_of((5, "10:00"), "Domain: example.com\nDS: {old_ds}\nDS: {new_ds}"),
-    mail_of((8, "10:00"), "Domain: example.com\nDS: {new_ds}"),
-    mail_of((12, "10:00"), "Domain: example.com\nDS: {old_ds}\nDS: {new_ds}"),
-    mail_of((13, "10:00"), "Domain: example.com\nDS: {old_ds}"),
+    mail_of((1, "10:00"), "Domain: example.com\nDS: {record_of(:first)}\nDS: {record_of(:second)}"),
+    mail_of((2, "10:00"), "Domain: example.com\nDS: {record_of(:second)}"),
+    mail_of((5, "10:00"), "Domain: example.com\nDS: {record_of(:first)}\nDS: {record_of(:second)}"),
+    mail_of((8, "10:00"), "Domain: example.com\nDS: {record_of(:second)}"),
+    mail_of(
+      (12, "10:00"),
+      "Domain: example.com\nDS: {record_of(:first)}\nDS: {record_of(:second)}",
+    ),
+    mail_of((13, "10:00"), "Domain: example.com\nDS: {record_of(:first)}"),
   ]
   log = """
     domain example.com ttl 86400
-    2027-01-04T10:00:00Z example.com drop the old key needs removal of {old_ds}
-    2027-01-05T10:00:00Z example.com drop the old key needs removal of {old_ds}
-    2027-01-08T10:00:00Z example.com drop the old key needs removal of {old_ds}
-    2027-01-12T10:00:00Z example.com drop the old key needs removal of {old_ds}
+    2027-01-04T10:00:00Z example.com drop the old key needs removal of {record_of(:first)}
+    2027-01-05T10:00:00Z example.com drop the old key needs removal of {record_of(:first)}
+    2027-01-08T10:00:00Z example.com drop the old key needs removal of {record_of(:first)}
+    2027-01-12T10:00:00Z example.com drop the old key needs removal of {record_of(:first)}
     """
   report = """
     example.com (parent TTL 86400s)
       from 2027-01-01T10:00:00Z until 2027-01-02T10:00:00Z (message 1)
-        DS {old_ds}
-        DS {new_ds}
+        DS {record_of(:first)}
+        DS {record_of(:second)}
       from 2027-01-02T10:00:00Z until 2027-01-05T10:00:00Z (message 2)
-        DS {new_ds}
+        DS {record_of(:second)}
       from 2027-01-05T10:00:00Z until 2027-01-08T10:00:00Z (message 3)
-        DS {old_ds}
-        DS {new_ds}
+        DS {record_of(:first)}
+        DS {record_of(:second)}
       from 2027-01-08T10:00:00Z until 2027-01-12T10:00:00Z (message 4)
-        DS {new_ds}
+        DS {record_of(:second)}
       from 2027-01-12T10:00:00Z until 2027-01-13T10:00:00Z (message 5)
-        DS {old_ds}
-        DS {new_ds}
+        DS {record_of(:first)}
+        DS {record_of(:second)}
       from 2027-01-13T10:00:00Z (message 6)
-        DS {old_ds}
+        DS {record_of(:first)}
       ok 2027-01-04T10:00:00Z drop the old key (log line 2)
-        needs removal of DS {old_ds}
+        needs removal of DS {record_of(:first)}
         confirmed 2027-01-02T10:00:00Z (message 2), TTL over at 2027-01-03T10:00:00Z
       FLAGGED 2027-01-05T10:00:00Z drop the old key (log line 3)
-        needs removal of DS {old_ds}
+        needs removal of DS {record_of(:first)}
         confirmed 2027-01-08T10:00:00Z (message 4), TTL over at 2027-01-09T10:00:00Z
         taken 4d too early
       FLAGGED 2027-01-08T10:00:00Z drop the old key (log line 4)
-        needs removal of DS {old_ds}
+        needs removal of DS {record_of(:first)}
         confirmed 2027-01-08T10:00:00Z (message 4), TTL over at 2027-01-09T10:00:00Z
         taken 1d too early
       FLAGGED 2027-01-12T10:00:00Z drop the old key (log line 5)
-        needs removal of DS {old_ds}
+        needs removal of DS {record_of(:first)}
         not removed as of 2027-01-13T10:00:00Z (message 6)
 
     4 steps checked, 3 flagged, 0 notices rejected, 0 warnings
@@ -412,8 +413,11 @@ test "a removal doesn't count once the record is back" with scenarios {
 }
 
 test "a removal with no match says why" with scenarios {
+  var mistyped = record_of(:second)
+  mistyped.digest[31] += 1
+
   mails = [
-    mail_of((1, "10:00"), "Domain: example.com\nDS: {new_ds}"),
+    mail_of((1, "10:00"), "Domain: example.com\nDS: {record_of(:second)}"),
     mail_of((1, "10:00"), "Domain: example.net\nDS: none"),
     mail_of((2, "10:00"), "Domain: example.net\nDS: none"),
   ]
@@ -421,18 +425,18 @@ test "a removal with no match says why" with scenarios {
     domain example.com ttl 86400
     domain example.net ttl 86400
     domain example.org ttl 86400
-    2027-01-06T10:00:00Z example.com drop the old key needs removal of {mistyped_ds}
+    2027-01-06T10:00:00Z example.com drop the old key needs removal of {mistyped}
     2027-01-06T10:00:00Z example.com unsign the zone needs removal of all
     2027-01-02T10:00:00Z example.net unsign the zone needs removal of all
-    2027-01-06T10:00:00Z example.net drop the old key needs removal of {new_ds}
-    2027-01-06T10:00:00Z example.org unsign the zone needs removal of all and removal of {new_ds}
+    2027-01-06T10:00:00Z example.net drop the old key needs removal of {record_of(:second)}
+    2027-01-06T10:00:00Z example.org unsign the zone needs removal of all and removal of {record_of(:second)}
     """
   report = """
     example.com (parent TTL 86400s)
       from 2027-01-01T10:00:00Z (message 1)
-        DS {new_ds}
+        DS {record_of(:second)}
       FLAGGED 2027-01-06T10:00:00Z drop the old key (log line 4)
-        needs removal of DS {mistyped_ds}
+        needs removal of DS {mistyped}
         no notice lists that record
       FLAGGED 2027-01-06T10:00:00Z unsign the zone (log line 5)
         needs removal of all DS records
@@ -447,7 +451,7 @@ test "a removal with no match says why" with scenarios {
         needs removal of all DS records
         confirmed 2027-01-01T10:00:00Z (message 2), TTL over at 2027-01-02T10:00:00Z
       FLAGGED 2027-01-06T10:00:00Z drop the old key (log line 7)
-        needs removal of DS {new_ds}
+        needs removal of DS {record_of(:second)}
         no notice lists that record
 
     example.org (parent TTL 86400s)
@@ -455,7 +459,7 @@ test "a removal with no match says why" with scenarios {
       FLAGGED 2027-01-06T10:00:00Z unsign the zone (log line 8)
         needs removal of all DS records
         no notice lists that domain
-        needs removal of DS {new_ds}
+        needs removal of DS {record_of(:second)}
         no notice lists that record
 
     5 steps checked, 4 flagged, 0 notices rejected, 0 warnings
@@ -465,42 +469,42 @@ test "a removal with no match says why" with scenarios {
 
 test "a record isn't removed while any notice of a date lists it" with scenarios {
   mails = [
-    mail_of((1, "10:00"), "Domain: example.com\nDS: {old_ds}"),
-    mail_of((2, "10:00"), "Domain: example.com\nDS: {new_ds}"),
-    mail_of((2, "10:00"), "Domain: example.com\nDS: {old_ds}\nDS: {new_ds}"),
-    mail_of((5, "10:00"), "Domain: example.com\nDS: {new_ds}"),
+    mail_of((1, "10:00"), "Domain: example.com\nDS: {record_of(:first)}"),
+    mail_of((2, "10:00"), "Domain: example.com\nDS: {record_of(:second)}"),
+    mail_of((2, "10:00"), "Domain: example.com\nDS: {record_of(:first)}\nDS: {record_of(:second)}"),
+    mail_of((5, "10:00"), "Domain: example.com\nDS: {record_of(:second)}"),
     mail_of((8, "10:00"), "Domain: example.com\nDS: none"),
-    mail_of((8, "10:00"), "Domain: example.com\nDS: {new_ds}"),
+    mail_of((8, "10:00"), "Domain: example.com\nDS: {record_of(:second)}"),
   ]
   log = """
     domain example.com ttl 86400
-    2027-01-04T10:00:00Z example.com drop the old key needs {new_ds} and removal of {old_ds}
+    2027-01-04T10:00:00Z example.com drop the old key needs {record_of(:second)} and removal of {record_of(:first)}
     2027-01-10T10:00:00Z example.com unsign the zone needs removal of all
-    2027-01-10T10:00:00Z example.com drop the old key needs removal of {old_ds}
+    2027-01-10T10:00:00Z example.com drop the old key needs removal of {record_of(:first)}
     """
   report = """
     example.com (parent TTL 86400s)
       from 2027-01-01T10:00:00Z until 2027-01-02T10:00:00Z (message 1)
-        DS {old_ds}
+        DS {record_of(:first)}
       from 2027-01-02T10:00:00Z until 2027-01-05T10:00:00Z (messages 2, 3)
-        DS {new_ds}
+        DS {record_of(:second)}
         WARNING: these notices disagree, so only the records in all of them count
       from 2027-01-05T10:00:00Z until 2027-01-08T10:00:00Z (message 4)
-        DS {new_ds}
+        DS {record_of(:second)}
       from 2027-01-08T10:00:00Z (messages 5, 6)
         no DS records
         WARNING: these notices disagree, so only the records in all of them count
       FLAGGED 2027-01-04T10:00:00Z drop the old key (log line 2)
-        needs DS {new_ds}
+        needs DS {record_of(:second)}
         confirmed 2027-01-02T10:00:00Z (messages 2, 3), TTL over at 2027-01-03T10:00:00Z
-        needs removal of DS {old_ds}
+        needs removal of DS {record_of(:first)}
         confirmed 2027-01-05T10:00:00Z (message 4), TTL over at 2027-01-06T10:00:00Z
         taken 2d too early
       FLAGGED 2027-01-10T10:00:00Z unsign the zone (log line 3)
         needs removal of all DS records
         not removed as of 2027-01-08T10:00:00Z (messages 5, 6)
       ok 2027-01-10T10:00:00Z drop the old key (log line 4)
-        needs removal of DS {old_ds}
+        needs removal of DS {record_of(:first)}
         confirmed 2027-01-05T10:00:00Z (message 4), TTL over at 2027-01-06T10:00:00Z
 
     3 steps checked, 2 flagged, 0 notices rejected, 2 warnings
@@ -510,63 +514,66 @@ test "a record isn't removed while any notice of a date lists it" with scenarios
 
 test "a notice of what was added removes nothing" with scenarios {
   mails = [
-    mail_of((1, "10:00"), "Domain: example.com\nDS: {old_ds}\nDomain: example.net\nDS: {old_ds}"),
+    mail_of(
+      (1, "10:00"),
+      "Domain: example.com\nDS: {record_of(:first)}\nDomain: example.net\nDS: {record_of(:first)}",
+    ),
     mail_of(
       (2, "10:00"),
-      "Domain: example.net\nDS: {new_ds}\n\nThe following DS record was added:\n"
-        + "Domain: example.com\nDS: {new_ds}",
+      "Domain: example.net\nDS: {record_of(:second)}\n\nThe following DS record was added:\n"
+        + "Domain: example.com\nDS: {record_of(:second)}",
     ),
     mail_of(
       (3, "10:00"),
-      "<h3>Records (ADDED):</h3><p>example.com. IN DS {new_ds}</p>"
-        + "<p>example.com. IN DS {spare_ds}</p>",
+      "<h3>Records (ADDED):</h3><p>example.com. IN DS {record_of(:second)}</p>"
+        + "<p>example.com. IN DS {record_of(:twin)}</p>",
       "text/html",
     ),
     mail_of(
       (7, "10:00"),
-      "A record was added.\nThe parent now holds:\nDomain: example.com\nDS: {new_ds}\n"
-        + "DS: {spare_ds}",
+      "A record was added.\nThe parent now holds:\nDomain: example.com\nDS: {record_of(:second)}\n"
+        + "DS: {record_of(:twin)}",
     ),
-    mail_of((9, "10:00"), "Added:\nDomain: example.net\nDS: {spare_ds}"),
+    mail_of((9, "10:00"), "Added:\nDomain: example.net\nDS: {record_of(:twin)}"),
   ]
   log = """
     domain example.com ttl 86400
     domain example.net ttl 86400
-    2027-01-05T10:00:00Z example.com drop the old key needs {new_ds} and removal of {old_ds}
-    2027-01-11T10:00:00Z example.net drop the old key needs removal of {old_ds}
-    2027-01-11T10:00:00Z example.net drop the old key needs removal of {new_ds}
+    2027-01-05T10:00:00Z example.com drop the old key needs {record_of(:second)} and removal of {record_of(:first)}
+    2027-01-11T10:00:00Z example.net drop the old key needs removal of {record_of(:first)}
+    2027-01-11T10:00:00Z example.net drop the old key needs removal of {record_of(:second)}
     """
   report = """
     example.com (parent TTL 86400s)
       from 2027-01-01T10:00:00Z until 2027-01-02T10:00:00Z (message 1)
-        DS {old_ds}
+        DS {record_of(:first)}
       from 2027-01-02T10:00:00Z until 2027-01-03T10:00:00Z (message 2)
-        DS {new_ds}
+        DS {record_of(:second)}
       from 2027-01-03T10:00:00Z until 2027-01-07T10:00:00Z (message 3)
-        DS {new_ds}
-        DS {spare_ds}
+        DS {record_of(:second)}
+        DS {record_of(:twin)}
       from 2027-01-07T10:00:00Z (message 4)
-        DS {new_ds}
-        DS {spare_ds}
+        DS {record_of(:second)}
+        DS {record_of(:twin)}
       FLAGGED 2027-01-05T10:00:00Z drop the old key (log line 3)
-        needs DS {new_ds}
+        needs DS {record_of(:second)}
         confirmed 2027-01-02T10:00:00Z (message 2), TTL over at 2027-01-03T10:00:00Z
-        needs removal of DS {old_ds}
+        needs removal of DS {record_of(:first)}
         confirmed 2027-01-07T10:00:00Z (message 4), TTL over at 2027-01-08T10:00:00Z
         taken 3d too early
 
     example.net (parent TTL 86400s)
       from 2027-01-01T10:00:00Z until 2027-01-02T10:00:00Z (message 1)
-        DS {old_ds}
+        DS {record_of(:first)}
       from 2027-01-02T10:00:00Z until 2027-01-09T10:00:00Z (message 2)
-        DS {new_ds}
+        DS {record_of(:second)}
       from 2027-01-09T10:00:00Z (message 5)
-        DS {spare_ds}
+        DS {record_of(:twin)}
       ok 2027-01-11T10:00:00Z drop the old key (log line 4)
-        needs removal of DS {old_ds}
+        needs removal of DS {record_of(:first)}
         confirmed 2027-01-02T10:00:00Z (message 2), TTL over at 2027-01-03T10:00:00Z
       FLAGGED 2027-01-11T10:00:00Z drop the old key (log line 5)
-        needs removal of DS {new_ds}
+        needs removal of DS {record_of(:second)}
         not removed as of 2027-01-09T10:00:00Z (message 5)
 
     3 steps checked, 2 flagged, 0 notices rejected, 0 warnings
@@ -576,7 +583,7 @@ test "a notice of what was added removes nothing" with scenarios {
 
 test "a request for DS: none doesn't start the wait" with scenarios {
   mails = [
-    mail_of((1, "10:00"), "Domain: example.com\nDS: {old_ds}"),
+    mail_of((1, "10:00"), "Domain: example.com\nDS: {record_of(:first)}"),
     mail_of((2, "10:00"), "Old records removed:\n  Requested:  \nDomain: example.com\nDS: none"),
     mail_of(
       (3, "10:00"),
@@ -596,7 +603,7 @@ test "a request for DS: none doesn't start the wait" with scenarios {
   report = """
     example.com (parent TTL 86400s)
       from 2027-01-01T10:00:00Z until 2027-01-06T10:00:00Z (message 1)
-        DS {old_ds}
+        DS {record_of(:first)}
       from 2027-01-06T10:00:00Z (message 4)
         no DS records
       FLAGGED 2027-01-05T10:00:00Z unsign the zone (log line 2)
@@ -615,11 +622,11 @@ test "a request for DS: none doesn't start the wait" with scenarios {
 // example.net has a flagged step, example.org has a warning, and example.com has neither.
 fn three_domain_mails() -> List<Text> {
   [
-    mail_of((1, "10:00"), "Domain: example.net\nDS: {spare_ds}"),
-    mail_of((1, "10:00"), "Domain: example.com\nDS: {old_ds}"),
+    mail_of((1, "10:00"), "Domain: example.net\nDS: {record_of(:twin)}"),
+    mail_of((1, "10:00"), "Domain: example.com\nDS: {record_of(:first)}"),
     mail_of((2, "10:00"), "Domain: example.net\nDS: none"),
-    mail_of((4, "10:00"), "Domain: example.com\nDS: {new_ds}"),
-    mail_of((3, "10:00"), "example.org. 172800 IN DS {spare_ds}"),
+    mail_of((4, "10:00"), "Domain: example.com\nDS: {record_of(:second)}"),
+    mail_of((3, "10:00"), "example.org. 172800 IN DS {record_of(:twin)}"),
   ]
 }
 
@@ -629,21 +636,21 @@ const three_domain_log: Text = """
   domain example.org ttl 86400
   2027-01-02T10:59:59Z example.net unsign the zone needs removal of all
   2027-01-02T10:00:00Z example.com publish and sign needs nothing
-  2027-01-05T10:00:00Z example.com drop the old key needs {new_ds} and removal of {old_ds}
-  2027-01-04T10:00:00Z example.org retire the old key needs {spare_ds}
+  2027-01-05T10:00:00Z example.com drop the old key needs {record_of(:second)} and removal of {record_of(:first)}
+  2027-01-04T10:00:00Z example.org retire the old key needs {record_of(:twin)}
   """
 
 const example_com_section: Text = """
   example.com (parent TTL 86400s)
     from 2027-01-01T10:00:00Z until 2027-01-04T10:00:00Z (message 2)
-      DS {old_ds}
+      DS {record_of(:first)}
     from 2027-01-04T10:00:00Z (message 4)
-      DS {new_ds}
+      DS {record_of(:second)}
     unchecked 2027-01-02T10:00:00Z publish and sign (log line 5)
     ok 2027-01-05T10:00:00Z drop the old key (log line 6)
-      needs DS {new_ds}
+      needs DS {record_of(:second)}
       confirmed 2027-01-04T10:00:00Z (message 4), TTL over at 2027-01-05T10:00:00Z
-      needs removal of DS {old_ds}
+      needs removal of DS {record_of(:first)}
       confirmed 2027-01-04T10:00:00Z (message 4), TTL over at 2027-01-05T10:00:00Z
   """
 
@@ -656,7 +663,7 @@ test "the chosen domain's flagged step does" with scenarios {
   report = """
     example.net (parent TTL 3600s)
       from 2027-01-01T10:00:00Z until 2027-01-02T10:00:00Z (message 1)
-        DS {spare_ds}
+        DS {record_of(:twin)}
       from 2027-01-02T10:00:00Z (message 3)
         no DS records
       FLAGGED 2027-01-02T10:59:59Z unsign the zone (log line 4)
@@ -676,9 +683,9 @@ test "chosen domains come in the log's order, once each, however they're spelled
     example.org (parent TTL 86400s)
       WARNING: message 5 gives a longer TTL, of 172800s
       from 2027-01-03T10:00:00Z (message 5)
-        DS {spare_ds}
+        DS {record_of(:twin)}
       ok 2027-01-04T10:00:00Z retire the old key (log line 7)
-        needs DS {spare_ds}
+        needs DS {record_of(:twin)}
         confirmed 2027-01-03T10:00:00Z (message 5), TTL over at 2027-01-04T10:00:00Z
 
     2 steps checked, 0 flagged, 0 notices rejected, 1 warning
@@ -688,11 +695,11 @@ test "chosen domains come in the log's order, once each, however they're spelled
 }
 
 test "a chosen domain doesn't take in its subdomains" with scenarios {
-  mail = mail_of((1, "10:00"), "Domain: shop.example.com\nDS: {old_ds}")
+  mail = mail_of((1, "10:00"), "Domain: shop.example.com\nDS: {record_of(:first)}")
   log = """
     domain example.com ttl 86400
     domain shop.example.com ttl 3600
-    2027-01-01T10:00:00Z shop.example.com retire the old key needs {old_ds}
+    2027-01-01T10:00:00Z shop.example.com retire the old key needs {record_of(:first)}
     """
   report = """
     example.com (parent TTL 86400s)
@@ -705,27 +712,30 @@ test "a chosen domain doesn't take in its subdomains" with scenarios {
 
 test "a notice still counts if it also names a domain that's left out" with scenarios {
   mails = [
-    mail_of((1, "10:00"), "Domain: example.com\nDS: {old_ds}"),
-    mail_of((4, "10:00"), "Domain: example.net\nDS: {spare_ds}\nDomain: example.com\nDS: {new_ds}"),
+    mail_of((1, "10:00"), "Domain: example.com\nDS: {record_of(:first)}"),
+    mail_of(
+      (4, "10:00"),
+      "Domain: example.net\nDS: {record_of(:twin)}\nDomain: example.com\nDS: {record_of(:second)}",
+    ),
   ]
   log = """
     domain example.net ttl 3600
     domain example.com ttl 86400
     domain example.org ttl 86400
-    2027-01-05T09:59:59Z example.com drop the old key needs {new_ds} and removal of {old_ds}
-    2027-01-04T10:00:00Z example.net retire the old key needs {spare_ds}
+    2027-01-05T09:59:59Z example.com drop the old key needs {record_of(:second)} and removal of {record_of(:first)}
+    2027-01-04T10:00:00Z example.net retire the old key needs {record_of(:twin)}
     """
   report = """
     example.com (parent TTL 86400s)
       from 2027-01-01T10:00:00Z until 2027-01-04T10:00:00Z (message 1)
-        DS {old_ds}
+        DS {record_of(:first)}
       from 2027-01-04T10:00:00Z (message 2)
-        DS {new_ds}
+        DS {record_of(:second)}
       FLAGGED 2027-01-05T09:59:59Z drop the old key (log line 4)
-        needs DS {new_ds}
+        needs DS {record_of(:second)}
         confirmed 2027-01-04T10:00:00Z (message 2), TTL over at 2027-01-05T10:00:00Z
         taken 1s too early
-        needs removal of DS {old_ds}
+        needs removal of DS {record_of(:first)}
         confirmed 2027-01-04T10:00:00Z (message 2), TTL over at 2027-01-05T10:00:00Z
         taken 1s too early
 
@@ -736,8 +746,8 @@ test "a notice still counts if it also names a domain that's left out" with scen
 
 test "--only hides no rejected notice, whichever domain it names" with scenarios {
   mails = three_domain_mails() + [
-    mail_of((5, "09:00"), "Domain: exmaple.com\nDS: {old_ds}"),
-    mail_of((5, "09:00"), "Requested:\nDomain: example.net\nDS: {old_ds}"),
+    mail_of((5, "09:00"), "Domain: exmaple.com\nDS: {record_of(:first)}"),
+    mail_of((5, "09:00"), "Requested:\nDomain: example.net\nDS: {record_of(:first)}"),
     mail_of((5, "09:00"), "We have put your old record back."),
   ]
   report = """
@@ -752,36 +762,34 @@ test "--only hides no rejected notice, whichever domain it names" with scenarios
   expect_report(mails, three_domain_log, 1, report, "--only example.com")
 }
 
-const run_in_reason = "the message is damaged: another message has run into it"
-
 test "a notice that's appended with no separator, or an odd one, is neither misdated nor lost"
     with scenarios {
   joint = each("", "From r@r.example Sat Jan  9 2027\n", "From Acme Registrar <r@r.example>\n")
   appended = "{joint}Date: Sat, 09 Jan 2027 10:00:00 +0000\nSubject: DS update\n\n"
-  parts = "--b\n\nDomain: example.net\nDS: {spare_ds}\n--b--"
+  parts = "--b\n\nDomain: example.net\nDS: {record_of(:twin)}\n--b--"
   mails: List<Text> = [
-    mail_of((1, "10:00"), "example.com. IN DS {old_ds}"),
-    "{appended}example.com. IN DS {new_ds}\n\n",
+    mail_of((1, "10:00"), "example.com. IN DS {record_of(:first)}"),
+    "{appended}example.com. IN DS {record_of(:second)}\n\n",
     mail_of((1, "10:00"), parts, "multipart/mixed; boundary=b"),
     "{appended}Domain: example.net\nDS: none\n\n",
   ]
   log = """
     domain example.com ttl 3600
     domain example.net ttl 3600
-    2027-01-09T10:00:00Z example.com retire the old key needs {new_ds}
-    2027-01-09T10:00:00Z example.net retire the old key needs {spare_ds}
+    2027-01-09T10:00:00Z example.com retire the old key needs {record_of(:second)}
+    2027-01-09T10:00:00Z example.net retire the old key needs {record_of(:twin)}
     """
   report = """
     example.com (parent TTL 3600s)
       no notices
       FLAGGED 2027-01-09T10:00:00Z retire the old key (log line 3)
-        needs DS {new_ds}
+        needs DS {record_of(:second)}
         no notice confirms that record
 
     example.net (parent TTL 3600s)
       no notices
       FLAGGED 2027-01-09T10:00:00Z retire the old key (log line 4)
-        needs DS {spare_ds}
+        needs DS {record_of(:twin)}
         no notice confirms that record
 
     REJECTED message 1 "DS update": {run_in_reason}
@@ -793,8 +801,8 @@ test "a notice that's appended with no separator, or an odd one, is neither misd
 }
 
 test "nor is one that's appended to a folder's own data" with scenarios {
-  appended = "Date: 1 Jan 2027 09:30 +0000\nSubject: DS\n\nDomain: a.test\nDS: none\n\n"
-  with_files(folder_data + appended + sample_mailbox(), log_with_step_at("10:00:00"), () => {
+  appended = "Date: 1 Jan 2027 09:30 +0000\nSubject: DS\n\nDomain: example.com\nDS: none\n\n"
+  with_files(folder_data + appended + sound_mail(), log_needing("example.com", :first), () => {
     outcome = run_command("mbox log")
     expect outcome.exit_code == 1 and outcome.stdout.contains(": {run_in_reason}\n")
   })
@@ -802,11 +810,11 @@ test "nor is one that's appended to a folder's own data" with scenarios {
 
 test "a sound notice may give a date, quote a message or have one attached" with scenarios {
   request = "Date: Fri, 01 Jan 2027 10:00:00 +0000\nSubject: DS update\n\nPlease add the record."
-  first = "Date: 1 January 2027\nDomain: example.com\nDS: {old_ds}\n> TTL: 172800\n\n"
+  first = "Date: 1 January 2027\nDomain: example.com\nDS: {record_of(:first)}\n> TTL: 172800\n\n"
     + "-----Original Message-----\n{request}"
-  second = "--b\n\nDomain: example.com\nDS: {old_ds}\nDS: {new_ds}\n--b\n"
+  second = "--b\n\nDomain: example.com\nDS: {record_of(:first)}\nDS: {record_of(:second)}\n--b\n"
     + "Content-Type: message/rfc822\nContent-Disposition: attachment\n\n{request}\n--b--"
-  third = "<p><b>Requested by:</b> Ann</p><p>Domain: example.com</p><p>DS: {new_ds}</p>"
+  third = "<p><b>Requested by:</b> Ann</p><p>Domain: example.com</p><p>DS: {record_of(:second)}</p>"
   mails = [
     mail_of((1, "10:00"), first),
     mail_of((2, "10:00"), second, "multipart/mixed; boundary=b"),
@@ -814,21 +822,21 @@ test "a sound notice may give a date, quote a message or have one attached" with
   ]
   log = """
     domain example.com ttl 3600
-    2027-01-04T10:00:00Z example.com drop the key that needs DS review needs {new_ds} and removal of {old_ds}
+    2027-01-04T10:00:00Z example.com drop the key that needs DS review needs {record_of(:second)} and removal of {record_of(:first)}
     """
   report = """
     example.com (parent TTL 3600s)
       from 2027-01-01T10:00:00Z until 2027-01-02T10:00:00Z (message 1)
-        DS {old_ds}
+        DS {record_of(:first)}
       from 2027-01-02T10:00:00Z until 2027-01-03T10:00:00Z (message 2)
-        DS {old_ds}
-        DS {new_ds}
+        DS {record_of(:first)}
+        DS {record_of(:second)}
       from 2027-01-03T10:00:00Z (message 3)
-        DS {new_ds}
+        DS {record_of(:second)}
       ok 2027-01-04T10:00:00Z drop the key that needs DS review (log line 2)
-        needs DS {new_ds}
+        needs DS {record_of(:second)}
         confirmed 2027-01-02T10:00:00Z (message 2), TTL over at 2027-01-02T11:00:00Z
-        needs removal of DS {old_ds}
+        needs removal of DS {record_of(:first)}
         confirmed 2027-01-03T10:00:00Z (message 3), TTL over at 2027-01-03T11:00:00Z
 
     1 step checked, 0 flagged, 0 notices rejected, 0 warnings
@@ -836,25 +844,23 @@ test "a sound notice may give a date, quote a message or have one attached" with
   expect_report(mails, log, 0, report)
 }
 
-const cut_reason = "the message is damaged: the file ends in the middle of it"
-
 test "a mailbox that's cut short passes no removal" with scenarios {
   (field, rest) = each(("", "example.com. 3600 IN D"), ("Content-Length: 199\n", ""))
   mails: List<Text> = [
-    mail_of((1, "10:00"), "Domain: example.com\nDS: {old_ds}"),
+    mail_of((1, "10:00"), "Domain: example.com\nDS: {record_of(:first)}"),
     "{separator}Date: 2 Jan 2027 10:00 +0000\nSubject: DS update\n{field}\n",
-    "example.com. 3600 IN DS {new_ds}\n{rest}",
+    "example.com. 3600 IN DS {record_of(:second)}\n{rest}",
   ]
   log = """
     domain example.com ttl 3600
-    2027-01-09T10:00:00Z example.com drop the old key needs removal of {old_ds}
+    2027-01-09T10:00:00Z example.com drop the old key needs removal of {record_of(:first)}
     """
   report = """
     example.com (parent TTL 3600s)
       from 2027-01-01T10:00:00Z (message 1)
-        DS {old_ds}
+        DS {record_of(:first)}
       FLAGGED 2027-01-09T10:00:00Z drop the old key (log line 2)
-        needs removal of DS {old_ds}
+        needs removal of DS {record_of(:first)}
         not removed as of 2027-01-01T10:00:00Z (message 1)
 
     REJECTED message 2 "DS update": {cut_reason}
@@ -872,19 +878,19 @@ test "a folder's own data isn't skipped if the file ends in it" with scenarios {
 }
 
 test "a record isn't held below a heading that only a style makes" with scenarios {
-  listing = "<p>Domain: example.com</p><p>DS: {old_ds}</p>"
+  listing = "<p>Domain: example.com</p><p>DS: {record_of(:first)}</p>"
   cells = `<td style="display:block">Pending:</td><td style="display:block">Ref 5</td>`
   pages: List<Text> = [
     `<p><span style="margin-right:6px">Removed</span>DS records:</p>`,
     "<table><tr>{cells}</tr></table>",
     `<div>This was <div style="display:inline">removed</div> today:</div>`,
   ]
-  log = "domain example.com ttl 3600\n2027-01-09T10:00:00Z example.com retire needs {old_ds}\n"
+  log = "domain example.com ttl 3600\n2027-01-09T10:00:00Z example.com retire needs {record_of(:first)}\n"
   report = """
     example.com (parent TTL 3600s)
       no notices
       FLAGGED 2027-01-09T10:00:00Z retire (log line 2)
-        needs DS {old_ds}
+        needs DS {record_of(:first)}
         no notice confirms that record
 
     REJECTED message 1 "DS update": a record follows "Removed DS records:", so the parent may not hold it
@@ -904,23 +910,27 @@ test "a record isn't held below a heading that only a style makes" with scenario
 test "nor is one removed by a notice that says added in such a heading" with scenarios {
   heading = `<div style="display:flex;gap:6px"><span>Added</span><span>records:</span></div>`
   mails = [
-    mail_of((1, "10:00"), "Domain: example.com\nDS: {old_ds}"),
-    mail_of((2, "10:00"), "{heading}<p>Domain: example.com</p><p>DS: {new_ds}</p>", "text/html"),
+    mail_of((1, "10:00"), "Domain: example.com\nDS: {record_of(:first)}"),
+    mail_of(
+      (2, "10:00"),
+      "{heading}<p>Domain: example.com</p><p>DS: {record_of(:second)}</p>",
+      "text/html",
+    ),
   ]
   log = """
     domain example.com ttl 3600
-    2027-01-09T10:00:00Z example.com drop the old key needs {new_ds} and removal of {old_ds}
+    2027-01-09T10:00:00Z example.com drop the old key needs {record_of(:second)} and removal of {record_of(:first)}
     """
   report = """
     example.com (parent TTL 3600s)
       from 2027-01-01T10:00:00Z until 2027-01-02T10:00:00Z (message 1)
-        DS {old_ds}
+        DS {record_of(:first)}
       from 2027-01-02T10:00:00Z (message 2)
-        DS {new_ds}
+        DS {record_of(:second)}
       FLAGGED 2027-01-09T10:00:00Z drop the old key (log line 2)
-        needs DS {new_ds}
+        needs DS {record_of(:second)}
         confirmed 2027-01-02T10:00:00Z (message 2), TTL over at 2027-01-02T11:00:00Z
-        needs removal of DS {old_ds}
+        needs removal of DS {record_of(:first)}
         not removed as of 2027-01-02T10:00:00Z (message 2)
 
     1 step checked, 1 flagged, 0 notices rejected, 0 warnings
@@ -929,34 +939,34 @@ test "nor is one removed by a notice that says added in such a heading" with sce
 }
 
 test "a longer TTL on a line of its own gets a warning" with scenarios {
-  labeled = "Domain: example.com\nDS: {old_ds}\nTTL: 172800 seconds\n\n"
-    + "Domain: example.net\nTTL: 3600\nDS: {spare_ds}"
-  zone_file = "$TTL 86400\nexample.net. 3600 IN DS {spare_ds}\nexample.org. IN DS {new_ds}"
+  labeled = "Domain: example.com\nDS: {record_of(:first)}\nTTL: 172800 seconds\n\n"
+    + "Domain: example.net\nTTL: 3600\nDS: {record_of(:twin)}"
+  zone_file = "$TTL 86400\nexample.net. 3600 IN DS {record_of(:twin)}\nexample.org. IN DS {record_of(:second)}"
   log = """
     domain example.com ttl 3600
     domain example.net ttl 3600
     domain example.org ttl 3600
-    2027-01-01T12:00:00Z example.com retire the old key needs {old_ds}
+    2027-01-01T12:00:00Z example.com retire the old key needs {record_of(:first)}
     """
   report = """
     example.com (parent TTL 3600s)
       WARNING: message 1 gives a longer TTL, of 172800s
       from 2027-01-01T10:00:00Z (message 1)
-        DS {old_ds}
+        DS {record_of(:first)}
       ok 2027-01-01T12:00:00Z retire the old key (log line 4)
-        needs DS {old_ds}
+        needs DS {record_of(:first)}
         confirmed 2027-01-01T10:00:00Z (message 1), TTL over at 2027-01-01T11:00:00Z
 
     example.net (parent TTL 3600s)
       from 2027-01-01T10:00:00Z until 2027-01-02T10:00:00Z (message 1)
-        DS {spare_ds}
+        DS {record_of(:twin)}
       from 2027-01-02T10:00:00Z (message 2)
-        DS {spare_ds}
+        DS {record_of(:twin)}
 
     example.org (parent TTL 3600s)
       WARNING: message 2 gives a longer TTL, of 86400s
       from 2027-01-02T10:00:00Z (message 2)
-        DS {new_ds}
+        DS {record_of(:second)}
 
     1 step checked, 0 flagged, 0 notices rejected, 2 warnings
     """
@@ -1204,12 +1214,8 @@ test "a notice with no sound date, or an unclear listing, is rejected with its r
   expect_report(mails, log, 1, report)
 }
 
-fn refusal(message: Str) -> CommandResult {
-  CommandResult { exit_code: 2, stderr: "dsmail: {message}\n" }
-}
-
 test "input that can't be used exits with 2, and there's no report" with scenarios {
-  with_files(sample_mailbox(), log_with_step_at("10:00:00"), () => {
+  with_files(sound_mail(), log_needing("example.com", :first), () => {
     expect run_command("x log") == refusal("x: no such file or folder")
     expect run_command("mbox x") == refusal("x: no such file or folder")
     expect run_command("log log") == refusal("log: {mbox.FormatError {}}")
@@ -1230,13 +1236,13 @@ test "so does a removal that's hidden among an action's words" with scenarios {
 
 test "so does a need that's copied from the report, or is in capitals" with scenarios {
   need = each(
-    "needs DS {new_ds}",
-    "Needs {new_ds}",
-    "needs removal of DS {new_ds}",
+    "needs DS {record_of(:second)}",
+    "Needs {record_of(:second)}",
+    "needs removal of DS {record_of(:second)}",
     "needs removal of ALL",
   )
-  step = "2027-01-09T10:00:00Z example.com retire the old key {need} and needs {old_ds}"
-  mail = mail_of((1, "10:00"), "Domain: example.com\nDS: {old_ds}")
+  step = "2027-01-09T10:00:00Z example.com retire the old key {need} and needs {record_of(:first)}"
+  mail = mail_of((1, "10:00"), "Domain: example.com\nDS: {record_of(:first)}")
   with_files(mail, "domain example.com ttl 3600\n{step}\n", () => {
     expect run_command("mbox log")
       == refusal("log:2: a step has one `needs`, so join its needs with `and`")
@@ -1268,30 +1274,11 @@ test "so does a bad line of a domain that's left out" with scenarios {
 }
 
 test "a reader that goes away ends the tool with 141" with scenarios {
-  with_files(sample_mailbox(), log_with_step_at("10:00:00"), () => {
+  with_files(sound_mail(), log_needing("example.com", :first), () => {
     process = start_command("mbox log")
     process.close_output()
     expect process.wait_for_exit(1m) == 141
   })
-}
-
-fn cut_short(cut: model.Cut) -> Text {
-  message = mail_writer.message_text(cut.mail)
-  kept = message.first_bytes(1 + Int(cut.at) % (message.size - 1))
-  if not cut.has_length { return kept.trim_end() }
-  body_size = message.size - mime.Headers.parse(message).raw.size
-  "Content-Length: {body_size}\n{kept}"
-}
-
-fn mailbox_of(world: World) -> Text {
-  var mailbox = world.mails.map(mail => "{separator}{mail_writer.message_text(mail)}\n").join("")
-  if world.run_into is some(mail) {
-    mailbox.add("{separator}{mail_writer.message_text(mail)}\n")
-    mailbox.add("Subject: DS\nDate: 1 Jan 2027 09:00 +0000\n\nDomain: a.test\nDS: none\n\n")
-  }
-
-  if world.cut is some(cut) { mailbox.add(separator + cut_short(cut)) }
-  mailbox
 }
 
 test "the whole report matches the model, and is the same each time" (world: World) with scenarios {

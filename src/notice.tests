@@ -37,7 +37,7 @@ test "the plain version of a multipart notice is decoded" {
   plain = each(
     "Content-Transfer-Encoding: base64\n\n{codec.base64(body())}",
     "Content-Transfer-Encoding: quoted-printable\nContent-Type: text/plain; charset=iso-8859-1\n\n"
-      + "Gr=FC=DFe\n{body().replace("13 2", "13=\n 2")}",
+      + "Gr=FC=DFe\n{body().replace("8 2", "8=\n 2")}",
   )
   expect_sample_notice(multipart("alternative", [plain, "Content-Type: text/html\n\n<p>Hello"]))
 }

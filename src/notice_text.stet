@@ -53,7 +53,6 @@ pub fn Problem.message(self) -> Text {
 
 type Parser {
   headings: Headings,
-  line_index: Size = 0,
   listings: Listings = Map(),
   named: Set<domain.Name> = Set(),   // by any Domain line so far
   current: domain.Name? = none,      // from the latest one
@@ -67,9 +66,9 @@ type Parser {
 // Fails if any part can't be read, since the rest would misstate what the parent holds.
 pub fn parse(body: Body) -> Listings {
   lines = quotation.own_lines(body.text)
-  var parser = Parser { headings: Headings.of(lines, body.headings) }
+  var parser = Parser { headings: Headings.new(body.headings) }
   for index, line in lines {
-    parser.line_index = index
+    parser.headings.move_to(lines, index)
     parser.read_line(line.trim(), lines[index + 1..])
     if not body.hidden_for_ttl.has(index) { parser.read_ttl_line(line.trim()) }
   }
@@ -116,10 +115,7 @@ fn Parser.read_ds_line(edit self, line: Str, fields: [Str], following: [Str]) {
   name = @current else fail Problem.record_without_domain
   if @stray_domain is some(stray) { fail Problem.stray_domain(stray) }
   if fields is [word] and word.equals_no_case_ascii("none") {
-    if @headings.against_none_at(@line_index) is some(heading) {
-      fail Problem.none_below_heading(heading)
-    }
-
+    if @headings.against_none is some(heading) { fail Problem.none_below_heading(heading) }
     @check_comment(line)
     @listings.get_or_insert(name, Listing {}).says_none = true
   } else {
@@ -139,10 +135,7 @@ fn Parser.read_unlabeled(edit self, line: Str, following: [Str]) {
 }
 
 fn Parser.read_record(edit self, name: domain.Name, line: Str, fields: [Str], following: [Str]) {
-  if @headings.against_record_at(@line_index) is some(heading) {
-    fail Problem.record_below_heading(heading)
-  }
-
+  if @headings.against_record is some(heading) { fail Problem.record_below_heading(heading) }
   @scanner = Scanner.new()
   @check_comment(line)
   (words, wrapped_lines) = record_line.unwrap(fields, following)
@@ -150,7 +143,7 @@ fn Parser.read_record(edit self, name: domain.Name, line: Str, fields: [Str], fo
   @wrapped_lines = wrapped_lines
   edit listing = @listings.get_or_insert(name, Listing {})
   listing.records.add(record)
-  listing.is_partial = @headings.says_added_at(@line_index)
+  listing.is_partial = @headings.says_added
 }
 
 fn Parser.read_record_ttl(edit self, name: domain.Name, line: Str, word: Str?) {

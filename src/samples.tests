@@ -2,16 +2,16 @@
 import ./ds
 import ./history { Confirmation }
 
-pub table Key | tag: u16 | digest_byte: u8 {
-  first       | 11111    | 0xAA
-  second      | 22222    | 0xBB
-  twin        | 22222    | 0xCC  // Its tag collides with the second key's.
+pub table Key | tag: u16 | algorithm: u8 | digest_byte: u8 {
+  first       | 11111    | 8             | 0xAA
+  second      | 22222    | 13            | 0xBB
+  twin        | 22222    | 13            | 0xCC  // Its tag collides with the second key's.
 }
 
 pub fn record_of(key: Key) -> ds.Record {
   ds.Record {
     key_tag: key.tag,
-    algorithm: 13,
+    algorithm: key.algorithm,
     digest_type: 2,
     digest: List.filled_by(32, at => key.digest_byte +% u8(at * 7)),  // No two pieces are alike.
   }
