@@ -5,7 +5,7 @@ import server/scenarios { CommandResult, run_command, start_command, write_file 
 import ./mail_writer { mailbox_of, separator }
 import ./samples { Key, record_of }
 
-const folder_data: Text =
+pub const folder_data: Text =
   "{separator}X-IMAP: 1 1\nSubject: DON'T DELETE THIS MESSAGE -- FOLDER INTERNAL DATA\n\n\n"
 
 // `date` is a day of January 2027 and a time in UTC.
@@ -15,7 +15,7 @@ pub fn mail_of(date: (Int, Str), body: Str, content_type: Str = "text/plain") ->
 }
 
 // It confirms the first key for example.com.
-fn sound_mail() -> Text {
+pub fn sound_mail() -> Text {
   mail_of((1, "10:00"), "Domain: example.com\nDS: {record_of(:first)}")
 }
 
@@ -34,10 +34,6 @@ pub fn expect_report(mails: [Text], log: Str, exit_code: u8, report: Str, option
     expect run_command("{options} mbox log") == CommandResult { stdout: "{report}\n", exit_code }
   })
 }
-
-const run_in_reason = "the message is damaged: another message has run into it"
-
-const cut_reason = "the message is damaged: the file ends in the middle of it"
 
 pub fn refusal(message: Str) -> CommandResult {
   CommandResult { exit_code: 2, stderr: "dsmail: {message}\n" }
@@ -62,17 +58,6 @@ test "past the mailbox's start, what looks like folder data is still reported" w
   with_files(sound_mail() + folder_data, log_needing("example.com", :first), () => {
     outcome = run_command("mbox log")
     expect outcome.exit_code == 1 and outcome.stdout.contains("\nREJECTED message 2 ")
-  })
-}
-
-test "a notice that ran into the one before doesn't take its date" with scenarios {
-  earlier = mail_of((1, "10:00"), "example.com. IN DS {record_of(:second)}").trim_end() + "\n"
-  later = "Date: 6 Jan 2027 09:30 +0000\n\nexample.com. IN DS {record_of(:first)}\n"
-  joint = each("Regards{separator}", "\nFrom root\n")
-  with_files(earlier + joint + later, log_needing("example.com", :first), () => {
-    outcome = run_command("mbox log")
-    expect outcome.exit_code == 1
-      and outcome.stdout.contains("\nREJECTED message 1 \"DS update\": {run_in_reason}\n")
   })
 }
 
@@ -170,156 +155,6 @@ test "a notice may name its registrar and its name servers" with scenarios {
   expect_report(mails, log_needing("example.com", :second, day: 4), 0, report)
 }
 
-test "a notice that's appended with no separator, or an odd one, is neither misdated nor lost"
-    with scenarios {
-  joint = each("", "From r@r.example Sat Jan  9 2027\n", "From Acme Registrar <r@r.example>\n")
-  appended = "{joint}Date: Sat, 09 Jan 2027 10:00:00 +0000\nSubject: DS update\n\n"
-  parts = "--b\n\nDomain: example.net\nDS: {record_of(:twin)}\n--b--"
-  mails: List<Text> = [
-    mail_of((1, "10:00"), "example.com. IN DS {record_of(:first)}"),
-    "{appended}example.com. IN DS {record_of(:second)}\n\n",
-    mail_of((1, "10:00"), parts, "multipart/mixed; boundary=b"),
-    "{appended}Domain: example.net\nDS: none\n\n",
-  ]
-  log = """
-    domain example.com ttl 3600
-    domain example.net ttl 3600
-    2027-01-09T10:00:00Z example.com retire the old key needs {record_of(:second)}
-    2027-01-09T10:00:00Z example.net retire the old key needs {record_of(:twin)}
-    """
-  report = """
-    example.com (parent TTL 3600s)
-      no notices
-      FLAGGED 2027-01-09T10:00:00Z retire the old key (log line 3)
-        needs DS {record_of(:second)}
-        no notice confirms that record
-
-    example.net (parent TTL 3600s)
-      no notices
-      FLAGGED 2027-01-09T10:00:00Z retire the old key (log line 4)
-        needs DS {record_of(:twin)}
-        no notice confirms that record
-
-    REJECTED message 1 "DS update": {run_in_reason}
-    REJECTED message 2 "DS update": {run_in_reason}
-
-    2 steps checked, 2 flagged, 2 notices rejected, 0 warnings
-    """
-  expect_report(mails, log, 1, report)
-}
-
-test "nor is one that's appended to a folder's own data" with scenarios {
-  appended = "Date: 1 Jan 2027 09:30 +0000\nSubject: DS\n\nDomain: example.com\nDS: none\n\n"
-  with_files(folder_data + appended + sound_mail(), log_needing("example.com", :first), () => {
-    outcome = run_command("mbox log")
-    expect outcome.exit_code == 1 and outcome.stdout.contains(": {run_in_reason}\n")
-  })
-}
-
-test "a sound notice may give a date, quote a message or have one attached" with scenarios {
-  request = "Date: Fri, 01 Jan 2027 10:00:00 +0000\nSubject: DS update\n\nPlease add the record."
-  first = "Date: 1 January 2027\nDomain: example.com\nDS: {record_of(:first)}\n> TTL: 172800\n\n"
-    + "-----Original Message-----\n{request}"
-  second = "--b\n\nDomain: example.com\nDS: {record_of(:first)}\nDS: {record_of(:second)}\n--b\n"
-    + "Content-Type: message/rfc822\nContent-Disposition: attachment\n\n{request}\n--b--"
-  third = "<p><b>Requested by:</b> Ann</p><p>Domain: example.com</p><p>DS: {record_of(:second)}</p>"
-  mails = [
-    mail_of((1, "10:00"), first),
-    mail_of((2, "10:00"), second, "multipart/mixed; boundary=b"),
-    mail_of((3, "10:00"), third, "text/html"),
-  ]
-  log = """
-    domain example.com ttl 3600
-    2027-01-04T10:00:00Z example.com drop the key that needs DS review needs {record_of(:second)} and removal of {record_of(:first)}
-    """
-  report = """
-    example.com (parent TTL 3600s)
-      from 2027-01-01T10:00:00Z until 2027-01-02T10:00:00Z (message 1)
-        DS {record_of(:first)}
-      from 2027-01-02T10:00:00Z until 2027-01-03T10:00:00Z (message 2)
-        DS {record_of(:first)}
-        DS {record_of(:second)}
-      from 2027-01-03T10:00:00Z (message 3)
-        DS {record_of(:second)}
-      ok 2027-01-04T10:00:00Z drop the key that needs DS review (log line 2)
-        needs DS {record_of(:second)}
-        confirmed 2027-01-02T10:00:00Z (message 2), TTL over at 2027-01-02T11:00:00Z
-        needs removal of DS {record_of(:first)}
-        confirmed 2027-01-03T10:00:00Z (message 3), TTL over at 2027-01-03T11:00:00Z
-
-    1 step checked, 0 flagged, 0 notices rejected, 0 warnings
-    """
-  expect_report(mails, log, 0, report)
-}
-
-test "a mailbox that's cut short passes no removal" with scenarios {
-  (field, rest) = each(("", "example.com. 3600 IN D"), ("Content-Length: 199\n", ""))
-  mails: List<Text> = [
-    mail_of((1, "10:00"), "Domain: example.com\nDS: {record_of(:first)}"),
-    "{separator}Date: 2 Jan 2027 10:00 +0000\nSubject: DS update\n{field}\n",
-    "example.com. 3600 IN DS {record_of(:second)}\n{rest}",
-  ]
-  log = """
-    domain example.com ttl 3600
-    2027-01-09T10:00:00Z example.com drop the old key needs removal of {record_of(:first)}
-    """
-  report = """
-    example.com (parent TTL 3600s)
-      from 2027-01-01T10:00:00Z (message 1)
-        DS {record_of(:first)}
-      FLAGGED 2027-01-09T10:00:00Z drop the old key (log line 2)
-        needs removal of DS {record_of(:first)}
-        not removed as of 2027-01-01T10:00:00Z (message 1)
-
-    REJECTED message 2 "DS update": {cut_reason}
-
-    1 step checked, 1 flagged, 1 notice rejected, 0 warnings
-    """
-  expect_report(mails, log, 1, report)
-}
-
-test "a folder's own data isn't skipped if the file ends in it" with scenarios {
-  with_files(folder_data.trim_end(), "", () => {
-    outcome = run_command("mbox log")
-    expect outcome.exit_code == 1 and outcome.stdout.contains(": {cut_reason}\n")
-  })
-}
-
-test "a longer TTL on a line of its own gets a warning" with scenarios {
-  labeled = "Domain: example.com\nDS: {record_of(:first)}\nTTL: 172800 seconds\n\n"
-    + "Domain: example.net\nTTL: 3600\nDS: {record_of(:twin)}"
-  zone_file = "$TTL 86400\nexample.net. 3600 IN DS {record_of(:twin)}\nexample.org. IN DS {record_of(:second)}"
-  log = """
-    domain example.com ttl 3600
-    domain example.net ttl 3600
-    domain example.org ttl 3600
-    2027-01-01T12:00:00Z example.com retire the old key needs {record_of(:first)}
-    """
-  report = """
-    example.com (parent TTL 3600s)
-      WARNING: message 1 gives a longer TTL, of 172800s
-      from 2027-01-01T10:00:00Z (message 1)
-        DS {record_of(:first)}
-      ok 2027-01-01T12:00:00Z retire the old key (log line 4)
-        needs DS {record_of(:first)}
-        confirmed 2027-01-01T10:00:00Z (message 1), TTL over at 2027-01-01T11:00:00Z
-
-    example.net (parent TTL 3600s)
-      from 2027-01-01T10:00:00Z until 2027-01-02T10:00:00Z (message 1)
-        DS {record_of(:twin)}
-      from 2027-01-02T10:00:00Z (message 2)
-        DS {record_of(:twin)}
-
-    example.org (parent TTL 3600s)
-      WARNING: message 2 gives a longer TTL, of 86400s
-      from 2027-01-02T10:00:00Z (message 2)
-        DS {record_of(:second)}
-
-    1 step checked, 0 flagged, 0 notices rejected, 2 warnings
-    """
-  expect_report([mail_of((1, "10:00"), labeled), mail_of((2, "10:00"), zone_file)], log, 1, report)
-}
-
 test "a hidden record is passed over, but one that only may be hidden rejects its notice"
     with scenarios {
   listing = "<p>Domain: example.com</p><p>DS: {record_of(:first)}</p>"
@@ -355,88 +190,6 @@ test "a hidden record is passed over, but one that only may be hidden rejects it
 
     REJECTED message 3 "DS update": its style sheet may strike out or hide some of what it lists
     REJECTED message 4 "DS update": the message is damaged: a quoted, struck-out or hidden <s> has no end tag
-
-    2 steps checked, 1 flagged, 2 notices rejected, 0 warnings
-    """
-  expect_report(mails, log, 1, report)
-}
-
-test "a TTL line warns unless it's surely hidden, and a record's own TTL mustn't be in doubt"
-    with scenarios {
-  hidden = "<style>.x\{display:none}</style>"
-  on_phone = "<style>@media (max-width:600px)\{.x\{display:none}}</style>"
-  surely =
-    "{hidden}<p>Domain: example.com</p><p>DS: {record_of(:first)}</p><p class=x>TTL: 172800</p>"
-  maybe =
-    "{on_phone}<p>Domain: example.net</p><p>DS: {record_of(:twin)}</p><p class=x>TTL: 7200</p>"
-  in_record = "{hidden}<p>example.com. <b class=x>60</b> IN DS {record_of(:second)}</p>"
-  zone_file = "$TTL 86400 ; one day\n$TTL 2d\nexample.org. IN DS {record_of(:second)}"
-  mails = [
-    mail_of((1, "10:00"), surely, "text/html"),
-    mail_of((1, "10:00"), maybe, "text/html"),
-    mail_of((2, "10:00"), in_record, "text/html"),
-    mail_of((3, "10:00"), zone_file),
-  ]
-  log = """
-    domain example.com ttl 3600
-    domain example.net ttl 3600
-    domain example.org ttl 3600
-    2027-01-09T10:00:00Z example.com retire the old key needs {record_of(:first)}
-    """
-  report = """
-    example.com (parent TTL 3600s)
-      from 2027-01-01T10:00:00Z (message 1)
-        DS {record_of(:first)}
-      ok 2027-01-09T10:00:00Z retire the old key (log line 4)
-        needs DS {record_of(:first)}
-        confirmed 2027-01-01T10:00:00Z (message 1), TTL over at 2027-01-01T11:00:00Z
-
-    example.net (parent TTL 3600s)
-      WARNING: message 2 gives a longer TTL, of 7200s
-      from 2027-01-01T10:00:00Z (message 2)
-        DS {record_of(:twin)}
-
-    example.org (parent TTL 3600s)
-      WARNING: message 4 gives a longer TTL, of 86400s
-      from 2027-01-03T10:00:00Z (message 4)
-        DS {record_of(:second)}
-
-    REJECTED message 3 "DS update": its style sheet may strike out or hide some of what it lists
-
-    1 step checked, 0 flagged, 1 notice rejected, 2 warnings
-    """
-  expect_report(mails, log, 1, report)
-}
-
-test "a separator and a Date header show that a message was run into, even in a quotation"
-    with scenarios {
-  line = "example.com. IN DS {record_of(:first)}"
-  appended =
-    "From root\nDate: Sat, 09 Jan 2027 10:00:00 +0000\n\nexample.com. IN DS {record_of(:second)}"
-  mails = [
-    copy folder_data,
-    mail_of((1, "10:00"), "Domain: example.com\nDS: {record_of(:first)}"),
-    mail_of((2, "10:00"), "{line}\n\n{appended}"),
-    mail_of((3, "10:00"), "{line}\n\n-----Original Message-----\n{appended}"),
-  ]
-  log = """
-    domain example.com ttl 3600
-    2027-01-09T10:00:00Z example.com retire the old key needs {record_of(:first)}
-    2027-01-09T10:00:00Z example.com retire the old key needs {record_of(:second)}
-    """
-  report = """
-    example.com (parent TTL 3600s)
-      from 2027-01-01T10:00:00Z (message 1)
-        DS {record_of(:first)}
-      ok 2027-01-09T10:00:00Z retire the old key (log line 2)
-        needs DS {record_of(:first)}
-        confirmed 2027-01-01T10:00:00Z (message 1), TTL over at 2027-01-01T11:00:00Z
-      FLAGGED 2027-01-09T10:00:00Z retire the old key (log line 3)
-        needs DS {record_of(:second)}
-        no notice confirms that record
-
-    REJECTED message 2 "DS update": {run_in_reason}
-    REJECTED message 3 "DS update": {run_in_reason}
 
     2 steps checked, 1 flagged, 2 notices rejected, 0 warnings
     """
