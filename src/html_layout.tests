@@ -1,5 +1,6 @@
 // Lays out pages by hand, in every way that they might show, and looks for headings in the result.
-import ./notice
+import ./notice { read_mail }
+import ./sample_notice { multipart, reading_below }
 import ./samples { record_of }
 
 type Between = nothing | space | line
@@ -96,11 +97,6 @@ fn has_heading(layouts: [Text], word: Str) -> Bool {
   }))
 }
 
-fn reading_of(page: Str) -> notice.Reading {
-  header = "Date: 1 Jan 2027 00:00 +0000\nContent-Type: text/html\n\n"
-  notice.read_mail("{header}{page}<p>Domain: a.test</p><p>DS: {record_of(:first)}</p>").reading
-}
-
 test "a heading counts if the page may show it, and doesn't if no reading has it" (pieces: Pieces) {
   markup = pieces.map(Piece { joint, wrapper, words } => {
     "{joint.markup}{wrapper.start}{words.text}{wrapper.end}"
@@ -108,7 +104,7 @@ test "a heading counts if the page may show it, and doesn't if no reading has it
 
   page = "{sheet}<section>{markup.join("")}</section><p class=footer>Regards</p>"
   (shown, conceivable) = (layouts(pieces, false), layouts(pieces, true))
-  match reading_of(page) {
+  match reading_below(page) {
     :unreadable(problem) => {
       expect problem is :bad_text(:record_below_heading(_)) and has_heading(conceivable, "Removed")
     }
@@ -151,18 +147,18 @@ test "two items make a heading if they may share a line, and the first if it may
   pair = each(Pair.all)
   together = pair.markup.replace("ONE", "Removed").replace("TWO", "records:")
   if pair.may_share_line {
-    expect reading_of(together) is :unreadable(:bad_text(:record_below_heading(heading)))
+    expect reading_below(together) is :unreadable(:bad_text(:record_below_heading(heading)))
       and heading.words().list() == ["Removed", "records:"]
   } else {
-    expect reading_of(together) is :readable(_)
+    expect reading_below(together) is :readable(_)
   }
 
   // Tags alone may stack the items too, as those of the first and the inline items do.
   labeled = pair.markup.replace("ONE", "Requested by:").replace("TWO", "Ann")
   if pair.may_stack or pair is :flex | :inline_items {
-    expect reading_of(labeled) == :unreadable(:bad_text(:record_below_heading("Requested by:")))
+    expect reading_below(labeled) == :unreadable(:bad_text(:record_below_heading("Requested by:")))
   } else {
-    expect reading_of(labeled) is :readable(_)
+    expect reading_below(labeled) is :readable(_)
   }
 }
 
@@ -174,11 +170,11 @@ test "a heading is quoted from the start of the line that it most likely shows i
     ("{sheet}<p>Keys\n  (<b class=spaced>old</b>)<br hidden>:</p>", "Keys (old):"),
     ("<dl><dd>Old <br hidden>keys:</dd><dd>Ref 5</dd></dl><p>Pending:</p>", "Old keys:"),
   )
-  expect reading_of(page) == :unreadable(:bad_text(:record_below_heading(quoted)))
+  expect reading_below(page) == :unreadable(:bad_text(:record_below_heading(quoted)))
 }
 
 test "a heading counts even if its quotation doesn't show where its word ends" {
-  expect reading_of("<p><b style='float: left'>Removed</b>:now :</p>") is :unreadable(_)
+  expect reading_below("<p><b style='float: left'>Removed</b>:now :</p>") is :unreadable(_)
 }
 
 test "a heading that's quoted, struck out or hidden still isn't one" {
@@ -189,7 +185,7 @@ test "a heading that's quoted, struck out or hidden still isn't one" {
     "<p><s>{heading}</s></p>",
     "<p hidden>{heading}</p>",
   )
-  expect reading_of(page) is :readable(_)
+  expect reading_below(page) is :readable(_)
 }
 
 test "a heading is above just the records below it, in any part of the body" {
@@ -199,13 +195,12 @@ test "a heading is above just the records below it, in any part of the body" {
     "Content-Type: text/html\n\n<p><s>x</s>b.test. {entry}</p>{heading}c.test. {entry}",
     "\nd.test. {entry}",
   ]
-  header = "Date: 1 Jan 2027 00:00 +0000\nContent-Type: multipart/mixed; boundary=b\n\n"
-  expect notice.read_mail("{header}--b\n{parts.join("\n--b\n")}\n--b--").reading is :readable(found)
+  expect read_mail(multipart("mixed", parts)).reading is :readable(found)
     and found.listings.values().map(listing => listing.is_partial) == [false, false, true, true]
 }
 
 test "a style that may part a label from its value doesn't stop them from being read" {
   cell = "<td style='display: block'>"
   page = "<table><tr>{cell}Domain:{cell}b.test</table><dl><dd>DS:<dd>none</dl>"
-  expect reading_of(page) is :readable(found) and found.listings.has("b.test")
+  expect reading_below(page) is :readable(found) and found.listings.has("b.test")
 }

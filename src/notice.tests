@@ -3,64 +3,44 @@ import unicode
 import ./listing { Listing }
 import ./mail_writer
 import ./model
+import ./sample_notice {
+  Html, Line, date_header, expect_sample_notice, html_notice, marker, message_of, multipart,
+  problem_in, reading_below, sample_body,
+}
 import ./samples { Key, hour, record_of, records_of }
 
-const date_header = "Date: Fri, 1 Jan 2027 05:00:00 +0200\n"
-
-fn body() -> Text { "Domain: a.test\nDS: {record_of(:first)}\n" }
-
-fn expect_sample_notice(message: Str) {
-  listing = Listing { records: records_of([:first]) }
-  expect read_mail(message).reading is :readable(notice)
-    and notice.at == hour(3)
-    and notice.listings.size == 1
-    and notice.listings.get("a.test") == listing
-}
-
-fn problem_in(message: Str) -> Problem? {
-  if read_mail(message).reading is :unreadable(problem) { problem } else { none }
-}
-
-fn multipart(kind: Str, parts: [Text]) -> Text {
-  var message = "{date_header}Content-Type: multipart/{kind}; boundary=cut\n\n"
-  for part in parts { message.add("--cut\n{part}\n") }
-  message + "--cut--\n"
-}
-
 test "a plain notice, with either line ending" {
-  expect_sample_notice("{date_header}\n{body()}".replace("\n", each("\n", "\r\n")))
+  expect_sample_notice("{date_header}\n{sample_body()}".replace("\n", each("\n", "\r\n")))
 }
 
 expect read_mail("Subject: =?utf-8?Q?DS_ge=C3=A4ndert?=\n\n").subject == "DS geändert"
 
 test "the plain version of a multipart notice is decoded" {
   plain = each(
-    "Content-Transfer-Encoding: base64\n\n{codec.base64(body())}",
+    "Content-Transfer-Encoding: base64\n\n{codec.base64(sample_body())}",
     "Content-Transfer-Encoding: quoted-printable\nContent-Type: text/plain; charset=iso-8859-1\n\n"
-      + "Gr=FC=DFe\n{body().replace("8 2", "8=\n 2")}",
+      + "Gr=FC=DFe\n{sample_body().replace("8 2", "8=\n 2")}",
   )
   expect_sample_notice(multipart("alternative", [plain, "Content-Type: text/html\n\n<p>Hello"]))
 }
 
 test "a notice that has only HTML is read" {
   page = "<p>Domain:&nbsp;<b>a.test</b></p><p>DS: <code>{record_of(:first)}</code></p>"
-  expect_sample_notice("{date_header}Content-Type: text/html\n\n{page}")
+  expect_sample_notice(html_notice(page))
 }
 
 test "HTML is read in the lines that a mail program shows" {
   record = "{record_of(:first)}"
   page = each(
     "<section>Domain: a.test</section><section>DS: {record}</section>",
-    "<div style='white-space: pre-wrap'>{body()}</div>",
+    "<div style='white-space: pre-wrap'>{sample_body()}</div>",
   )
-  expect_sample_notice("{date_header}Content-Type: text/html\n\n{page}")
+  expect_sample_notice(html_notice(page))
 }
 
 test "a listing isn't lost in the line before it" {
-  page =
-    "<pre>{body()}</pre><div style='white-space: pre-wrap'>Also\nDomain: b.test\nDS: none</div>"
-  expect read_mail("{date_header}Content-Type: text/html\n\n{page}").reading is :readable(notice)
-    and notice.listings.has("b.test")
+  page = "<pre>{sample_body()}</pre><div style='white-space: pre-wrap'>Also\nDomain: b.test\nDS: none</div>"
+  expect read_mail(html_notice(page)).reading is :readable(notice) and notice.listings.has("b.test")
 }
 
 test "a struck-out record isn't confirmed" {
@@ -69,9 +49,9 @@ test "a struck-out record isn't confirmed" {
     ("<strike>", "</strike>"),
     ("<span style='text-decoration: line-through'>", "</span>"),
   )
-  page = "<pre>{body()}{start}DS: {record_of(:second)}"
-  expect_sample_notice("{date_header}Content-Type: text/html\n\n{page}{end}")
-  expect problem_in("{date_header}Content-Type: text/html\n\n{page}") is some(:damaged(_))
+  page = "<pre>{sample_body()}{start}DS: {record_of(:second)}"
+  expect_sample_notice(html_notice("{page}{end}"))
+  expect problem_in(html_notice(page)) is some(:damaged(_))
 }
 
 test "nor is one that a style sheet strikes out or hides" {
@@ -82,8 +62,8 @@ test "nor is one that a style sheet strikes out or hides" {
     ".old \{ display: none }",
   )
   row = "<tr class=old id=gone><td>DS: {record_of(:second)}</td></tr>"
-  page = "<style>{rule}</style><pre>{body()}</pre><table>{row}</table>"
-  expect problem_in("{date_header}Content-Type: text/html\n\n{page}") == :doubtful_style
+  page = "<style>{rule}</style><pre>{sample_body()}</pre><table>{row}</table>"
+  expect problem_in(html_notice(page)) == :doubtful_style
 }
 
 const last_row = "<div class='x old' id=gone data-old><i></i><span>"
@@ -114,8 +94,7 @@ table Retracting | text: Str {
 test "whatever rule retracts a record, it isn't confirmed, and retracted prose does no harm" {
   rule = "{each(Selector.all).text} \{ {each(Retracting.all).text} }"
   css = each(rule, "p \{ color: red } @media (min-width: 1px) \{ {rule} }", "<!-- {rule} -->")
-  start =
-    "{date_header}Content-Type: text/html\n\n<style>{css}</style><pre>{body()}</pre>{last_row}"
+  start = html_notice("<style>{css}</style><pre>{sample_body()}</pre>{last_row}")
   expect_sample_notice("{start}Thank you</span></div>")
 
   message = "{start}DS: {record_of(:second)}</span></div>"
@@ -123,9 +102,8 @@ test "whatever rule retracts a record, it isn't confirmed, and retracted prose d
 }
 
 test "a struck-out domain doesn't give its records to the one before" {
-  page = "<pre>{body()}<s>Domain: c.test</s>\nDS: {record_of(:second)}"
-  expect problem_in("{date_header}Content-Type: text/html\n\n{page}")
-    is some(:bad_text(:stray_domain(_)))
+  page = "<pre>{sample_body()}<s>Domain: c.test</s>\nDS: {record_of(:second)}"
+  expect problem_in(html_notice(page)) is some(:bad_text(:stray_domain(_)))
 }
 
 table Mention | text: Str            | is_own: Bool {
@@ -163,45 +141,22 @@ test "a DS line counts for a domain just if no other was named in between" (
   line =
     before.map(each => each.text).join("") + mention.text + after.map(each => each.text).join("")
   last = "DS: {record_of(:second)}"
-  content = match retraction {
-    none => "\n{body()}{line}\n{last}"
+  message = match retraction {
+    none => "{date_header}\n{sample_body()}{line}\n{last}"
     some(:comment) => return  // It's no part of the notice's text.
-    some(marks) =>
-      "Content-Type: text/html\n\n<style>.old \{ text-decoration: line-through }</style>"
-        + "<pre>{body()}{marks.start}{line}{marks.end}\n{last}"
+    some(marks) => html_notice(
+      "<style>.old \{ text-decoration: line-through }</style>"
+        + "<pre>{sample_body()}{marks.start}{line}{marks.end}\n{last}"
+    )
   }
 
-  reading = read_mail(date_header + content).reading
+  reading = read_mail(message).reading
   if mention.is_own {
     expect reading is :readable(notice)
       and notice.listings.get("a.test")?.records == records_of([:first, :second])
   } else {
     expect reading is :unreadable(_)
   }
-}
-
-data Line { text: Text, is_retracted: Bool = false }
-data Html { markup: mail_writer.Markup, retraction: mail_writer.Retraction }
-
-// Writes plain text if there's no `html`, and then a line that's retracted is quoted.
-fn message_of(lines: [Line], html: Html?) -> Text {
-  some(Html { markup, retraction }) = html else {
-    shown = lines.map(line => if line.is_retracted { "> {line.text}" } else { line.text })
-    return "{date_header}\n{shown.join("\n")}"
-  }
-
-  var page = "<style>.old \{ text-decoration: line-through } .lines \{ white-space: pre }</style>"
-  for line in lines {
-    page.add(
-      if line.is_retracted {
-        "<div>{retraction.start}{line.text}{retraction.end}</div>"
-      } else {
-        markup.start + line.text + markup.end
-      }
-    )
-  }
-
-  "{date_header}Content-Type: text/html\n\n{page}"
 }
 
 table Label    | text: Str         | is_passed_over: Bool {
@@ -238,9 +193,9 @@ test "a name between a domain and its records is passed over just after certain 
 
 test "such a label hides neither a record nor the next line's names" {
   label = each(Label.all.filter(label => label.is_passed_over)).text
-  expect problem_in("{date_header}\n{body()}{label} {record_of(:second)}")
+  expect problem_in("{date_header}\n{sample_body()}{label} {record_of(:second)}")
     is some(:bad_text(:stray_record(_)))
-  expect problem_in("{date_header}\n{body()}{label}\n  c.test\nDS: {record_of(:second)}")
+  expect problem_in("{date_header}\n{sample_body()}{label}\n  c.test\nDS: {record_of(:second)}")
     == :bad_text(:stray_domain("c.test"))
 }
 
@@ -367,8 +322,8 @@ test "a listing is partial just if a heading above one of its records says added
 
 test "a heading that a style sheet might hide or show makes a notice partial, and doesn't reject it" {
   heading = each("<p class=x>Added:</p>", "<p>Added: <span class=x>nothing</span></p>")
-  page = "<style>.x \{ display: none }</style>{heading}<pre>{body()}</pre>"
-  expect read_mail("{date_header}Content-Type: text/html\n\n{page}").reading is :readable(notice)
+  page = "<style>.x \{ display: none }</style>{heading}<pre>{sample_body()}</pre>"
+  expect read_mail(html_notice(page)).reading is :readable(notice)
     and notice.listings.get("a.test") == Listing { records: records_of([:first]), is_partial: true }
 }
 
@@ -377,24 +332,20 @@ test "a notice is rejected if a style sheet might hide or change a whole listing
     "<p class=x>b.test. IN DS {record_of(:second)}</p>",
     "<p><span class=x>b</span>c.test. IN DS {record_of(:second)}</p>",
   )
-  page = "<style>.x \{ display: none }</style><p>Added:</p><pre>{body()}</pre>{rest}"
-  expect problem_in("{date_header}Content-Type: text/html\n\n{page}") == :doubtful_style
+  page = "<style>.x \{ display: none }</style><p>Added:</p><pre>{sample_body()}</pre>{rest}"
+  expect problem_in(html_notice(page)) == :doubtful_style
 }
 
 test "a record isn't confirmed if a style sheet might leave it under such a heading" {
   heading = each("<p class=x>Removed:</p>", "<p>Removed: <span class=x>nothing</span></p>")
-  page = "<style>.x \{ display: none }</style>{heading}<pre>{body()}</pre>"
-  expect problem_in("{date_header}Content-Type: text/html\n\n{page}") is not none
+  page = "<style>.x \{ display: none }</style>{heading}<pre>{sample_body()}</pre>"
+  expect problem_in(html_notice(page)) is not none
 }
 
 test "nor is DS: none" {
   heading = each("<p class=x>Pending:</p>", "<p>Pending: <span class=x>nothing</span></p>")
   page = "<style>.x \{ display: none }</style>{heading}<pre>Domain: a.test\nDS: none</pre>"
-  expect problem_in("{date_header}Content-Type: text/html\n\n{page}") is not none
-}
-
-fn html_notice(page: Str, entry: Str = "{record_of(:first)}") -> Text {
-  "{date_header}Content-Type: text/html\n\n{page}<p>Domain: a.test</p><p>DS: {entry}</p>"
+  expect problem_in(html_notice(page)) is not none
 }
 
 // HTML that shows a heading, and the heading as it shows. Each has WORD for the heading's word.
@@ -421,15 +372,18 @@ test "what shows as a heading is one, and is quoted as it shows" {
   page = markup.replace("WORD", each(copy word.text, "{word.text[..2]}&shy;{word.text[2..]}"))
   heading = shown.replace("WORD", word.text)
   if word is :added {
-    expect read_mail(html_notice(page)).reading is :readable(notice)
+    expect reading_below(page) is :readable(notice)
       and notice.listings.get("a.test")
         == Listing { records: records_of([:first]), is_partial: true }
   } else {
-    expect problem_in(html_notice(page)) == :bad_text(:record_below_heading(heading))
+    expect reading_below(page) == :unreadable(:bad_text(:record_below_heading(heading)))
   }
 
-  refusal: Problem? = if word.refuses_none { :bad_text(:none_below_heading(heading)) } else { none }
-  expect problem_in(html_notice(page, "none")) == refusal
+  if word.refuses_none {
+    expect reading_below(page, "none") == :unreadable(:bad_text(:none_below_heading(heading)))
+  } else {
+    expect reading_below(page, "none") is :readable(_)
+  }
 }
 
 table TtlForm | text: Str          | is_read: Bool {
@@ -488,12 +442,12 @@ test "one that a style sheet may hide counts unless it surely does, and never re
   )
   line = "<div class=x id=gone><p>{each(TtlLabel.all).text}60</p></div>"
   page = "<style>{rules}</style>{line}<pre>a.test. IN DS {record_of(:first)}</pre>"
-  expect ttl_in("{date_header}Content-Type: text/html\n\n{page}") == if counts { 60 } else { none }
+  expect ttl_in(html_notice(page)) == if counts { 60 } else { none }
 }
 
 test "but a notice is still rejected if a style sheet might hide a record's own TTL" {
   page = "<style>.x \{ display: none }</style>a.test. <b class=x>60</b> IN DS {record_of(:first)}"
-  expect problem_in("{date_header}Content-Type: text/html\n\n{page}") == :doubtful_style
+  expect problem_in(html_notice(page)) == :doubtful_style
 }
 
 table Phrase | text: Str                   | is_marker: Bool {
@@ -537,10 +491,8 @@ test "a notice ends just at a line that has only a quotation's marker" (
     and notice.listings.get("a.test")?.records == records_of(keys)
 }
 
-const marker = "-----Original Message-----"
-
 test "nothing that a quotation says changes its notice" (quoted: Text) {
-  text = "{body()}{marker}\n{quoted}"
+  text = "{sample_body()}{marker}\n{quoted}"
   expect_sample_notice("{date_header}Content-Transfer-Encoding: base64\n\n{codec.base64(text)}")
 
   // Unless it's encoded, a Date header may be that of a message that ran into this one.
@@ -548,21 +500,23 @@ test "nothing that a quotation says changes its notice" (quoted: Text) {
 }
 
 test "nor does the word Date, where it isn't a header" {
-  expect_sample_notice("{date_header}\n{body()}{marker}\n{each("From ", "Sent From Acme")}\nDate")
+  expect_sample_notice(
+    "{date_header}\n{sample_body()}{marker}\n{each("From ", "Sent From Acme")}\nDate"
+  )
 }
 
 test "nor does what a style sheet might retract there" {
   rule = "{each(Selector.all).text} \{ {each(Retracting.all).text} }"
   quoted = "<p>{marker}</p>{last_row}DS: {record_of(:second)}</span></div>"
-  page = "<style>{rule}</style><pre>{body()}</pre>{quoted}"
-  expect_sample_notice("{date_header}Content-Type: text/html\n\n{page}")
+  page = "<style>{rule}</style><pre>{sample_body()}</pre>{quoted}"
+  expect_sample_notice(html_notice(page))
 }
 
 test "a rule that needs a class from the quotation casts no doubt above it" {
   own = "<table><tr><td>Domain: a.test<tr><td>DS: {record_of(:first)}</table>"
   quoted = "{marker}<table class=old><tr><td>DS: {record_of(:second)}</table>"
   page = "<style>.old td \{ text-decoration: line-through }</style>{own}{quoted}"
-  expect_sample_notice("{date_header}Content-Type: text/html\n\n{page}")
+  expect_sample_notice(html_notice(page))
 }
 
 test "a notice is rejected if a style sheet might hide its marker, or a record above that" {
@@ -570,17 +524,17 @@ test "a notice is rejected if a style sheet might hide its marker, or a record a
     "<p class=x>{marker}</p><p>DS: {record_of(:second)}</p>",
     "<p class=x>DS: {record_of(:second)}</p><p>{marker}</p>",
   )
-  page = "<pre>{body()}</pre>{rest}<style>.x \{ display: none }</style>"
-  expect problem_in("{date_header}Content-Type: text/html\n\n{page}") == :doubtful_style
+  page = "<pre>{sample_body()}</pre>{rest}<style>.x \{ display: none }</style>"
+  expect problem_in(html_notice(page)) == :doubtful_style
 }
 
 test "damage counts even in a quotation" {
-  text = "\n{body()}{marker}\n"
+  text = "\n{sample_body()}{marker}\n"
   message = each(
     multipart("mixed", [text]).trim_suffix("--cut--\n"),
     multipart("mixed", [text, "Content-Transfer-Encoding: base64\n\nRFM6I"]),
-    "{date_header}Content-Type: text/html\n\n<pre>{text}<s>Sent today",
-    "{date_header}{text}From root\n{date_header}\n{body()}",
+    html_notice("<pre>{text}<s>Sent today"),
+    "{date_header}{text}From root\n{date_header}\n{sample_body()}",
   )
   expect problem_in(message) is some(:damaged(_))
 }
@@ -693,12 +647,13 @@ table Place      | is_own: Bool {
 
 // A sound notice, with `text` in that place.
 fn Place.notice_with(self, text: Str) -> Text {
-  own: Text = "\n{body()}"
-  page = "{date_header}Content-Type: text/html\n\n<pre>{body()}</pre>"
+  own: Text = "\n{sample_body()}"
+  page = html_notice("<pre>{sample_body()}</pre>")
   inner = "Content-Type: multipart/mixed; boundary=in\n\n--in\n\n"
   match self {
     :text => "{date_header}{own}{text}"
-    :base64 => "{date_header}Content-Transfer-Encoding: base64\n\n{codec.base64(body() + text)}"
+    :base64 =>
+      "{date_header}Content-Transfer-Encoding: base64\n\n{codec.base64(sample_body() + text)}"
     :html => "{page}<pre>\n{text}</pre>"
     :html_breaks => "{page}<p>{text.replace("\n", "<br>")}</p>"
     :later_part => multipart("mixed", [own, "\n{text}"])
@@ -737,7 +692,7 @@ test "a notice is rejected just if a paragraph of its own has both Date and Subj
 }
 
 test "an appended message is found in whatever state it finds the one before" {
-  page = "Content-Type: text/html\n\n<pre>{body()}</pre>"
+  page = "Content-Type: text/html\n\n<pre>{sample_body()}</pre>"
   start = each(
     "{page}<p sty",
     "{page}<!--",
@@ -745,25 +700,25 @@ test "an appended message is found in whatever state it finds the one before" {
     "{page}<blockquote><p>{marker}</p></blockquote>",
     "Content-Type: text/plain; charset=utf-16le\n\nD\u{0}",
   )
-  expect problem_in("{date_header}{start}\n{date_header}Subject: DS\n\n{body()}")
+  expect problem_in("{date_header}{start}\n{date_header}Subject: DS\n\n{sample_body()}")
     == :damaged(:run_into)
 }
 
 test "so is one that has a quotation, after preformatted text that never ends" {
   header = "Subject: DS\nReferences:\n <a@r.example>\n{date_header}"
-  expect problem_in("{date_header}Content-Type: text/html\n\n<pre>{body()}{header}\n{marker}\n")
-    == :damaged(:run_into)
+  expect problem_in(html_notice("<pre>{sample_body()}{header}\n{marker}\n")) == :damaged(:run_into)
 }
 
 test "broken MIME is reported ahead of a mere separator, but not of a second header" {
-  start = multipart("mixed", ["\n{body()}"]).trim_suffix("--cut--\n") + "From root\n{date_header}"
+  start =
+    multipart("mixed", ["\n{sample_body()}"]).trim_suffix("--cut--\n") + "From root\n{date_header}"
   expect problem_in(start) is some(:damaged(:bad_mime(_)))
   expect problem_in("{start}Subject: DS\n") == :damaged(:run_into)
 }
 
 test "prose may begin with From, and give a date" {
   prose = each("From now on it holds:\nDate: 1 Jan 2027", "From Acme\n\nDate: 1 Jan 2027")
-  expect_sample_notice("{date_header}\n{prose}\n{body()}")
+  expect_sample_notice("{date_header}\n{prose}\n{sample_body()}")
 }
 
 test "each part of the body ends its last line" {
@@ -772,30 +727,30 @@ test "each part of the body ends its last line" {
 
 test "an attached message isn't read" {
   attached = "Content-Type: message/rfc822\n\n{date_header}\nDomain: b.test\nDS: none\n"
-  expect_sample_notice(multipart("mixed", ["\n{body()}", attached]))
+  expect_sample_notice(multipart("mixed", ["\n{sample_body()}", attached]))
 }
 
 test "a notice needs exactly one date, with a zone" {
-  expect problem_in("Subject: DS\n\n{body()}") == :no_date
-  expect problem_in("{date_header}{date_header}\n{body()}") == :several_dates
+  expect problem_in("Subject: DS\n\n{sample_body()}") == :no_date
+  expect problem_in("{date_header}{date_header}\n{sample_body()}") == :several_dates
 
   date = each("soon", "1 Jan 2027 05:00", "1 Jan 2027 05:00 IST", "31 Feb 2027 05:00 +0000")
-  expect problem_in("Date: {date}\n\n{body()}") == :bad_date(date)
+  expect problem_in("Date: {date}\n\n{sample_body()}") == :bad_date(date)
 }
 
 // The claims about `timing.safe_from` stop at that year.
 test "a date from the year 10000 on is refused" {
-  expect problem_in("Date: 31 Dec 9999 23:59:59 +0000\n\n{body()}") is none
+  expect problem_in("Date: 31 Dec 9999 23:59:59 +0000\n\n{sample_body()}") is none
 
   date = each("31 Dec 9999 23:00 -0100", "1 Jan 10000 00:00 +0000", "1 Jan 99999 00:00 +0000")
-  expect problem_in("Date: {date}\n\n{body()}") == :bad_date(date)
+  expect problem_in("Date: {date}\n\n{sample_body()}") == :bad_date(date)
 }
 
 test "a damaged message isn't used" {
   message = each(
-    multipart("mixed", ["\n{body()}"]).trim_suffix("--cut--\n"),
-    multipart("mixed", ["\n{body()}", "Content-Transfer-Encoding: base64\n\nRFM6I"]),
-    "{date_header}Content-Transfer-Encoding: rot13\n\n{body()}",
+    multipart("mixed", ["\n{sample_body()}"]).trim_suffix("--cut--\n"),
+    multipart("mixed", ["\n{sample_body()}", "Content-Transfer-Encoding: base64\n\nRFM6I"]),
+    "{date_header}Content-Transfer-Encoding: rot13\n\n{sample_body()}",
   )
   expect problem_in(message) is some(:damaged(_))
 }
@@ -809,13 +764,13 @@ test "a rejection says what's wrong" {
     ("a.test. 2147483648 DS {record_of(:first)}", `: the TTL is over 2147483647`),
     ("Old DS: 1 2", `unreadable record "Old DS: 1 2": it isn't a DS line or a zone file's line`),
     (
-      "{body()}* Domain: b.test\n{line}",
+      "{sample_body()}* Domain: b.test\n{line}",
       `follows "* Domain: b.test", which seems to name another domain`,
     ),
     (line, "a DS line comes before any Domain line"),
-    (body() + body(), "it has two listings for a.test"),
+    (sample_body() + sample_body(), "it has two listings for a.test"),
     ("Domain: a.test", "it names a.test, but lists no DS record for it"),
-    ("{body()}DS: none", "it says both that a.test has DS records and that it has none"),
+    ("{sample_body()}DS: none", "it says both that a.test has DS records and that it has none"),
   )
   expect problem_in("{date_header}\n{text}") is some(problem)
     and problem.message().ends_with(reason)
