@@ -1,9 +1,9 @@
 import codec
 import ./samples { Key, record_of, records_of }
 
-fn parse_plain(text: Str) -> Listings { parse(Body { text }) }
+pub fn parse_plain(text: Str) -> Listings { parse(Body { text }) }
 
-fn expect_records(text: Str, expected: [(Str, List<Key>)]) {
+pub fn expect_records(text: Str, expected: [(Str, List<Key>)]) {
   listings = parse_plain(text)
   expect listings.size == expected.size
   for (name, keys) in expected { expect listings.get(name)?.records == records_of(keys) }
@@ -226,32 +226,6 @@ test "prose that names no other domain may come between a domain and its records
     "Name Server: ns1.c.test",
   )
   expect_records("Domain: a.test\n{line}\nDS: {record_of(:first)}", [("a.test", [:first])])
-}
-
-test "a heading is one even beside characters that can't be seen" {
-  text = "\u{FEFF}Removed:\u{200B}\nDomain: a.test\nDS: {record_of(:first)}"
-  expect parse_plain(text) fails :record_below_heading("Removed:")
-}
-
-test "or with one inside its word" {
-  text = "Re{each("\u{AD}", "\u{200B}", "\u{34F}")}moved:\nDomain: a.test\nDS: {record_of(:first)}"
-  expect parse_plain(text) fails :record_below_heading("Removed:")
-}
-
-test "a record's line may be a heading, but only for those below" {
-  line = "DS: {record_of(:first)} ; and pending:"
-  expect_records("Domain: a.test\n{line}", [("a.test", [:first])])
-  expect parse_plain(
-    "Domain: a.test\n{line}\nDS: {record_of(:second)}"
-  ) fails :record_below_heading(line)
-}
-
-test "one record below a heading that says added makes the whole listing partial" {
-  start = "Domain: a.test\nDS: {record_of(:first)}\nAdded:"
-  expect parse_plain(start).get("a.test")?.is_partial == false
-
-  below = "DS: {record_of(each(Key.first, :second))}"
-  expect parse_plain("{start}\n{each("", "Now held:")}\n{below}").get("a.test")?.is_partial == true
 }
 
 test "dates, numbers and links aren't digests" {
