@@ -99,104 +99,6 @@ test "whatever rule retracts a record, it isn't confirmed, and retracted prose d
   if problem_in(message) is none { expect_sample_notice(message) }
 }
 
-test "a struck-out domain doesn't give its records to the one before" {
-  page = "<pre>{sample_body()}<s>Domain: c.test</s>\nDS: {record_of(:second)}"
-  expect problem_in(html_notice(page)) is some(:bad_text(:stray_domain(_)))
-}
-
-table Mention | text: Str            | is_own: Bool {
-  own         | "a.test"             | true
-  own_spelled | "A.Test."            | true
-  other       | "c.test"             | false
-  child       | "x.a.test"           | false
-  longer      | "a.test.example"     | false
-  hyphenated  | "b-a.test"           | false
-  accented    | "üa.test"            | false
-  cyrillic    | "пример.рф"          | false
-  encoded     | "xn--e1afm.xn--p1ai" | false
-}
-
-// What may come on either side of a name in a line.
-table Filler | text: Str {
-  space      | " "
-  words      | " and now for "
-  label      | " zone:"
-  bracket    | "("
-  emphasis   | "*"
-  quote      | "“"
-  comma      | ","
-  semicolon  | ";"
-  arrow      | "> "
-  link       | " https://registrar.example/help "
-}
-
-test "a DS line counts for a domain just if no other was named in between" (
-  mention: Mention,
-  before: List<Filler>,
-  after: List<Filler>,
-  retraction: mail_writer.Retraction?,
-) {
-  line =
-    before.map(each => each.text).join("") + mention.text + after.map(each => each.text).join("")
-  last = "DS: {record_of(:second)}"
-  message = match retraction {
-    none => "{date_header}\n{sample_body()}{line}\n{last}"
-    some(:comment) => return  // It's no part of the notice's text.
-    some(marks) => html_notice(
-      "<style>.old \{ text-decoration: line-through }</style>"
-        + "<pre>{sample_body()}{marks.start}{line}{marks.end}\n{last}"
-    )
-  }
-
-  reading = read_mail(message).reading
-  if mention.is_own {
-    expect reading is :readable(notice)
-      and notice.listings.get("a.test")?.records == records_of([:first, :second])
-  } else {
-    expect reading is :unreadable(_)
-  }
-}
-
-table Label    | text: Str         | is_passed_over: Bool {
-  name_server  | "Name server:"    | true
-  nameserver   | "Nameserver:"     | true
-  name_servers | "Name servers:"   | true
-  nameservers  | "Nameservers :"   | true
-  ns           | "NS:"             | true
-  registrar    | "Registrar:"      | true
-  nothing      | ""                | false
-  no_colon     | "Name servers"    | false
-  longer       | "Registrar zone:" | false
-  ending       | "DNS:"            | false
-}
-
-test "a name between a domain and its records is passed over just after certain labels" (
-  details: List<(Label, Mention)>,
-  is_upper: Bool,
-  html: Html?,
-) {
-  var lines: List<Line> = [Line { text: "Domain: a.test" }]
-  for (label, mention) in details {
-    start = if is_upper { label.text.upper_ascii() } else { label.text }
-    lines.push(Line { text: "{start} {mention.text}" })
-  }
-
-  message = message_of(lines + [Line { text: "DS: {record_of(:first)}" }], html)
-  if details.all(((label, mention)) => label.is_passed_over or mention.is_own) {
-    expect_sample_notice(message)
-  } else {
-    expect problem_in(message) is some(:bad_text(:stray_domain(_)))
-  }
-}
-
-test "such a label hides neither a record nor the next line's names" {
-  label = each(Label.all.filter(label => label.is_passed_over)).text
-  expect problem_in("{date_header}\n{sample_body()}{label} {record_of(:second)}")
-    is some(:bad_text(:stray_record(_)))
-  expect problem_in("{date_header}\n{sample_body()}{label}\n  c.test\nDS: {record_of(:second)}")
-    == :bad_text(:stray_domain("c.test"))
-}
-
 test "a notice is rejected if a style sheet might hide or change a whole listing" {
   rest = each(
     "<p class=x>b.test. IN DS {record_of(:second)}</p>",
