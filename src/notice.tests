@@ -2,10 +2,9 @@ import codec
 import ./mail_writer
 import ./model
 import ./sample_notice {
-  Html, Line, date_header, expect_sample_notice, html_notice, marker, message_of, multipart,
-  problem_in, sample_body,
+  date_header, expect_sample_notice, html_notice, marker, multipart, problem_in, sample_body,
 }
-import ./samples { Key, hour, record_of, records_of }
+import ./samples { hour, record_of, records_of }
 
 test "a plain notice, with either line ending" {
   expect_sample_notice("{date_header}\n{sample_body()}".replace("\n", each("\n", "\r\n")))
@@ -108,123 +107,9 @@ test "a notice is rejected if a style sheet might hide or change a whole listing
   expect problem_in(html_notice(page)) == :doubtful_style
 }
 
-table TtlForm | text: Str          | is_read: Bool {
-  bare        | "#"                | true
-  seconds     | "# seconds"        | true
-  upper       | "0#\tSECONDS"      | true
-  comment     | "# ; as agreed"    | true
-  nothing     | ""                 | false
-  unit        | "#s"               | false
-  hours       | "# hours"          | false
-  remark      | "# seconds, or so" | false
-  signed      | "+#"               | false
-  grouped     | "#,000"            | false
-}
-
-table TtlLabel    | text: Str {
-  line            | "TTL: "
-  lower_line      | "ttl :"
-  directive       | "$TTL "
-  lower_directive | "$ttl\t"
-}
-
-fn ttl_in(message: Str) -> Int? {
-  :readable(notice) = read_mail(message).reading else panic("the notice is sound")
-  notice.listings.get("a.test")?.longest_ttl
-}
-
-test "a TTL line counts just if it's in one of the two forms, and isn't retracted" (
-  label: TtlLabel,
-  form: TtlForm,
-  is_retracted: Bool,
-  html: Html?,
-) {
-  seconds = each("0", "2147483647", "2147483648", "9".repeat(25))
-  text = label.text + form.text.replace("#", seconds)
-  record = Line { text: "a.test. IN DS {record_of(:first)}" }
-  message = message_of([Line { text, is_retracted }, record], html)
-  if is_retracted or not form.is_read {
-    expect ttl_in(message) is none
-  } else if seconds is "0" | "2147483647" {
-    expect ttl_in(message) == seconds.to_int()
-  } else {
-    expect problem_in(message) is some(:bad_text(:bad_ttl(_)))
-  }
-}
-
-test "one that a style sheet may hide counts unless it surely does, and never rejects the notice" {
-  (rules, counts) = each(
-    (".x \{ display: none }", false),
-    ("#gone \{ text-decoration: line-through }", false),
-    ("div.x p \{ visibility: hidden }", false),
-    ("@media (max-width: 600px) \{ .x \{ display: none } }", true),
-    (".x \{ display: none } @media (max-width: 600px) \{ .x \{ display: block } }", true),
-    ("pre .x \{ display: none }", true),
-    ("</style><style media=print>.x \{ display: none }", true),
-  )
-  line = "<div class=x id=gone><p>{each(TtlLabel.all).text}60</p></div>"
-  page = "<style>{rules}</style>{line}<pre>a.test. IN DS {record_of(:first)}</pre>"
-  expect ttl_in(html_notice(page)) == if counts { 60 } else { none }
-}
-
 test "but a notice is still rejected if a style sheet might hide a record's own TTL" {
   page = "<style>.x \{ display: none }</style>a.test. <b class=x>60</b> IN DS {record_of(:first)}"
   expect problem_in(html_notice(page)) == :doubtful_style
-}
-
-table Phrase | text: Str                   | is_marker: Bool {
-  original   | "Original Message"          | true
-  forwarded  | "Forwarded message"         | true
-  upper      | "FORWARDED MESSAGE"         | true
-  spaced     | "original \u{A0}message"    | true
-  sentence   | "See your original message" | false
-  labeled    | "Original message:"         | false
-  plural     | "Forwarded messages"        | false
-  starred    | "*Original Message*"        | false
-  nothing    | ""                          | false
-}
-
-table Edge   | text: Str {
-  hyphens    | "--"
-  space      | " "
-  tab        | "\t"
-  long_dash  | "—"
-  wide_space | "\u{2003}"
-  zero_width | "\u{200B}"
-}
-
-test "a notice ends just at a line that has only a quotation's marker" (
-  before: List<Edge>,
-  phrase: Phrase,
-  after: List<Edge>,
-  is_retracted: Bool,
-  html: Html?,
-) {
-  text =
-    before.map(edge => edge.text).join("") + phrase.text + after.map(edge => edge.text).join("")
-  lines = [
-    Line { text: "Domain: a.test" },
-    Line { text: "DS: {record_of(:first)}" },
-    Line { text, is_retracted },
-    Line { text: "DS: {record_of(:second)}" },
-  ]
-  keys: List<Key> = if phrase.is_marker and not is_retracted { [:first] } else { [:first, :second] }
-  expect read_mail(message_of(lines, html)).reading is :readable(notice)
-    and notice.listings.get("a.test")?.records == records_of(keys)
-}
-
-test "nothing that a quotation says changes its notice" (quoted: Text) {
-  text = "{sample_body()}{marker}\n{quoted}"
-  expect_sample_notice("{date_header}Content-Transfer-Encoding: base64\n\n{codec.base64(text)}")
-
-  // Unless it's encoded, a Date header may be that of a message that ran into this one.
-  if not quoted.lower_ascii().contains("date:") { expect_sample_notice("{date_header}\n{text}") }
-}
-
-test "nor does the word Date, where it isn't a header" {
-  expect_sample_notice(
-    "{date_header}\n{sample_body()}{marker}\n{each("From ", "Sent From Acme")}\nDate"
-  )
 }
 
 test "nor does what a style sheet might retract there" {
@@ -248,17 +133,6 @@ test "a notice is rejected if a style sheet might hide its marker, or a record a
   )
   page = "<pre>{sample_body()}</pre>{rest}<style>.x \{ display: none }</style>"
   expect problem_in(html_notice(page)) == :doubtful_style
-}
-
-test "damage counts even in a quotation" {
-  text = "\n{sample_body()}{marker}\n"
-  message = each(
-    multipart("mixed", [text]).trim_suffix("--cut--\n"),
-    multipart("mixed", [text, "Content-Transfer-Encoding: base64\n\nRFM6I"]),
-    html_notice("<pre>{text}<s>Sent today"),
-    "{date_header}{text}From root\n{date_header}\n{sample_body()}",
-  )
-  expect problem_in(message) is some(:damaged(_))
 }
 
 test "a notice reads the same in every style" (

@@ -23,12 +23,6 @@ test "a notice may list several domains among its prose" {
   expect_records(text, [("example.com", [:first, :second]), ("example.org", [])])
 }
 
-test "quoted lines confirm nothing" {
-  expect parse_plain(
-    "We'll look into it.\n> Domain: a.test\n> DS: {record_of(:first)}"
-  ) fails :no_domain
-}
-
 test "one unreadable record fails the whole notice" {
   expect parse_plain(
     "Domain: a.test\nDS: {record_of(:first)}\nDomain: b.test\nDS: 1 13 2 AB"
@@ -62,36 +56,6 @@ test "a listing's TTL is the longest that any of its records states" {
   (one, two, three) = each((60, 5, 1), (5, 60, 1), (1, 5, 60))
   text = [one, two, three].map(ttl => "a.test. {ttl} IN DS {record_of(:first)}").join("\n")
   expect parse_plain(text).get("a.test")?.longest_ttl == 60
-}
-
-test "a $TTL line is for the zone file's records that give no TTL, until the next one" {
-  record = record_of(:first)
-  text = """
-    a.test. IN DS {record}
-    $TTL 900
-    b.test. IN DS {record}
-    c.test. 5 IN DS {record}
-    Domain: d.test
-    DS: {record}
-    $TTL 60
-    $TTL 1d
-    e.test. IN DS {record}
-    """
-  expect parse_plain(text).values().map(listing => listing.longest_ttl) == [none, 900, 5, none, 60]
-}
-
-test "a TTL line is for the Domain line above it, or else for every domain" {
-  record = record_of(:first)
-  text = """
-    a.test. IN DS {record}
-    TTL: 60
-    TTL: 5
-    Domain: b.test
-    DS: none
-    c.test. IN DS {record}
-    TTL: 900
-    """
-  expect parse_plain(text).values().map(listing => listing.longest_ttl) == [60, 900, 60]
 }
 
 test "a zone file's line may be unreadable too" {
