@@ -110,7 +110,7 @@ fn refusal_at(sections: [Section]) -> Text? {
   "\"DS: none\" follows \"{heading}\", so the parent may still hold records"
 }
 
-test "a notice is read just if no heading above a record or a DS: none casts doubt on it" (
+test "a notice is read just if no heading above a record or a DS: none speaks against it" (
   sections: Sections,
   footer: Remark,
   html: Html?,

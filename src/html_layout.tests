@@ -177,7 +177,7 @@ test "a heading counts even if its quotation doesn't show where its word ends" {
   expect reading_below("<p><b style='float: left'>Removed</b>:now :</p>") is :unreadable(_)
 }
 
-test "a heading that's quoted, struck out or hidden still isn't one" {
+test "a heading that a style makes isn't one if it's quoted, struck out or hidden" {
   heading = "<b style='margin: 4px'>Removed</b>records:"
   page = each(
     "<p>&gt; {heading}</p>",

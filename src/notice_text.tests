@@ -58,7 +58,7 @@ test "a listing's TTL is the longest that any of its records states" {
   expect parse_plain(text).get("a.test")?.longest_ttl == 60
 }
 
-test "a zone file's line may be unreadable too" {
+test "a zone file's line that can't be read fails the notice" {
   expect parse_plain("a.test. IN DS pending") fails :bad_record(
     "a.test. IN DS pending",
     :missing_fields,

@@ -50,7 +50,7 @@ test "each kind of verdict is explained, in order of time" {
     """
 }
 
-test "so is each verdict on a removal, in the order written" {
+test "each verdict on a removal is explained, in the order written" {
   (first, second) = (record_of(:first), record_of(:second))
   log = """
     domain a.test ttl 3600

@@ -97,13 +97,13 @@ test "a removal isn't taken for part of the action" {
     == :need_in_action
 }
 
-test "an action may still speak of a removal" {
+test "an action may speak of a removal" {
   words = each("", "of", "of keys", "of 2 keys", "of allowances", "of all-day locks", "of allées")
   expect problem_in("{hour(0)} a.test note and tidy what needs removal {words} needs nothing")
     is none
 }
 
-test "and of what needs DS work" {
+test "an action may speak of what needs DS work" {
   words = each("needs DS review", "Needs DS", "NEEDS DS 22222", "needs removal of DS records")
   expect problem_in("{hour(0)} a.test drop the key that {words} needs nothing") is none
 }
