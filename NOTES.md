@@ -69,8 +69,8 @@ README.md's limits list the known cases in which the program falls short of a ru
   lines, as in a `<dl>`, with a line that's wrapped outside its digest, or whose plain version only
   says to see the HTML one.
 - Another domain's name between a `Domain:` line and its records counts in any words, even quoted or
-  struck out. An unknown domain in the subject, or in prose that no `DS:` line follows, is passed
-  over.
+  struck out, but not in a link or an e-mail address. An unknown domain in the subject, or in prose
+  that no `DS:` line follows, is passed over.
 - Prose is taken to hold a record in another form if it has a record's fields in a row, a label such
   as `* DS:`, or 40 hex digits with only spaces and punctuation between them, of which 5 are
   letters. So a reference number that looks like a digest rejects its notice, unless it's in a link.

@@ -43,8 +43,8 @@ That prints:
 
     2 steps checked, 1 flagged, 1 notice rejected, 0 warnings
 
-Here the old key was retired five and a half hours before the TTL ran out, so that step is flagged.
-Message 3 is rejected, and changes no history, because the log doesn't name its domain.
+Here the old key was retired five and a half hours too soon, so that step is flagged. Message 3 is
+rejected, and changes no history, because the log doesn't name its domain.
 
 Times are in UTC, and messages are numbered from 1 in the mailbox's order. The exit code is 0 if all
 is well, 1 for a flagged step, a rejected notice or a warning, 2 if the arguments or a file can't be
